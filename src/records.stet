@@ -1,0 +1,113 @@
+// The manager's two files, and the records in them.
+
+import csv
+import ./local_time
+
+// A thousand tonnes. It's far beyond any bin, and keeps sums of weights from overflowing.
+const max_grams = 1_000_000_000
+
+// A scale whose zero has drifted can read below zero.
+pub type Reading = Int where -max_grams <= it <= max_grams
+pub type Grams = Int where 0 <= it <= max_grams
+
+// `row` is the number that a spreadsheet shows beside the record. It identifies a deposit, since
+// a repeated one may be the same in every other way.
+pub data Deposit { row: Size, bin: Text, time: Moment, card: Text, before: Reading, after: Reading }
+
+// `hauled` is none if the hauler didn't weigh the load.
+pub data Emptying { row: Size, bin: Text, time: Moment, hauled: Grams? }
+
+pub data BadRow { row: Size, problem: Text }
+
+// The weight that the resident is charged for.
+pub fn Deposit.grams(self) -> Int { @after - @before }
+
+pub fn read_deposits(text: Str) -> List<Deposit> {
+  var reader = open_table(text, ["bin", "time", "card", "before_g", "after_g"])
+  var deposits = List<Deposit>()
+  while reader.next() {
+    if is_blank_row(reader) { continue }
+    deposits.push(Deposit {
+      row: reader.row_number,
+      bin: name_cell(reader, "bin"),
+      time: time_cell(reader),
+      card: name_cell(reader, "card"),
+      before: reading_cell(reader, "before_g"),
+      after: reading_cell(reader, "after_g"),
+    })
+  }
+
+  deposits
+}
+
+pub fn read_emptyings(text: Str) -> List<Emptying> {
+  var reader = open_table(text, ["bin", "time", "hauler_g"])
+  var emptyings = List<Emptying>(), rows = Map<(Text, Moment), Size>()
+  while reader.next() {
+    if is_blank_row(reader) { continue }
+    emptying = Emptying {
+      row: reader.row_number,
+      bin: name_cell(reader, "bin"),
+      time: time_cell(reader),
+      hauled: hauled_cell(reader),
+    }
+
+    // Nothing says which of the two weights to believe.
+    if rows.get((emptying.bin, emptying.time)) is some(earlier) {
+      fail bad_row(reader, "row {earlier} already empties this bin at this time")
+    }
+
+    rows[(emptying.bin, emptying.time)] = emptying.row
+    emptyings.push(emptying)
+  }
+
+  emptyings
+}
+
+fn open_table(text: Str, columns: [Str]) -> csv.Reader {
+  var reader = csv.named_reader(text, ',')
+  reader.rename_columns(name => name.trim().lower_ascii())
+  for column in columns {
+    if not reader.names.any(name => name == column) {
+      fail BadRow { row: 1, problem: "no column is named {column} (needs {columns.join(", ")})" }
+    }
+  }
+
+  reader
+}
+
+// A spreadsheet saves a row that was cleared as a line of commas.
+fn is_blank_row(reader: csv.Reader) -> Bool { reader.row.all(text => text.is_blank()) }
+
+fn bad_row(reader: csv.Reader, problem: Str) -> BadRow {
+  BadRow { row: reader.row_number, problem }
+}
+
+fn cell(reader: csv.Reader, column: Str) -> Text {
+  text = reader.get(column) else panic("open_table found every column")
+  text.trim()
+}
+
+fn name_cell(reader: csv.Reader, column: Str) -> Text {
+  name = cell(reader, column)
+  if name.is_empty() { fail bad_row(reader, "{column} is blank") }
+  name
+}
+
+fn time_cell(reader: csv.Reader) -> Moment {
+  local_time.parse(cell(reader, "time"))
+    else fail bad_row(reader, "time must look like 2027-01-05 07:30 or 2027-01-05 07:30:15")
+}
+
+fn reading_cell(reader: csv.Reader, column: Str) -> Reading {
+  grams = cell(reader, column).to_int()
+    else fail bad_row(reader, "{column} must be a whole number of grams, such as 1250")
+  Reading.of(grams) else fail bad_row(reader, "{column} is beyond {max_grams.with_commas()} g")
+}
+
+fn hauled_cell(reader: csv.Reader) -> Grams? {
+  if cell(reader, "hauler_g").is_empty() { return none }
+  grams =
+    Grams.of(reading_cell(reader, "hauler_g")) else fail bad_row(reader, "hauler_g is below zero")
+  grams
+}
