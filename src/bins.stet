@@ -1,0 +1,38 @@
+// Sorts the records into bins, and each bin's deposits into the loads that the hauler took away.
+
+import ./records { Deposit, Emptying }
+
+// The deposits between two emptyings, in order of time, and the emptying that ended them.
+pub data Load { deposits: List<Deposit>, emptying: Emptying? }
+
+// The first load began before the records do, and the last is still in the bin. Any load may have
+// no deposits.
+pub data Bin { name: Text, loads: List<Load> }
+
+pub fn Bin.deposit_count(self) -> Int { @loads.sum(load => load.deposits.size) }
+
+// Returns every bin that either file names, in order of name.
+pub fn gather(deposits: [Deposit], emptyings: [Emptying]) -> List<Bin> {
+  deposits_by_bin = deposits.group_by(deposit => deposit.bin)
+  emptyings_by_bin = emptyings.group_by(emptying => emptying.bin)
+  var names = (deposits_by_bin.keys() + emptyings_by_bin.keys()).sorted()
+  names.dedup()
+  names.map(name => Bin {
+    name,
+    loads: split_into_loads(deposits_by_bin.get(name) else [], emptyings_by_bin.get(name) else []),
+  })
+}
+
+fn split_into_loads(deposits: [Deposit], emptyings: [Emptying]) -> List<Load> {
+  // A bin's reading rises as it fills, which orders the deposits that share a time.
+  in_order = deposits.sorted_by(deposit => (deposit.time, deposit.before, deposit.after))
+  var loads = List<Load>(), start = 0
+  for emptying in emptyings.sorted_by(emptying => emptying.time) {
+    end = in_order.partition_point(deposit => deposit.time <= emptying.time)
+    loads.push(Load { deposits: copy in_order[start..end], emptying })
+    start = end
+  }
+
+  loads.push(Load { deposits: copy in_order[start..], emptying: none })
+  loads
+}
