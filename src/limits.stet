@@ -1,0 +1,12 @@
+// The limits that separate a fault from ordinary noise, and the plain tests of a deposit's weight.
+
+import ./records { Deposit, Grams }
+
+pub data Limits { heavy_grams: Grams = 10_000 }
+
+// A reading that changes by less than this is only the scale's jitter.
+const min_movement_grams = 10
+
+pub fn Limits.is_heavy(self, deposit: Deposit) -> Bool { deposit.grams() >= @heavy_grams }
+
+pub fn has_fallen(deposit: Deposit) -> Bool { deposit.grams() <= -min_movement_grams }

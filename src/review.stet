@@ -1,0 +1,87 @@
+// The list of charges that deserve review.
+
+import ./findings { Finding, Reason }
+import ./limits { Limits, has_fallen }
+import ./records { Deposit }
+
+pub data Charge { deposit: Deposit, reasons: List<Reason> }
+
+// Lists the deposits that a finding puts in doubt, and those that are odd in themselves, by bin and
+// then by time.
+pub fn charges_to_review(deposits: [Deposit], findings: [Finding], limits: Limits) -> List<Charge> {
+  // No deposit is listed twice.
+  claim every i in 0..result.size {
+    every j in 0..i { result[i].deposit.row != result[j].deposit.row }
+  }
+
+  // None that's in doubt is left out, and it's listed with the reason.
+  claim every finding in findings {
+    every deposit in finding.deposits { lists(result, deposit, finding.reason()) }
+  }
+
+  claim every deposit in deposits {
+    if deposit.after - deposit.before >= limits.heavy_grams { lists(result, deposit, :heavy) }
+  }
+
+  var doubts = Doubts {}
+  for at, finding in findings {
+    invariant doubts.covers(findings[..at])
+
+    for done, deposit in finding.deposits {
+      invariant doubts.covers(findings[..at])
+      invariant every added in finding.deposits[..done] { doubts.has(added.row, finding.reason()) }
+
+      doubts.add(deposit, finding.reason())
+    }
+  }
+
+  for at, deposit in deposits {
+    invariant doubts.covers(findings)
+    invariant every seen in deposits[..at] {
+      if limits.is_heavy(seen) { doubts.has(seen.row, :heavy) }
+    }
+
+    if limits.is_heavy(deposit) { doubts.add(deposit, :heavy) }
+    if has_fallen(deposit) { doubts.add(deposit, :fell) }
+  }
+
+  doubts.charges()
+}
+
+spec fn lists(charges: [Charge], deposit: Deposit, reason: Reason) -> Bool {
+  any charge in charges {
+    charge.deposit.row == deposit.row and charge.reasons.has(reason)
+  }
+}
+
+type Doubts { by_row: Map<Size, Charge> = Map() }
+  claim every row, charge in @by_row { charge.deposit.row == row }
+
+spec fn Doubts.has(self, row: Size, reason: Reason) -> Bool {
+  @by_row.get(row) is some(charge) and charge.reasons.has(reason)
+}
+
+spec fn Doubts.covers(self, findings: [Finding]) -> Bool {
+  every finding in findings {
+    every deposit in finding.deposits { @has(deposit.row, finding.reason()) }
+  }
+}
+
+fn Doubts.add(edit self, deposit: Deposit, reason: Reason) {
+  claim @has(deposit.row, reason)
+  claim every row: Size, other: Reason {
+    if (old self).has(row, other) { @has(row, other) }
+  }
+
+  edit charge = @by_row.get_or_insert(deposit.row, Charge { deposit, reasons: [] })
+  charge.reasons.push_unique(reason)
+}
+
+fn Doubts.charges(self) -> List<Charge> {
+  claim every deposit: Deposit, reason: Reason {
+    if @has(deposit.row, reason) { lists(result, deposit, reason) }
+  }
+
+  @by_row.values()
+    .sorted_by(charge => (charge.deposit.bin[..], charge.deposit.time, charge.deposit.row))
+}

@@ -1,0 +1,25 @@
+fn deposit(row: Size, bin: Str, grams: records.Reading) -> Deposit {
+  Deposit { row, bin, time: Moment.epoch() - 1m * row, card: "a", before: 0, after: grams }
+}
+
+fn listed(deposits: [Deposit], findings: [Finding]) -> List<(Size, List<Reason>)> {
+  charges_to_review(deposits, findings, Limits {})
+    .map(charge => (charge.deposit.row, charge.reasons))
+}
+
+test "a deposit that's doubted several times is listed once, with each reason" {
+  deposits = [deposit(2, "A", 12_000), deposit(3, "A", 800)]
+  finding = Finding { fault: :repeated, deposits: [deposits[0]] }
+  expect listed(deposits, [finding, finding]) == [(2, [:repeated, :heavy])]
+}
+
+test "a heavy deposit and a falling reading are listed from their limits on" {
+  expect listed([deposit(2, "A", each(9_999, 0, -9))], []) == []
+  expect listed([deposit(2, "A", 10_000)], []) == [(2, [:heavy])]
+  expect listed([deposit(2, "A", -10)], []) == [(2, [:fell])]
+}
+
+test "charges are listed by bin, and then by time" {
+  deposits = [deposit(2, "B", -50), deposit(3, "A", -50), deposit(4, "B", -50)]
+  expect listed(deposits, []).map(((row, _)) => row) == [3, 4, 2]
+}
