@@ -2,11 +2,13 @@
 
 import ./records { Deposit, Grams }
 
-pub data Limits { heavy_grams: Grams = 10_000 }
+pub data Limits { heavy_grams: Grams = 10_000, repeat_window: Duration = 60s }
 
 // A reading that changes by less than this is only the scale's jitter.
 const min_movement_grams = 10
 
 pub fn Limits.is_heavy(self, deposit: Deposit) -> Bool { deposit.grams() >= @heavy_grams }
+
+pub fn has_risen(deposit: Deposit) -> Bool { deposit.grams() >= min_movement_grams }
 
 pub fn has_fallen(deposit: Deposit) -> Bool { deposit.grams() <= -min_movement_grams }

@@ -1,0 +1,37 @@
+import ./history { Step, bin_of, rows }
+
+fn repeated(steps: [Step]) -> List<List<Size>> { rows(find(bin_of(steps), Limits {})) }
+
+test "the same readings twice in one load are a repeat, whenever and whoever" {
+  card = each("a", "c")
+  expect repeated([:tap("a", 0, 500), :tap("b", 500, 900), :tap(card, 0, 500)]) == [[3]]
+  expect repeated([:tap("a", 0, 500), :haul(500), :tap(card, 0, 500)]) == []
+}
+
+test "one card's same weight is a repeat only within a minute" {
+  expect repeated([:tap("a", 0, 500), :wait(60s), :tap("a", 500, 1000)]) == [[2]]
+  expect repeated([:tap("a", 0, 500), :wait(61s), :tap("a", 500, 1000)]) == []
+}
+
+test "a visit that's recorded again as the scale settles is a repeat" {
+  expect repeated([:tap("a", 0, 500), :wait(2s), :tap("a", 0, 520)]) == [[2]]
+}
+
+test "a second bag, a neighbor's equal bag and an empty tap aren't repeats" {
+  expect repeated([:tap("a", 0, 500), :wait(20s), :tap("a", 500, 1100)]) == []
+  expect repeated([:tap("a", 0, 500), :wait(20s), :tap("b", 500, 1000)]) == []
+  expect repeated([:tap("a", 500, 500), :wait(5s), :tap("a", 500, 500)]) == []
+}
+
+test "leaning on the bin and trying again isn't a repeat" {
+  expect repeated([:tap("a", 0, 30_000), :wait(20s), :tap("a", 0, 700)]) == []
+}
+
+test "a heavy deposit that's recorded twice is a repeat like any other" {
+  expect repeated([:tap("a", 0, 30_000), :wait(1s), :tap("a", 0, 30_000)]) == [[2]]
+}
+
+test "each load's repeats make one finding" {
+  load: List<Step> = [:tap("a", 0, 500), :tap("a", 0, 500), :tap("a", 0, 500), :haul(500)]
+  expect repeated(load + load) == [[2, 3], [5, 6]]
+}
