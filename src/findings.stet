@@ -18,3 +18,7 @@ pub fn Finding.reason(self) -> Reason {
     :repeated => :repeated
   }
 }
+
+pub fn Finding.start(self) -> Moment { @deposits[0].time }
+
+pub fn Finding.end(self) -> Moment { @deposits[@deposits.size - 1].time }

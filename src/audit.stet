@@ -1,0 +1,28 @@
+// Runs every check on every bin.
+
+import ./bins { Bin }
+import ./findings { Finding }
+import ./limits { Limits }
+import ./records { Deposit, Emptying }
+import ./repeats
+import ./review { Charge }
+
+// A bin is suspect if it has any findings, which are in order of time.
+pub data BinAudit { name: Text, deposit_count: Int, findings: List<Finding> }
+
+pub data Audit { bins: List<BinAudit>, charges: List<Charge> }
+
+pub fn run(deposits: [Deposit], emptyings: [Emptying], limits: Limits) -> Audit {
+  audits = bins.gather(deposits, emptyings).map(bin => audit_bin(bin, limits))
+  found = audits.flat_map(bin => bin.findings)
+  Audit { bins: audits, charges: review.charges_to_review(deposits, found, limits) }
+}
+
+fn audit_bin(bin: Bin, limits: Limits) -> BinAudit {
+  found = repeats.find(bin, limits)
+  BinAudit {
+    name: bin.name,
+    deposit_count: bin.deposit_count(),
+    findings: found.sorted_by(finding => finding.start()),
+  }
+}

@@ -1,0 +1,80 @@
+// These tests run the real main on a simulated machine.
+import server/scenarios { CommandResult, run_command, write_file }
+
+const deposits_header = "bin,time,card,before_g,after_g\n"
+const emptyings_header = "bin,time,hauler_g\n"
+const one_deposit = "A,2027-01-05 07:30,1203,0,800\n"
+const one_emptying = "A,2027-01-06 06:00,800\n"
+
+fn with_tool(scene: fn()) { scenarios.run(main, autostart: false, scene) }
+
+fn check(deposits: Str, emptyings: Str, options: Str = "") -> CommandResult {
+  write_file("d.csv", deposits_header + deposits)
+  write_file("e.csv", emptyings_header + emptyings)
+  run_command("d.csv e.csv {options}")
+}
+
+fn refusal(message: Str) -> CommandResult {
+  CommandResult { exit_code: 2, stderr: "scalecheck: {message}\n" }
+}
+
+test "sound records give one line, and exit with 0" with scenarios {
+  with_tool(() => {
+    expect check(one_deposit, one_emptying) == CommandResult {
+      stdout: "Checked 1 deposit in 1 bin: 0 suspect bins, 0 charges to review.\n",
+    }
+  })
+}
+
+test "a fault is reported with its period and its charges, and exits with 1" with scenarios {
+  with_tool(() => {
+    expect check(one_deposit + "A,2027-01-05 07:30:02,1203,0,800\n", one_emptying)
+      == CommandResult {
+        exit_code: 1,
+        stdout: """
+          Checked 2 deposits in 1 bin: 1 suspect bin, 1 charge to review.
+
+          Suspect bins and periods
+          Bin  From                 To                   Fault             Evidence
+          A    2027-01-05 07:30:02  2027-01-05 07:30:02  repeated deposit  1 repeat charged 800 g again
+
+          Charges to review
+          Row  Bin  Time                 Card  Weight  Why
+            3  A    2027-01-05 07:30:02  1203   800 g  repeated deposit
+
+          """,
+      }
+  })
+}
+
+test "options move the limits for repeats and heavy deposits" with scenarios {
+  with_tool(() => {
+    deposits = one_deposit + "A,2027-01-05 07:32,1203,800,1600\n"
+    emptyings = "A,2027-01-06 06:00,1600\n"
+    expect check(deposits, emptyings).exit_code == 0
+    expect check(deposits, emptyings, "--repeat-seconds 120").stdout.contains("repeated deposit")
+    expect check(deposits, emptyings, "--heavy-grams 800").stdout.contains("0 suspect bins, 2 ch")
+    expect check(deposits, emptyings, "--heavy-grams -1").exit_code == 2
+  })
+}
+
+test "bad input prints no report, and says where it is" with scenarios {
+  with_tool(() => {
+    expect check(one_deposit, "A,2027-01-06 06:00,0.8\n")
+      == refusal("e.csv: row 2: hauler_g must be a whole number of grams, such as 1250")
+    expect check("", one_emptying) == refusal("d.csv: it has no deposits to check")
+    expect check("A,\"x\n", one_emptying).stderr.starts_with("scalecheck: d.csv: line 2: ")
+    expect run_command("none.csv e.csv") == refusal("none.csv: no such file or folder")
+
+    write_file("d.csv", [0xb5, 0xbf])
+    expect run_command("d.csv e.csv")
+      == refusal("d.csv: it isn't UTF-8. In Excel, save it as CSV UTF-8")
+  })
+}
+
+test "a card's name can't send commands to the terminal" with scenarios {
+  with_tool(() => {
+    report = check("A,2027-01-05 07:30,\u{1b}[2J,0,20000\n", one_emptying).stdout
+    expect report.contains("[2J") and not report.contains("\u{1b}")
+  })
+}

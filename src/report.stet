@@ -1,0 +1,67 @@
+// Words an audit for the manager.
+
+import unicode
+import ./audit { Audit }
+import ./findings { Finding }
+import ./local_time
+import ./review { Charge }
+
+pub fn as_text(audit: Audit) -> Text {
+  var sections: List<Text> = [summary(audit)]
+  if audit.bins.any(bin => bin.findings.size > 0) { sections.push(suspects_section(audit)) }
+  if audit.charges.size > 0 { sections.push(charges_section(audit.charges)) }
+  sections.join("\n")
+}
+
+fn summary(audit: Audit) -> Text {
+  deposits = audit.bins.sum(bin => bin.deposit_count).with_noun("deposit")
+  suspects = audit.bins.count(bin => bin.findings.size > 0).with_noun("suspect bin")
+  charges = audit.charges.size.with_noun("charge")
+  "Checked {deposits} in {audit.bins.size.with_noun("bin")}: {suspects}, {charges} to review.\n"
+}
+
+fn suspects_section(audit: Audit) -> Text {
+  var rows: List<List<Text>> = [["Bin", "From", "To", "Fault", "Evidence"]]
+  for bin in audit.bins {
+    for finding in bin.findings {
+      rows.push([
+        bin.name,
+        local_time.show(finding.start()),
+        local_time.show(finding.end()),
+        finding.reason().label,
+        evidence(finding),
+      ])
+    }
+  }
+
+  "Suspect bins and periods\n{unicode.format_table(rows, [])}"
+}
+
+fn evidence(finding: Finding) -> Text {
+  count = finding.deposits.size
+  charged = finding.deposits.sum(deposit => deposit.grams())
+  match finding.fault {
+    :repeated => "{count.with_noun("repeat")} charged {grams(charged)} again"
+  }
+}
+
+fn charges_section(charges: [Charge]) -> Text {
+  var rows: List<List<Text>> = [["Row", "Bin", "Time", "Card", "Weight", "Why"]]
+  for charge in charges {
+    deposit = charge.deposit
+    rows.push([
+      "{deposit.row}",
+      deposit.bin,
+      local_time.show(deposit.time),
+      deposit.card,
+      grams(deposit.grams()),
+      reasons(charge),
+    ])
+  }
+
+  "Charges to review\n{unicode.format_table(rows, [:right, :left, :left, :left, :right])}"
+}
+
+fn reasons(charge: Charge) -> Text { charge.reasons.map(reason => reason.label).join("; ") }
+
+fn grams(weight: Int) -> Text { "{weight.with_commas()} g" }
