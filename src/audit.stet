@@ -1,11 +1,12 @@
 // Runs every check on every bin.
 
 import ./bins { Bin }
-import ./findings { Finding }
+import ./findings { Finding, rows_in }
 import ./limits { Limits }
 import ./records { Deposit, Emptying }
 import ./repeats
 import ./review { Charge }
+import ./stuck
 
 // A bin is suspect if it has any findings, which are in order of time.
 pub data BinAudit { name: Text, deposit_count: Int, findings: List<Finding> }
@@ -19,7 +20,9 @@ pub fn run(deposits: [Deposit], emptyings: [Emptying], limits: Limits) -> Audit 
 }
 
 fn audit_bin(bin: Bin, limits: Limits) -> BinAudit {
-  found = repeats.find(bin, limits)
+  frozen = stuck.find(bin, limits)
+  repeated = repeats.find(bin, rows_in(frozen), limits)
+  found = frozen + repeated
   BinAudit {
     name: bin.name,
     deposit_count: bin.deposit_count(),

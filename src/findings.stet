@@ -2,13 +2,14 @@
 
 import ./records { Deposit }
 
-pub type Fault = repeated
+pub type Fault = repeated | stuck
 
 // A fault of one bin in one period. It puts these deposits in doubt, which are in order of time.
 pub data Finding { fault: Fault, deposits: List<Deposit> } where deposits.size > 0
 
 pub table Reason | label: Str {
   repeated       | "repeated deposit"
+  stuck          | "stuck reading"
   heavy          | "unusually heavy"
   fell           | "reading fell"
 }
@@ -16,9 +17,14 @@ pub table Reason | label: Str {
 pub fn Finding.reason(self) -> Reason {
   match @fault {
     :repeated => :repeated
+    :stuck => :stuck
   }
 }
 
 pub fn Finding.start(self) -> Moment { @deposits[0].time }
 
 pub fn Finding.end(self) -> Moment { @deposits[@deposits.size - 1].time }
+
+pub fn rows_in(found: [Finding]) -> Set<Size> {
+  Set.of(found.flat_map(finding => finding.deposits.map(deposit => deposit.row)))
+}

@@ -9,7 +9,8 @@ import ./records { Deposit, Reading }
 type Likeness = same_weight(Int) | same_start(Reading)
 
 // Returns a finding for each load that has repeats. The first record of a visit isn't a repeat.
-pub fn find(bin: Bin, limits: Limits) -> List<Finding> {
+// Nor is a deposit in `stuck_rows`, whose readings come up again because they're frozen.
+pub fn find(bin: Bin, stuck_rows: Set<Size>, limits: Limits) -> List<Finding> {
   var found = List<Finding>(), last_seen = Map<(Text, Likeness), Moment>()
   for load in bin.loads {
     var repeats = List<Deposit>(), readings_seen = Set<(Reading, Reading)>()
@@ -27,7 +28,7 @@ pub fn find(bin: Bin, limits: Limits) -> List<Finding> {
         last_seen[key] = deposit.time
       }
 
-      if is_repeat { repeats.push(deposit) }
+      if is_repeat and not stuck_rows.has(deposit.row) { repeats.push(deposit) }
     }
 
     if repeats.size > 0 { found.push(Finding { fault: :repeated, deposits: repeats }) }

@@ -1,6 +1,6 @@
 import ./history { Step, bin_of, rows }
 
-fn repeated(steps: [Step]) -> List<List<Size>> { rows(find(bin_of(steps), Limits {})) }
+fn repeated(steps: [Step]) -> List<List<Size>> { rows(find(bin_of(steps), Set(), Limits {})) }
 
 test "the same readings twice in one load are a repeat, whenever and whoever" {
   card = each("a", "c")

@@ -42,6 +42,7 @@ fn evidence(finding: Finding) -> Text {
   charged = finding.deposits.sum(deposit => deposit.grams())
   match finding.fault {
     :repeated => "{count.with_noun("repeat")} charged {grams(charged)} again"
+    :stuck => "{count.with_noun("deposit")} in a row on a frozen reading, charged {grams(charged)}"
   }
 }
 

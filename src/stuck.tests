@@ -1,0 +1,42 @@
+import ./history { Step, bin_of, rows }
+
+fn stuck(steps: [Step]) -> List<List<Size>> { rows(find(bin_of(steps), Limits {})) }
+
+// Each deposit is by another card.
+fn taps(readings: [(records.Reading, records.Reading)]) -> List<Step> {
+  List.filled_by(readings.size, at => Step.tap("card {at}", readings[at].0, readings[at].1))
+}
+
+test "three visits in a row that weigh nothing are stuck, and two aren't" {
+  expect stuck(taps([(0, 500), (500, 500), (500, 509), (505, 500), (500, 900)])) == [[2, 3, 4]]
+  expect stuck(taps([(0, 500), (500, 500), (500, 500), (500, 900), (900, 900)])) == []
+}
+
+test "a reading that's frozen before, after or both is stuck" {
+  expect stuck(taps([(100, 500), (100, 900), (100, 1600)])) == [[1, 2, 3]]
+  expect stuck(taps([(100, 900), (300, 900), (600, 900)])) == [[1, 2, 3]]
+  expect stuck(taps([(100, 900), (100, 900), (100, 900)])) == [[1, 2, 3]]
+}
+
+test "equal bags on a working scale aren't stuck" {
+  expect stuck(taps([(0, 500), (500, 1000), (1000, 1500), (1500, 2000)])) == []
+}
+
+test "a scale stays stuck through an emptying" {
+  expect stuck([:tap("a", 70, 70), :haul(9), :tap("b", 70, 70), :tap("c", 70, 70)]) == [[1, 2, 3]]
+}
+
+test "a quiet bin with one deposit in each load isn't stuck" {
+  load: List<Step> = [:tap("a", 0, 500), :haul(500)]
+  expect stuck(load + load + load + load) == []
+}
+
+test "one resident who taps again and again is one visit" {
+  again: List<Step> = [:wait(5s), :tap("a", 500, 500)]
+  expect stuck(again + again + again + again) == []
+}
+
+test "a heavy deposit doesn't complete a run, and doesn't hide one" {
+  expect stuck(taps([(0, 30_000), (0, 700), (0, 900)])) == []
+  expect stuck(taps([(0, 30_000), (0, 700), (0, 900), (0, 1500)])) == [[1, 2, 3, 4]]
+}
