@@ -1,6 +1,7 @@
 // Runs every check on every bin.
 
 import ./bins { Bin }
+import ./creep
 import ./findings { Finding, rows_in }
 import ./limits { Limits }
 import ./records { Deposit, Emptying }
@@ -21,8 +22,9 @@ pub fn run(deposits: [Deposit], emptyings: [Emptying], limits: Limits) -> Audit 
 
 fn audit_bin(bin: Bin, limits: Limits) -> BinAudit {
   frozen = stuck.find(bin, limits)
-  repeated = repeats.find(bin, rows_in(frozen), limits)
-  found = frozen + repeated
+  stuck_rows = rows_in(frozen)
+  repeated = repeats.find(bin, stuck_rows, limits)
+  found = frozen + repeated + creep.find(bin, stuck_rows, limits)
   BinAudit {
     name: bin.name,
     deposit_count: bin.deposit_count(),

@@ -1,8 +1,8 @@
 // What the checks find wrong with a scale, and the reasons that they give for reviewing a charge.
 
-import ./records { Deposit }
+import ./records { Deposit, Reading }
 
-pub type Fault = repeated | stuck
+pub type Fault = repeated | stuck | creep(from: Reading, to: Reading)
 
 // A fault of one bin in one period. It puts these deposits in doubt, which are in order of time.
 pub data Finding { fault: Fault, deposits: List<Deposit> } where deposits.size > 0
@@ -10,6 +10,7 @@ pub data Finding { fault: Fault, deposits: List<Deposit> } where deposits.size >
 pub table Reason | label: Str {
   repeated       | "repeated deposit"
   stuck          | "stuck reading"
+  creep          | "creeping empty weight"
   heavy          | "unusually heavy"
   fell           | "reading fell"
 }
@@ -18,6 +19,7 @@ pub fn Finding.reason(self) -> Reason {
   match @fault {
     :repeated => :repeated
     :stuck => :stuck
+    :creep(_, _) => :creep
   }
 }
 

@@ -2,7 +2,13 @@
 
 import ./records { Deposit, Grams }
 
-pub data Limits { heavy_grams: Grams = 10_000, repeat_window: Duration = 60s }
+pub data Limits {
+  heavy_grams: Grams = 10_000,
+  repeat_window: Duration = 60s,
+  creep_grams: CreepGrams = 500,
+}
+
+pub type CreepGrams = Grams where it > 0
 
 // A reading that changes by less than this is only the scale's jitter.
 const min_movement_grams = 10

@@ -3,7 +3,7 @@ import csv
 import io
 import system
 import ./audit
-import ./limits { Limits }
+import ./limits { CreepGrams, Limits }
 import ./records { BadRow, Grams }
 import ./report
 
@@ -15,6 +15,7 @@ data Options {
   emptyings: cli.File,  // CSV with the columns bin, time, hauler_g
   heavy_grams: Grams = defaults.heavy_grams,  // a deposit of this much is unusually heavy
   repeat_seconds: Seconds = defaults.repeat_window.seconds(),  // how soon a card's tap may repeat
+  creep_grams: CreepGrams = defaults.creep_grams,  // how far an empty weight must creep
 }
 
 Options is cli.Cli { deposits as "DEPOSITS", emptyings as "EMPTYINGS" }
@@ -22,7 +23,11 @@ Options is cli.Cli { deposits as "DEPOSITS", emptyings as "EMPTYINGS" }
 type Seconds = Int where it >= 0
 
 fn Options.limits(self) -> Limits {
-  Limits { heavy_grams: @heavy_grams, repeat_window: Duration.from_seconds(@repeat_seconds) }
+  Limits {
+    heavy_grams: @heavy_grams,
+    repeat_window: Duration.from_seconds(@repeat_seconds),
+    creep_grams: @creep_grams,
+  }
 }
 
 const exit_all_clear: u8 = 0

@@ -78,3 +78,16 @@ test "a card's name can't send commands to the terminal" with scenarios {
     expect report.contains("[2J") and not report.contains("\u{1b}")
   })
 }
+
+test "--creep-grams moves the limit for a creeping empty weight" with scenarios {
+  with_tool(() => {
+    days = [1, 2, 3, 4]
+    deposits = days.map(day => "A,2027-01-0{day} 07:30,1203,{day * 100},900\n").join("")
+    emptyings = days.map(day => "A,2027-01-0{day} 06:00,\n").join("")
+    expect check(deposits, emptyings).exit_code == 0
+    expect check(deposits, emptyings, "--creep-grams 300").stdout.contains(
+      "2027-01-01 07:30:00  2027-01-04 07:30:00  creeping empty weight  "
+        + "the empty bin went from 100 g to 400 g\n"
+    )
+  })
+}

@@ -43,6 +43,7 @@ fn evidence(finding: Finding) -> Text {
   match finding.fault {
     :repeated => "{count.with_noun("repeat")} charged {grams(charged)} again"
     :stuck => "{count.with_noun("deposit")} in a row on a frozen reading, charged {grams(charged)}"
+    :creep(from, to) => "the empty bin went from {grams(from)} to {grams(to)}"
   }
 }
 

@@ -1,0 +1,86 @@
+// Finds periods in which a bin's empty weight crept up or down. The empty weight is the reading
+// before the first deposit that follows an emptying.
+
+import ./bins { Bin }
+import ./findings { Finding }
+import ./limits { Limits }
+import ./records { Reading }
+
+// One jump, such as a new container or scraps left behind, isn't a creep. So no emptying counts for
+// more than a third of the limit.
+const min_steps = 3
+
+// Drips and residue may set the empty weight back by a fifth of the limit without ending a creep.
+const setbacks_in_limit = 5
+
+// `level` is the weight, or its negative in the search for a fall.
+type Empty { load: Size, weight: Reading, level: Int }
+
+// The empty weight had left `base` after `first`, and reached its peak at `last`.
+type Climb { base: Empty, first: Empty, last: Empty }
+
+pub fn find(bin: Bin, stuck_rows: Set<Size>, limits: Limits) -> List<Finding> {
+  var found = List<Finding>()
+  for sign in [1, -1] {
+    for climb in climbs(empty_weights(bin, stuck_rows, sign), limits.creep_grams) {
+      found.push(Finding {
+        fault: :creep(from: climb.base.weight, to: climb.last.weight),
+        deposits: bin.loads[climb.first.load..climb.last.load + 1].flat_map(load => load.deposits),
+      })
+    }
+  }
+
+  found
+}
+
+fn empty_weights(bin: Bin, stuck_rows: Set<Size>, sign: Int) -> List<Empty> {
+  var empties = List<Empty>()
+
+  // Nothing says that the bin was empty when the records began.
+  for load in 1..bin.loads.size {
+    if bin.loads[load].deposits.first() is some(first) and not stuck_rows.has(first.row) {
+      empties.push(Empty { load, weight: first.before, level: sign * first.before })
+    }
+  }
+
+  empties
+}
+
+fn climbs(empties: [Empty], limit: Int) -> List<Climb> {
+  setback = limit / setbacks_in_limit
+  steady = without_blips(empties, setback)
+  var found = List<Climb>(), at = 0
+  while at < steady.size {
+    base = steady[at]
+    var climb = Climb { base, first: base, last: base }, thirds = 0
+    while at < steady.size and steady[at].level >= climb.last.level - setback {
+      empty = steady[at]
+      if empty.level <= base.level + setback { climb.first = empty }
+      if empty.level > climb.last.level {
+        thirds += min((empty.level - climb.last.level) * min_steps, limit)
+        climb.last = empty
+      }
+
+      at += 1
+    }
+
+    if thirds >= limit * min_steps { found.push(climb) }
+  }
+
+  found
+}
+
+// Drops each lone reading that's out of line with its two neighbors, so that one bad emptying
+// doesn't cut a long creep into two that are too short to report.
+fn without_blips(empties: [Empty], setback: Int) -> List<Empty> {
+  var kept = List<Empty>()
+  for at, empty in empties {
+    is_blip = kept.last() is some(previous)
+      and empties.get(at + 1) is some(next)
+      and next.level >= previous.level - setback
+      and not (previous.level - setback <= empty.level <= next.level + setback)
+    if not is_blip { kept.push(empty) }
+  }
+
+  kept
+}

@@ -1,0 +1,56 @@
+import ./history { Step, bin_of, faults, rows }
+
+type Noise = Int where -50 <= it <= 50
+type Jump = Int where -100_000 <= it <= 100_000
+
+// Checks a bin with one deposit in each load, which starts from one of these empty weights.
+fn creeps(weights: [Int], stuck_rows: [Size] = []) -> List<Finding> {
+  var steps = List<Step>()
+  for weight in weights { steps += [:haul(none), :tap("a", weight, weight + 800)] }
+  find(bin_of(steps), Set.of(stuck_rows), Limits {})
+}
+
+test "an empty weight that moves 500 g over three emptyings is creeping" {
+  expect faults(creeps([0, 167, 334, 501])) == [:creep(from: 0, to: 501)]
+  expect faults(creeps([0, -200, -400, -600])) == [:creep(from: 0, to: -600)]
+  expect faults(creeps([0, 125, 250, 375, 500])) == [:creep(from: 0, to: 500)]
+  expect creeps([0, 125, 250, 375, 499]) == []
+  expect creeps([0, 5000, 10_000]) == []
+}
+
+test "the period leaves out the steady loads before and after" {
+  expect rows(creeps([0, 10, 0, 200, 400, 600, 590, 0, 0])) == [[3, 4, 5, 6]]
+}
+
+test "a slow creep is found through small setbacks" {
+  weights = List.filled_by(30, day => day * 20 + if day % 2 == 0 { 40 } else { -40 })
+  expect faults(creeps(weights)) == [:creep(from: 40, to: 600)]
+}
+
+test "one odd emptying doesn't hide a creep" {
+  expect faults(creeps([0, 150, 300, each(4000, -4000), 450, 600])) == [:creep(from: 0, to: 600)]
+}
+
+test "a creep that starts again after cleaning is another period" {
+  expect rows(creeps([0, 200, 400, 600, 0, 200, 400, 600])) == [[1, 2, 3, 4], [5, 6, 7, 8]]
+}
+
+test "a stuck reading and the first reading of the records aren't empty weights" {
+  expect creeps([0, 200, 400, 30_000], stuck_rows: [4]) == []
+
+  var steps: List<Step> = [:tap("a", 30_000, 30_800)]
+  for weight in [400, 200, 0] { steps += [:haul(none), :tap("a", weight, 900)] }
+  expect find(bin_of(steps), Set(), Limits {}) == []
+}
+
+test "one jump amid noise is never a creep, whether it stays or comes back" (
+  before: List<Noise>,
+  during: List<Noise>,
+  after: List<Noise>,
+  jump: Jump,
+) {
+  weights = before.map(noise => Int(noise))
+    + during.map(noise => noise + jump)
+    + after.map(noise => Int(noise))
+  expect creeps(weights) == []
+}
