@@ -1,6 +1,7 @@
 // Sorts the records into bins, and each bin's deposits into the loads that the hauler took away.
 
-import ./records { Deposit, Emptying }
+import ./limits { Limits }
+import ./records { Deposit, Emptying, Reading }
 
 // The deposits between two emptyings, in order of time, and the emptying that ended them.
 pub data Load { deposits: List<Deposit>, emptying: Emptying? }
@@ -10,6 +11,22 @@ pub data Load { deposits: List<Deposit>, emptying: Emptying? }
 pub data Bin { name: Text, loads: List<Load> }
 
 pub fn Bin.deposit_count(self) -> Int { @loads.sum(load => load.deposits.size) }
+
+// Whether the reading fell by more than half of what had gone into the bin, and by more than noise.
+// The readings of the deposits in `doubted_rows` are ignored.
+pub fn Load.has_unrecorded_emptying(self, doubted_rows: Set<Size>, limits: Limits) -> Bool {
+  var readings = List<Reading>()
+  for deposit in @deposits {
+    if not doubted_rows.has(deposit.row) { readings += [deposit.before, deposit.after] }
+  }
+
+  for at in 1..readings.size {
+    fall = readings[at - 1] - readings[at]
+    if fall > limits.tolerance_grams and fall * 2 > readings[at - 1] - readings[0] { return true }
+  }
+
+  false
+}
 
 // Returns every bin that either file names, in order of name.
 pub fn gather(deposits: [Deposit], emptyings: [Emptying]) -> List<Bin> {

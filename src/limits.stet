@@ -6,9 +6,12 @@ pub data Limits {
   heavy_grams: Grams = 10_000,
   repeat_window: Duration = 60s,
   creep_grams: CreepGrams = 500,
+  tolerance_percent: Percent = 5,
+  tolerance_grams: Grams = 500,
 }
 
 pub type CreepGrams = Grams where it > 0
+pub type Percent = Int where 0 <= it <= 100
 
 // A reading that changes by less than this is only the scale's jitter.
 const min_movement_grams = 10
