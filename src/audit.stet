@@ -1,5 +1,6 @@
 // Runs every check on every bin.
 
+import ./bias
 import ./bins { Bin }
 import ./creep
 import ./findings { Finding, rows_in }
@@ -8,6 +9,7 @@ import ./records { Deposit, Emptying }
 import ./repeats
 import ./review { Charge }
 import ./stuck
+import ./weighings
 
 // A bin is suspect if it has any findings, which are in order of time.
 pub data BinAudit { name: Text, deposit_count: Int, findings: List<Finding> }
@@ -24,7 +26,8 @@ fn audit_bin(bin: Bin, limits: Limits) -> BinAudit {
   frozen = stuck.find(bin, limits)
   stuck_rows = rows_in(frozen)
   repeated = repeats.find(bin, stuck_rows, limits)
-  found = frozen + repeated + creep.find(bin, stuck_rows, limits)
+  weighed = weighings.weigh(bin, rows_in(repeated), stuck_rows, limits)
+  found = frozen + repeated + creep.find(bin, stuck_rows, limits) + bias.find(bin, weighed, limits)
   BinAudit {
     name: bin.name,
     deposit_count: bin.deposit_count(),

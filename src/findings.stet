@@ -1,8 +1,12 @@
 // What the checks find wrong with a scale, and the reasons that they give for reviewing a charge.
 
 import ./records { Deposit, Reading }
+import ./weighings { Direction }
 
-pub type Fault = repeated | stuck | creep(from: Reading, to: Reading)
+pub type Fault = repeated | stuck | creep(from: Reading, to: Reading) | bias(Bias)
+
+// The totals of consecutive emptyings that all disagree with the hauler in one direction.
+pub data Bias { direction: Direction, emptyings: Int, charged: Int, hauled: Int }
 
 // A fault of one bin in one period. It puts these deposits in doubt, which are in order of time.
 pub data Finding { fault: Fault, deposits: List<Deposit> } where deposits.size > 0
@@ -11,6 +15,8 @@ pub table Reason | label: Str {
   repeated       | "repeated deposit"
   stuck          | "stuck reading"
   creep          | "creeping empty weight"
+  reads_high     | "reads high"
+  reads_low      | "reads low"
   heavy          | "unusually heavy"
   fell           | "reading fell"
 }
@@ -20,6 +26,7 @@ pub fn Finding.reason(self) -> Reason {
     :repeated => :repeated
     :stuck => :stuck
     :creep(_, _) => :creep
+    :bias(bias) => if bias.direction == :high { :reads_high } else { :reads_low }
   }
 }
 

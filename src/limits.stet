@@ -8,10 +8,12 @@ pub data Limits {
   creep_grams: CreepGrams = 500,
   tolerance_percent: Percent = 5,
   tolerance_grams: Grams = 500,
+  run_length: Several = 3,
 }
 
 pub type CreepGrams = Grams where it > 0
 pub type Percent = Int where 0 <= it <= 100
+pub type Several = Int where it >= 3
 
 // A reading that changes by less than this is only the scale's jitter.
 const min_movement_grams = 10

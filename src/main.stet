@@ -3,7 +3,7 @@ import csv
 import io
 import system
 import ./audit
-import ./limits { CreepGrams, Limits }
+import ./limits { CreepGrams, Limits, Percent, Several }
 import ./records { BadRow, Grams }
 import ./report
 
@@ -16,6 +16,9 @@ data Options {
   heavy_grams: Grams = defaults.heavy_grams,  // a deposit of this much is unusually heavy
   repeat_seconds: Seconds = defaults.repeat_window.seconds(),  // how soon a card's tap may repeat
   creep_grams: CreepGrams = defaults.creep_grams,  // how far an empty weight must creep
+  tolerance_percent: Percent = defaults.tolerance_percent,  // how far off the hauler a load may be
+  tolerance_grams: Grams = defaults.tolerance_grams,  // the same, if this is more
+  run_length: Several = defaults.run_length,  // how many emptyings in a row make a bias
 }
 
 Options is cli.Cli { deposits as "DEPOSITS", emptyings as "EMPTYINGS" }
@@ -27,6 +30,9 @@ fn Options.limits(self) -> Limits {
     heavy_grams: @heavy_grams,
     repeat_window: Duration.from_seconds(@repeat_seconds),
     creep_grams: @creep_grams,
+    tolerance_percent: @tolerance_percent,
+    tolerance_grams: @tolerance_grams,
+    run_length: @run_length,
   }
 }
 

@@ -91,3 +91,20 @@ test "--creep-grams moves the limit for a creeping empty weight" with scenarios 
     )
   })
 }
+
+test "a bias is reported with its totals, and options move its limits" with scenarios {
+  with_tool(() => {
+    days = [1, 2, 3]
+    deposits = days.map(day => "A,2027-01-0{day} 07:30,1203,0,8800\n").join("")
+    emptyings = days.map(day => "A,2027-01-0{day} 20:00,8000\n").join("")
+    expect check(deposits, emptyings).stdout.contains(
+      "2027-01-01 07:30:00  2027-01-03 07:30:00  reads high  "
+        + "3 emptyings charged 26,400 g, hauled 24,000 g (+10%)\n"
+    )
+    expect check(deposits, emptyings.replace("8000", "0")).stdout.contains("hauled 0 g\n")
+    expect check(deposits, emptyings, "--tolerance-percent 10").exit_code == 0
+    expect check(deposits, emptyings, "--tolerance-grams 800").exit_code == 0
+    expect check(deposits, emptyings, "--run-length 4").exit_code == 0
+    expect check(deposits, emptyings, "--run-length 2").exit_code == 2
+  })
+}

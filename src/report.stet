@@ -2,7 +2,7 @@
 
 import unicode
 import ./audit { Audit }
-import ./findings { Finding }
+import ./findings { Bias, Finding }
 import ./local_time
 import ./review { Charge }
 
@@ -44,7 +44,16 @@ fn evidence(finding: Finding) -> Text {
     :repeated => "{count.with_noun("repeat")} charged {grams(charged)} again"
     :stuck => "{count.with_noun("deposit")} in a row on a frozen reading, charged {grams(charged)}"
     :creep(from, to) => "the empty bin went from {grams(from)} to {grams(to)}"
+    :bias(bias) => bias_evidence(bias)
   }
+}
+
+fn bias_evidence(bias: Bias) -> Text {
+  totals = "{bias.emptyings} emptyings charged {grams(bias.charged)}, hauled {grams(bias.hauled)}"
+
+  // There's no percentage of a hauled weight of zero.
+  percent = (bias.charged - bias.hauled).mul_div(100, bias.hauled, :half_even) else return totals
+  "{totals} ({if percent > 0 { "+" } else { "" }}{percent}%)"
 }
 
 fn charges_section(charges: [Charge]) -> Text {

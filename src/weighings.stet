@@ -19,6 +19,18 @@ pub data Weights { charged: Int, hauled: Grams, has_heavy_deposit: Bool }
 
 pub type Weighing = compared(Weights) | skipped(Gap)
 
+pub fn Weighing.weights(self) -> Weights? {
+  if self is :compared(load) { load } else { none }
+}
+
+pub fn Weighing.has_heavy_deposit(self) -> Bool {
+  self is :compared(load) and load.has_heavy_deposit
+}
+
+pub fn Weighing.disagreement(self, limits: Limits) -> Direction? {
+  if self is :compared(load) { load.disagreement(limits) } else { none }
+}
+
 // Returns which way the scale was off, or none if it agrees with the hauler.
 pub fn Weights.disagreement(self, limits: Limits) -> Direction? {
   claim (result == :high) == is_beyond_tolerance(@charged - @hauled, @hauled, limits)

@@ -1,0 +1,148 @@
+// Finds periods in which a scale kept disagreeing with the hauler in the same direction.
+
+import ./bins { Bin }
+import ./findings { Bias, Finding }
+import ./limits { Limits }
+import ./weighings { Direction, Weighing, is_beyond_tolerance }
+
+// The loads in start..end.
+data Run { start: Size, end: Size, direction: Direction }
+
+// `weighings` has an item for each of the bin's loads.
+pub fn find(bin: Bin, weighings: [Weighing], limits: Limits) -> List<Finding> {
+  require weighings.size == bin.loads.size
+
+  biased_runs(weighings, limits).map(run => {
+    weights = weighings[run.start..run.end].filter_map(weighing => weighing.weights())
+    Finding {
+      fault: :bias(Bias {
+        direction: run.direction,
+        emptyings: weights.size,
+        charged: weights.sum(load => load.charged),
+        hauled: weights.sum(load => Int(load.hauled)),
+      }),
+      deposits: bin.loads[run.start..run.end].flat_map(load => load.deposits),
+    }
+  })
+}
+
+fn biased_runs(weighings: [Weighing], limits: Limits) -> List<Run> {
+  // A bias is several consecutive emptyings that disagree with the hauler in the same direction.
+  claim every run in result {
+    run.end - run.start >= limits.run_length >= 3
+      and all_disagree(weighings, run.start, run.end, run.direction, limits)
+  }
+
+  // No heavy deposit condemns a scale: enough such emptyings come wholly before or after its load.
+  claim every run in result {
+    every at in run.start..run.end {
+      if is_heavy(weighings, at) {
+        at - run.start >= limits.run_length or run.end - (at + 1) >= limits.run_length
+      }
+    }
+  }
+
+  // No bias is missed, where its loads have no heavy deposit.
+  claim every first: Int, direction: Direction {
+    if is_plain_bias(weighings, first, direction, limits) {
+      covers(result, first, first + limits.run_length, direction)
+    }
+  }
+
+  var runs = List<Run>(), start = 0
+  while start < weighings.size {
+    invariant every first: Int, direction: Direction {
+      if first < start and is_plain_bias(weighings, first, direction, limits) {
+        covers(runs, first, first + limits.run_length, direction)
+      }
+    }
+
+    end = end_of_run(weighings, start, limits)
+    prove every first in start..end {
+      every direction: Direction {
+        if is_plain_bias(weighings, first, direction, limits) {
+          first + limits.run_length <= end
+            and weighings[start].disagreement(limits) == direction
+            and is_convincing(weighings, start, end, limits)
+        }
+      }
+    }
+
+    if weighings[start].disagreement(limits) is some(direction)
+        and is_convincing(weighings, start, end, limits) {
+      runs.push(Run { start, end, direction })
+    }
+
+    start = end
+  }
+
+  runs
+}
+
+// Returns where the loads stop disagreeing, or not disagreeing, as the one at `start` does.
+fn end_of_run(weighings: [Weighing], start: Size, limits: Limits) -> Size {
+  require start < weighings.size
+  claim start < result <= weighings.size
+  claim every at in start..result {
+    weighings[at].disagreement(limits) == weighings[start].disagreement(limits)
+  }
+
+  claim result == weighings.size
+    or weighings[result].disagreement(limits) != weighings[start].disagreement(limits)
+
+  direction = weighings[start].disagreement(limits)
+  var end = start + 1
+  while end < weighings.size and weighings[end].disagreement(limits) == direction { end += 1 }
+  end
+}
+
+// Whether the run is long enough, and would still be if any one heavy deposit's load were cut out.
+fn is_convincing(weighings: [Weighing], start: Size, end: Size, limits: Limits) -> Bool {
+  for at in start..end {
+    longest_side = max(at - start, end - (at + 1))
+    if weighings[at].has_heavy_deposit() and longest_side < limits.run_length { return false }
+  }
+
+  end - start >= limits.run_length
+}
+
+spec fn disagrees(weighing: Weighing, direction: Direction, limits: Limits) -> Bool {
+  :compared(load) = weighing else return false
+  match direction {
+    :high => is_beyond_tolerance(load.charged - load.hauled, load.hauled, limits)
+    :low => is_beyond_tolerance(load.hauled - load.charged, load.hauled, limits)
+  }
+}
+
+spec fn all_disagree(
+  weighings: [Weighing],
+  start: Int,
+  end: Int,
+  direction: Direction,
+  limits: Limits,
+) -> Bool {
+  0 <= start
+    and end <= weighings.size
+    and every at in start..end { disagrees(weighings[at], direction, limits) }
+}
+
+spec fn is_heavy(weighings: [Weighing], at: Int) -> Bool {
+  0 <= at < weighings.size and weighings[at] is :compared(load) and load.has_heavy_deposit
+}
+
+spec fn is_plain_bias(
+  weighings: [Weighing],
+  first: Int,
+  direction: Direction,
+  limits: Limits,
+) -> Bool {
+  end = first + limits.run_length
+  all_disagree(weighings, first, end, direction, limits)
+    and every at in first..end { not is_heavy(weighings, at) }
+}
+
+spec fn covers(runs: [Run], start: Int, end: Int, direction: Direction) -> Bool {
+  any run in runs {
+    run.start <= start and end <= run.end and run.direction == direction
+  }
+}
