@@ -2,6 +2,7 @@
 
 import ./bias
 import ./bins { Bin }
+import ./coverage { Coverage }
 import ./creep
 import ./findings { Finding, rows_in }
 import ./limits { Limits }
@@ -12,7 +13,7 @@ import ./stuck
 import ./weighings
 
 // A bin is suspect if it has any findings, which are in order of time.
-pub data BinAudit { name: Text, deposit_count: Int, findings: List<Finding> }
+pub data BinAudit { name: Text, deposit_count: Int, findings: List<Finding>, coverage: Coverage }
 
 pub data Audit { bins: List<BinAudit>, charges: List<Charge> }
 
@@ -32,5 +33,6 @@ fn audit_bin(bin: Bin, limits: Limits) -> BinAudit {
     name: bin.name,
     deposit_count: bin.deposit_count(),
     findings: found.sorted_by(finding => finding.start()),
+    coverage: coverage.measure(bin, weighed, limits),
   }
 }

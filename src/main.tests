@@ -20,8 +20,11 @@ fn refusal(message: Str) -> CommandResult {
 
 test "sound records give one line, and exit with 0" with scenarios {
   with_tool(() => {
-    expect check(one_deposit, one_emptying) == CommandResult {
-      stdout: "Checked 1 deposit in 1 bin: 0 suspect bins, 0 charges to review.\n",
+    days = [1, 2, 3]
+    deposits = days.map(day => "A,2027-01-0{day} 07:30,1203,0,800\n").join("")
+    emptyings = days.map(day => "A,2027-01-0{day} 20:00,790\n").join("")
+    expect check(deposits, emptyings) == CommandResult {
+      stdout: "Checked 3 deposits in 1 bin: 0 suspect bins, 0 charges to review.\n",
     }
   })
 }
@@ -33,6 +36,7 @@ test "a fault is reported with its period and its charges, and exits with 1" wit
         exit_code: 1,
         stdout: """
           Checked 2 deposits in 1 bin: 1 suspect bin, 1 charge to review.
+          Too few emptyings in a row could be compared to look for a bias in: A
 
           Suspect bins and periods
           Bin  From                 To                   Fault             Evidence
@@ -72,9 +76,9 @@ test "bad input prints no report, and says where it is" with scenarios {
   })
 }
 
-test "a card's name can't send commands to the terminal" with scenarios {
+test "a name can't send commands to the terminal" with scenarios {
   with_tool(() => {
-    report = check("A,2027-01-05 07:30,\u{1b}[2J,0,20000\n", one_emptying).stdout
+    report = check("\u{1b}c,2027-01-05 07:30,\u{1b}[2J,0,20000\n", one_emptying).stdout
     expect report.contains("[2J") and not report.contains("\u{1b}")
   })
 }
@@ -106,5 +110,20 @@ test "a bias is reported with its totals, and options move its limits" with scen
     expect check(deposits, emptyings, "--tolerance-grams 800").exit_code == 0
     expect check(deposits, emptyings, "--run-length 4").exit_code == 0
     expect check(deposits, emptyings, "--run-length 2").exit_code == 2
+  })
+}
+
+test "a bin whose name differs between the files doesn't pass for checked" with scenarios {
+  with_tool(() => {
+    expect check(one_deposit, "a,2027-01-04 06:00,900\na,2027-01-06 06:00,800\n").stdout == """
+      Checked 1 deposit in 2 bins: 0 suspect bins, 0 charges to review.
+      Too few emptyings in a row could be compared to look for a bias in: A, a
+
+      Not compared with the hauler
+      Bin  Loads  Deposits  Why
+      A        1         1  no emptying is recorded after them
+      a        1         0  no deposits are recorded
+
+      """
   })
 }

@@ -1,5 +1,6 @@
 // Words an audit for the manager.
 
+import printf
 import unicode
 import ./audit { Audit }
 import ./findings { Bias, Finding }
@@ -9,6 +10,7 @@ import ./review { Charge }
 pub fn as_text(audit: Audit) -> Text {
   var sections: List<Text> = [summary(audit)]
   if audit.bins.any(bin => bin.findings.size > 0) { sections.push(suspects_section(audit)) }
+  if audit.bins.any(bin => bin.coverage.skipped.size > 0) { sections.push(skipped_section(audit)) }
   if audit.charges.size > 0 { sections.push(charges_section(audit.charges)) }
   sections.join("\n")
 }
@@ -17,7 +19,13 @@ fn summary(audit: Audit) -> Text {
   deposits = audit.bins.sum(bin => bin.deposit_count).with_noun("deposit")
   suspects = audit.bins.count(bin => bin.findings.size > 0).with_noun("suspect bin")
   charges = audit.charges.size.with_noun("charge")
-  "Checked {deposits} in {audit.bins.size.with_noun("bin")}: {suspects}, {charges} to review.\n"
+  bins = audit.bins.size.with_noun("bin")
+  counts = "Checked {deposits} in {bins}: {suspects}, {charges} to review.\n"
+  untested = audit.bins.filter(bin => not bin.coverage.could_show_bias).map(bin => bin.name)
+  if untested.is_empty() { return counts }
+
+  names = printf.replace_control_chars(untested.join(", "))
+  "{counts}Too few emptyings in a row could be compared to look for a bias in: {names}\n"
 }
 
 fn suspects_section(audit: Audit) -> Text {
@@ -54,6 +62,17 @@ fn bias_evidence(bias: Bias) -> Text {
   // There's no percentage of a hauled weight of zero.
   percent = (bias.charged - bias.hauled).mul_div(100, bias.hauled, :half_even) else return totals
   "{totals} ({if percent > 0 { "+" } else { "" }}{percent}%)"
+}
+
+fn skipped_section(audit: Audit) -> Text {
+  var rows: List<List<Text>> = [["Bin", "Loads", "Deposits", "Why"]]
+  for bin in audit.bins {
+    for skipped in bin.coverage.skipped {
+      rows.push([bin.name, "{skipped.loads}", "{skipped.deposits}", skipped.gap.label])
+    }
+  }
+
+  "Not compared with the hauler\n{unicode.format_table(rows, [:left, :right, :right])}"
 }
 
 fn charges_section(charges: [Charge]) -> Text {

@@ -1,0 +1,37 @@
+// How much of a bin could be compared with the hauler, so that silence isn't taken for health.
+
+import ./bins { Bin }
+import ./limits { Limits }
+import ./weighings { Gap, Weighing }
+
+// The loads that weren't compared for one reason.
+pub data Skipped { gap: Gap, loads: Int, deposits: Int }
+
+// `could_show_bias` says whether enough loads in a row were compared.
+pub data Coverage { skipped: List<Skipped>, could_show_bias: Bool }
+
+// `weighings` has an item for each of the bin's loads.
+pub fn measure(bin: Bin, weighings: [Weighing], limits: Limits) -> Coverage {
+  require weighings.size == bin.loads.size
+
+  var by_gap = Map<Gap, Skipped>(), in_a_row = 0, could_show_bias = false
+  for at, load in bin.loads {
+    match weighings[at] {
+      :compared(_) => {
+        in_a_row += 1
+        if in_a_row >= limits.run_length { could_show_bias = true }
+      }
+      :skipped(gap) => {
+        in_a_row = 0
+
+        // Records that begin or end with an emptying leave nothing out.
+        if load.deposits.is_empty() and (at == 0 or at == bin.loads.size - 1) { continue }
+        edit skipped = by_gap.get_or_insert(gap, Skipped { gap, loads: 0, deposits: 0 })
+        skipped.loads += 1
+        skipped.deposits += load.deposits.size
+      }
+    }
+  }
+
+  Coverage { skipped: by_gap.values(), could_show_bias }
+}
