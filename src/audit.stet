@@ -27,8 +27,10 @@ fn audit_bin(bin: Bin, limits: Limits) -> BinAudit {
   frozen = stuck.find(bin, limits)
   stuck_rows = rows_in(frozen)
   repeated = repeats.find(bin, stuck_rows, limits)
-  weighed = weighings.weigh(bin, rows_in(repeated), stuck_rows, limits)
-  found = frozen + repeated + creep.find(bin, stuck_rows, limits) + bias.find(bin, weighed, limits)
+  repeated_rows = rows_in(repeated)
+  creeping = creep.find(bin, stuck_rows.union(repeated_rows), limits)
+  weighed = weighings.weigh(bin, repeated_rows, stuck_rows, limits)
+  found = frozen + repeated + creeping + bias.find(bin, weighed, limits)
   BinAudit {
     name: bin.name,
     deposit_count: bin.deposit_count(),

@@ -96,3 +96,14 @@ test "a heavy deposit never makes a suspect of a bin that wasn't one, in any six
     }
   }
 }
+
+type Minutes = Int where -100 <= it <= 100
+
+test "emptyings that are logged early or late don't make a suspect of a healthy bin" (
+  seed: u32,
+  errors: [Minutes; 8],
+) {
+  var both = history(month(seed, :healthy))
+  for day, minutes in errors { both.emptyings[day + 1].time += 1m * minutes }
+  expect run(both.deposits, both.emptyings, Limits {}).bins[0].findings == []
+}

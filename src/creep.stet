@@ -19,10 +19,11 @@ type Empty { load: Size, weight: Reading, level: Int }
 // The empty weight had left `base` after `first`, and reached its peak at `last`.
 type Climb { base: Empty, first: Empty, last: Empty }
 
-pub fn find(bin: Bin, stuck_rows: Set<Size>, limits: Limits) -> List<Finding> {
+// The readings of the deposits in `doubted_rows` aren't used.
+pub fn find(bin: Bin, doubted_rows: Set<Size>, limits: Limits) -> List<Finding> {
   var found = List<Finding>()
   for sign in [1, -1] {
-    for climb in climbs(empty_weights(bin, stuck_rows, sign), limits.creep_grams) {
+    for climb in climbs(empty_weights(bin, doubted_rows, sign, limits), limits.creep_grams) {
       found.push(Finding {
         fault: :creep(from: climb.base.weight, to: climb.last.weight),
         deposits: bin.loads[climb.first.load..climb.last.load + 1].flat_map(load => load.deposits),
@@ -33,12 +34,20 @@ pub fn find(bin: Bin, stuck_rows: Set<Size>, limits: Limits) -> List<Finding> {
   found
 }
 
-fn empty_weights(bin: Bin, stuck_rows: Set<Size>, sign: Int) -> List<Empty> {
+fn empty_weights(bin: Bin, doubted_rows: Set<Size>, sign: Int, limits: Limits) -> List<Empty> {
   var empties = List<Empty>()
 
   // Nothing says that the bin was empty when the records began.
   for load in 1..bin.loads.size {
-    if bin.loads[load].deposits.first() is some(first) and not stuck_rows.has(first.row) {
+    // An emptying that was logged early or late shows as a fall in the load after or before it.
+    // The bin then wasn't empty at this load's first deposit.
+    if bin.loads[load - 1..load + 1].any(
+      near => near.has_unrecorded_emptying(doubted_rows, limits)
+    ) {
+      continue
+    }
+
+    if bin.loads[load].deposits.first() is some(first) and not doubted_rows.has(first.row) {
       empties.push(Empty { load, weight: first.before, level: sign * first.before })
     }
   }
