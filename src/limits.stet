@@ -15,8 +15,9 @@ pub type CreepGrams = Grams where it > 0
 pub type Percent = Int where 0 <= it <= 100
 pub type Several = Int where it >= 3
 
-// A reading that changes by less than this is only the scale's jitter.
-const min_movement_grams = 10
+// A reading that changes by less than this is only jitter, as a scale that counts in tens
+// may flicker by one.
+const min_movement_grams = 20
 
 pub fn Limits.is_heavy(self, deposit: Deposit) -> Bool { deposit.grams() >= @heavy_grams }
 

@@ -5,30 +5,26 @@ import ./findings { Finding }
 import ./limits { Limits, has_risen }
 import ./records { Deposit, Reading }
 
-// What two deposits by one card have in common, when they're one visit that was recorded twice.
-type Likeness = same_weight(Int) | same_start(Reading)
-
 // Returns a finding for each load that has repeats. The first record of a visit isn't a repeat.
 // Nor is a deposit in `stuck_rows`, whose readings come up again because they're frozen.
 pub fn find(bin: Bin, stuck_rows: Set<Size>, limits: Limits) -> List<Finding> {
-  var found = List<Finding>(), last_seen = Map<(Text, Likeness), Moment>()
+  var found = List<Finding>(), last_charged = Map<(Text, Int), Moment>()
   for load in bin.loads {
     var repeats = List<Deposit>(), readings_seen = Set<(Reading, Reading)>()
+    var previous: Deposit? = none
     for deposit in load.deposits {
       if not has_risen(deposit) { continue }
 
       // A bin only fills between emptyings, so it can't pass through the same readings twice.
-      var is_repeat = not readings_seen.add((deposit.before, deposit.after))
-      for likeness in likenesses(deposit, limits) {
-        key = (deposit.card, likeness)
-        if last_seen.get(key) is some(earlier) and deposit.time - earlier <= limits.repeat_window {
-          is_repeat = true
-        }
-
-        last_seen[key] = deposit.time
-      }
-
+      has_same_readings = not readings_seen.add((deposit.before, deposit.after))
+      has_same_start = previous is some(last) and includes(deposit, last, limits)
+      has_same_weight = last_charged.get((deposit.card, deposit.grams())) is some(earlier)
+        and deposit.time - earlier <= limits.repeat_window
+      is_repeat = has_same_readings or has_same_start or has_same_weight
       if is_repeat and not stuck_rows.has(deposit.row) { repeats.push(deposit) }
+
+      previous = deposit
+      last_charged[(deposit.card, deposit.grams())] = deposit.time
     }
 
     if repeats.size > 0 { found.push(Finding { fault: :repeated, deposits: repeats }) }
@@ -37,8 +33,10 @@ pub fn find(bin: Bin, stuck_rows: Set<Size>, limits: Limits) -> List<Finding> {
   found
 }
 
-fn likenesses(deposit: Deposit, limits: Limits) -> List<Likeness> {
-  // Someone who leans on the bin, and then tries again, starts from the same reading twice.
-  if limits.is_heavy(deposit) { return [:same_weight(deposit.grams())] }
-  [:same_weight(deposit.grams()), :same_start(deposit.before)]
+// Whether a deposit started from the same reading as the one before, and so is charged for both.
+// A heavy deposit doesn't count, since the reading also goes back when someone leans on the bin.
+fn includes(deposit: Deposit, previous: Deposit, limits: Limits) -> Bool {
+  deposit.before == previous.before
+    and not limits.is_heavy(deposit)
+    and not limits.is_heavy(previous)
 }

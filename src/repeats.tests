@@ -17,6 +17,11 @@ test "a visit that's recorded again as the scale settles is a repeat" {
   expect repeated([:tap("a", 0, 500), :wait(2s), :tap("a", 0, 520)]) == [[2]]
 }
 
+test "a deposit that's charged for the previous resident's scraps too is a repeat" {
+  expect repeated([:tap("a", 900, 1400), :tap("b", 900, 2100)]) == [[2]]
+  expect repeated([:tap("a", 900, 910), :tap("b", 900, 2100)]) == []
+}
+
 test "a second bag, a neighbor's equal bag and an empty tap aren't repeats" {
   expect repeated([:tap("a", 0, 500), :wait(20s), :tap("a", 500, 1100)]) == []
   expect repeated([:tap("a", 0, 500), :wait(20s), :tap("b", 500, 1000)]) == []

@@ -14,9 +14,9 @@ test "a deposit that's doubted several times is listed once, with each reason" {
 }
 
 test "a heavy deposit and a falling reading are listed from their limits on" {
-  expect listed([deposit(2, "A", each(9_999, 0, -9))], []) == []
+  expect listed([deposit(2, "A", each(9_999, 0, -19))], []) == []
   expect listed([deposit(2, "A", 10_000)], []) == [(2, [:heavy])]
-  expect listed([deposit(2, "A", -10)], []) == [(2, [:fell])]
+  expect listed([deposit(2, "A", -20)], []) == [(2, [:fell])]
 }
 
 test "charges are listed by bin, and then by time" {

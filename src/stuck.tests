@@ -8,7 +8,7 @@ fn taps(readings: [(records.Reading, records.Reading)]) -> List<Step> {
 }
 
 test "three visits in a row that weigh nothing are stuck, and two aren't" {
-  expect stuck(taps([(0, 500), (500, 500), (500, 509), (505, 500), (500, 900)])) == [[2, 3, 4]]
+  expect stuck(taps([(0, 500), (500, 500), (500, 519), (505, 500), (500, 900)])) == [[2, 3, 4]]
   expect stuck(taps([(0, 500), (500, 500), (500, 500), (500, 900), (900, 900)])) == []
 }
 
