@@ -13,6 +13,7 @@ const defaults = Limits {}
 data Options {
   deposits: cli.File,  // CSV with the columns bin, time, card, before_g, after_g
   emptyings: cli.File,  // CSV with the columns bin, time, hauler_g
+  csv: Bool,  // print only the charges to review, as CSV
   heavy_grams: Grams = defaults.heavy_grams,  // a deposit of this much is unusually heavy
   repeat_seconds: Seconds = defaults.repeat_window.seconds(),  // how soon a card's tap may repeat
   creep_grams: CreepGrams = defaults.creep_grams,  // how far an empty weight must creep
@@ -81,7 +82,8 @@ fn main() -> u8 {
     return io.report(exit_bad_input, "scalecheck: {message}")
   }
 
-  io.with_stdout(add => add(report.as_text(outcome))) catch e {
+  text = if options.csv { report.as_csv(outcome) } else { report.as_text(outcome) }
+  io.with_stdout(add => add(text)) catch e {
     return io.report(exit_output_lost, "scalecheck: the report is incomplete: {e}")
   }
 

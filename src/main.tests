@@ -127,3 +127,20 @@ test "a bin whose name differs between the files doesn't pass for checked" with 
       """
   })
 }
+
+test "--csv lists the charges for a spreadsheet, which won't run or convert a name" with scenarios {
+  with_tool(() => {
+    header = "\u{feff}row,bin,time,card,before_g,after_g,charged_g,why\r\n"
+    expect check(one_deposit, one_emptying, "--csv") == CommandResult { stdout: header }
+
+    deposits = "101동,2027-01-05 07:30,=1+1,0,20000\n101동,2027-01-05 07:40,3-4,20000,19000\n"
+
+    // The writer quotes a whole row if any cell has a sign such as = or -.
+    rows = [
+      `"2","101동","2027-01-05 07:30:00","'=1+1","0","20000","20000","unusually heavy"`,
+      `"3","101동","2027-01-05 07:40:00","'3-4","20000","19000","-1000","reading fell"`,
+    ]
+    expect check(deposits, one_emptying, "--csv")
+      == CommandResult { exit_code: 1, stdout: "{header}{rows[0]}\r\n{rows[1]}\r\n" }
+  })
+}

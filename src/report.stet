@@ -1,5 +1,6 @@
 // Words an audit for the manager.
 
+import csv
 import printf
 import unicode
 import ./audit { Audit }
@@ -13,6 +14,28 @@ pub fn as_text(audit: Audit) -> Text {
   if audit.bins.any(bin => bin.coverage.skipped.size > 0) { sections.push(skipped_section(audit)) }
   if audit.charges.size > 0 { sections.push(charges_section(audit.charges)) }
   sections.join("\n")
+}
+
+// The charges to review, for a spreadsheet.
+pub fn as_csv(audit: Audit) -> Text {
+  var sheet = csv.Writer.for_people(',', [:general, :words, :general, :words])
+  sheet.write_row(["row", "bin", "time", "card", "before_g", "after_g", "charged_g", "why"])
+  for charge in audit.charges {
+    deposit = charge.deposit
+    sheet.write_row([
+      "{deposit.row}",
+      deposit.bin,
+      local_time.show(deposit.time),
+      deposit.card,
+      "{deposit.before}",
+      "{deposit.after}",
+      "{deposit.grams()}",
+      reasons(charge),
+    ])
+  }
+
+  // Without this mark, Excel garbles Korean names.
+  "\u{feff}{sheet.take_text()}"
 }
 
 fn summary(audit: Audit) -> Text {
