@@ -1,6 +1,6 @@
 // The limits that separate a fault from ordinary noise, and the plain tests of a deposit's weight.
 
-import ./records { Deposit, Grams }
+import ./records { Deposit, Grams, max_grams }
 
 pub data Limits {
   heavy_grams: Grams = 10_000,
@@ -11,7 +11,7 @@ pub data Limits {
   run_length: Several = 3,
 }
 
-pub type CreepGrams = Grams where it > 0
+pub type CreepGrams = Int where 1 <= it <= max_grams
 pub type Percent = Int where 0 <= it <= 100
 pub type Several = Int where it >= 3
 

@@ -17,8 +17,8 @@ data Options {
   heavy_grams: Grams = defaults.heavy_grams,  // a deposit of this much is unusually heavy
   repeat_seconds: Seconds = defaults.repeat_window.seconds(),  // how soon a card's tap may repeat
   creep_grams: CreepGrams = defaults.creep_grams,  // how far an empty weight must creep
-  tolerance_percent: Percent = defaults.tolerance_percent,  // how far off the hauler a load may be
-  tolerance_grams: Grams = defaults.tolerance_grams,  // the same, if this is more
+  tolerance_percent: Percent = defaults.tolerance_percent,  // a load may be this % off the hauler
+  tolerance_grams: Grams = defaults.tolerance_grams,  // or this many grams, if that's more
   run_length: Several = defaults.run_length,  // how many emptyings in a row make a bias
 }
 

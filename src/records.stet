@@ -4,7 +4,7 @@ import csv
 import ./local_time
 
 // A thousand tonnes. It's far beyond any bin, and keeps sums of weights from overflowing.
-const max_grams = 1_000_000_000
+pub const max_grams = 1_000_000_000
 
 // A scale whose zero has drifted can read below zero.
 pub type Reading = Int where -max_grams <= it <= max_grams
