@@ -1,0 +1,54 @@
+#!/bin/sh
+# Times the built program on a year at a large complex, and on the shapes that could make it slow.
+set -eu
+
+# Runs the program on the two files, and checks the report's first line.
+expect_summary() {
+  start=$(date +%s)
+  code=0
+  "$PROGRAM" deposits.csv emptyings.csv > report || code=$?
+  echo "$1 took $(( $(date +%s) - start )) s"
+  [ "$code" = 1 ]
+  head -n 1 report > summary
+  echo "$2" | diff - summary
+}
+
+# 60 bins, 336 days and 50 deposits a day. The first bin reads 10% high.
+awk 'BEGIN {
+  print "bin,time,card,before_g,after_g" > "deposits.csv"
+  print "bin,time,hauler_g" > "emptyings.csv"
+  for (day = 0; day < 336; day++) for (bin = 0; bin < 60; bin++) {
+    date = sprintf("2026-%02d-%02d", int(day / 28) + 1, day % 28 + 1)
+    reading = 0
+    for (turn = 0; turn < 50; turn++) {
+      grams = 200 + (day * 131 + bin * 17 + turn * 733) % 1800
+      printf "B%d,%s %02d:%02d,%d-%d,%d,%d\n", bin, date, 7 + int(turn / 4), turn % 4 * 15,
+        bin, (day + turn) % 90, reading, reading + grams > "deposits.csv"
+      reading += grams
+    }
+    printf "B%d,%s 23:00,%d\n", bin, date, (bin == 0 ? reading / 1.1 : reading) > "emptyings.csv"
+  }
+}'
+expect_summary "A year" \
+  "Checked 1,008,000 deposits in 60 bins: 1 suspect bin, 16,800 charges to review."
+
+echo "bin,time,hauler_g" > emptyings.csv
+awk 'BEGIN {
+  print "bin,time,card,before_g,after_g"
+  for (n = 0; n < 200000; n++) print "A,2026-01-01 07:00,1,-1000000000,1000000000"
+}' > deposits.csv
+expect_summary "One record, over and over," \
+  "Checked 200,000 deposits in 1 bin: 1 suspect bin, 200,000 charges to review."
+
+# 100,000 loads of one deposit each, which all read high and all creep.
+awk 'BEGIN {
+  print "bin,time,card,before_g,after_g" > "deposits.csv"
+  print "bin,time,hauler_g" > "emptyings.csv"
+  for (n = 0; n < 100000; n++) {
+    hour = sprintf("%d-01-01 %02d", 2000 + int(n / 20), n % 20)
+    printf "A,%s:00,1,%d,%d\n", hour, n * 200, n * 200 + 3000 > "deposits.csv"
+    printf "A,%s:30,2000\n", hour > "emptyings.csv"
+  }
+}'
+expect_summary "One long bias" \
+  "Checked 100,000 deposits in 1 bin: 1 suspect bin, 100,000 charges to review."
