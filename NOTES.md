@@ -22,3 +22,29 @@
    direction.
 6. What couldn't be checked is never passed off as fine: a bad row stops the run, and the report
    says what it couldn't compare with the hauler.
+
+## Other rules that a user would notice
+- Times are Korean local time, with optional seconds. One with seconds and an offset, such as `Z`,
+  is converted.
+- Names of bins and cards match exactly, apart from the spaces around them.
+- A deposit is known by its row, as a spreadsheet numbers it. The header is row 1.
+- A deposits file with no deposits is refused. So are two emptyings of one bin at one time, a
+  negative hauler's weight, and any weight beyond 1,000 tonnes. A reading may be negative.
+- A deposit at the very time of an emptying goes out with it.
+- A change of less than 20 g weighs nothing: it's no repeat and no fall, and can be a stuck reading.
+- Only the later record of a repeat is listed. A stuck deposit isn't also called a repeat.
+- A heavy deposit that's recorded twice is a repeat. One that only shares its starting reading with
+  its neighbor isn't, since someone may have leaned on the bin.
+- In a stuck run, one card's taps within the repeat window are one visit, and one heavy deposit
+  isn't counted. A run of deposits that weigh nothing carries on through an emptying.
+- A creep may go up or down. It survives setbacks of up to a fifth of its limit, and a lone odd
+  reading. Loads that are steady before and after it aren't in its period.
+- A load's total leaves out repeated and stuck deposits, and those whose reading fell.
+- A load that has stuck deposits, or comes before the bin's first emptying, may be missing weight.
+  So it can read high, but not low.
+- If the reading falls within a load by more than half of what went in, and by more than
+  `--tolerance-grams`, an emptying is probably missing or mistimed. That load isn't compared, and
+  neither it nor the next gives an empty weight.
+- A period runs from its first doubted deposit to its last.
+- `--csv` begins with a byte-order mark, and puts a ' before a name that a spreadsheet would run or
+  convert, such as 101-705. It leaves out what couldn't be compared with the hauler.
