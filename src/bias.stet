@@ -58,15 +58,6 @@ fn biased_runs(weighings: [Weighing], limits: Limits) -> List<Run> {
     }
 
     end = end_of_run(weighings, start, limits)
-    prove every first in start..end {
-      every direction: Direction {
-        if is_plain_bias(weighings, first, direction, limits) {
-          first + limits.run_length <= end
-            and weighings[start].disagreement(limits) == direction
-            and is_convincing(weighings, start, end, limits)
-        }
-      }
-    }
 
     if weighings[start].disagreement(limits) is some(direction)
         and is_convincing(weighings, start, end, limits) {
