@@ -23,13 +23,22 @@ pub fn charges_to_review(deposits: [Deposit], findings: [Finding], limits: Limit
     if deposit.after - deposit.before >= limits.heavy_grams { lists(result, deposit, :heavy) }
   }
 
+  claim every deposit in deposits {
+    if deposit.before - deposit.after >= 20 { lists(result, deposit, :fell) }
+  }
+
+  // Nothing else is listed, and no reason is made up or given twice.
+  claim every charge in result { is_deserved(charge, deposits, findings, limits) }
+
   var doubts = Doubts {}
   for at, finding in findings {
     invariant doubts.covers(findings[..at])
+    invariant doubts.are_deserved(deposits, findings, limits)
 
     for done, deposit in finding.deposits {
       invariant doubts.covers(findings[..at])
       invariant every added in finding.deposits[..done] { doubts.has(added.row, finding.reason()) }
+      invariant doubts.are_deserved(deposits, findings, limits)
 
       doubts.add(deposit, finding.reason())
     }
@@ -41,6 +50,12 @@ pub fn charges_to_review(deposits: [Deposit], findings: [Finding], limits: Limit
       if limits.is_heavy(seen) { doubts.has(seen.row, :heavy) }
     }
 
+    invariant every seen in deposits[..at] {
+      if has_fallen(seen) { doubts.has(seen.row, :fell) }
+    }
+
+    invariant doubts.are_deserved(deposits, findings, limits)
+
     if limits.is_heavy(deposit) { doubts.add(deposit, :heavy) }
     if has_fallen(deposit) { doubts.add(deposit, :fell) }
   }
@@ -48,9 +63,38 @@ pub fn charges_to_review(deposits: [Deposit], findings: [Finding], limits: Limit
   doubts.charges()
 }
 
-spec fn lists(charges: [Charge], deposit: Deposit, reason: Reason) -> Bool {
+pub spec fn lists(charges: [Charge], deposit: Deposit, reason: Reason) -> Bool {
   any charge in charges {
     charge.deposit.row == deposit.row and charge.reasons.has(reason)
+  }
+}
+
+pub spec fn is_deserved(
+  charge: Charge,
+  deposits: [Deposit],
+  findings: [Finding],
+  limits: Limits,
+) -> Bool {
+  (deposits.has(charge.deposit) or any finding in findings { finding.deposits.has(charge.deposit) })
+    and charge.reasons.size > 0
+    and charge.reasons.all_distinct(reason => reason)
+    and every reason in charge.reasons {
+      is_odd(deposits, charge.deposit.row, reason, limits)
+        or is_doubted(findings, charge.deposit.row, reason)
+    }
+}
+
+pub spec fn is_odd(deposits: [Deposit], row: Size, reason: Reason, limits: Limits) -> Bool {
+  any deposit in deposits {
+    deposit.row == row
+      and ((reason == :heavy and deposit.after - deposit.before >= limits.heavy_grams)
+        or (reason == :fell and deposit.before - deposit.after >= 20))
+  }
+}
+
+pub spec fn is_doubted(findings: [Finding], row: Size, reason: Reason) -> Bool {
+  any finding in findings {
+    finding.reason() == reason and any deposit in finding.deposits { deposit.row == row }
   }
 }
 
@@ -65,6 +109,15 @@ spec fn Doubts.covers(self, findings: [Finding]) -> Bool {
   every finding in findings {
     every deposit in finding.deposits { @has(deposit.row, finding.reason()) }
   }
+}
+
+spec fn Doubts.are_deserved(
+  self,
+  deposits: [Deposit],
+  findings: [Finding],
+  limits: Limits,
+) -> Bool {
+  every _, charge in @by_row { is_deserved(charge, deposits, findings, limits) }
 }
 
 fn Doubts.add(edit self, deposit: Deposit, reason: Reason) {

@@ -23,3 +23,16 @@ test "charges are listed by bin, and then by time" {
   deposits = [deposit(2, "B", -50), deposit(3, "A", -50), deposit(4, "B", -50)]
   expect listed(deposits, []).map(((row, _)) => row) == [3, 4, 2]
 }
+
+test "a finding lists its own deposits with its own reason, and no others" {
+  (fault, reason) = each(
+    (findings.Fault.repeated, Reason.repeated),
+    (:stuck, :stuck),
+    (:creep(from: 0, to: 600), :creep),
+    (:bias(findings.Bias { direction: :high, emptyings: 3, charged: 9, hauled: 1 }), :reads_high),
+    (:bias(findings.Bias { direction: :low, emptyings: 3, charged: 1, hauled: 9 }), :reads_low),
+  )
+  deposits = [deposit(2, "A", 800), deposit(3, "A", 800), deposit(4, "A", -50)]
+  expect listed(deposits, [Finding { fault, deposits: [deposits[1]] }])
+    == [(4, [:fell]), (3, [reason])]
+}
