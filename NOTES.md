@@ -42,6 +42,11 @@
 - A load's total leaves out repeated and stuck deposits, and those whose reading fell.
 - A load that has stuck deposits, or comes before the bin's first emptying, may be missing weight.
   So it can read high, but not low.
+- An emptying is *borne out* if the reading falls across it by more than 500 g, to within 500 g of
+  where the load began.
+- A heavy deposit may have been hauled with any of the three loads before or after its own. That's
+  ruled out if its own load was compared and doesn't read high, and the emptying on that side is
+  borne out. Otherwise, such a load that reads low counts as having a heavy deposit.
 - If the reading falls within a load by more than half of what went in, and by more than
   `--tolerance-grams`, an emptying is probably missing or mistimed. That load isn't compared, and
   neither it nor the next gives an empty weight.

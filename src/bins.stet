@@ -3,6 +3,13 @@
 import ./limits { Limits }
 import ./records { Deposit, Emptying, Reading }
 
+// How far the reading may wander by itself, as residue builds up or liquid drains away.
+const residue_grams = 500
+
+// A heavy deposit may be logged in one load and hauled with another. Emptyings that are logged late
+// can put it two loads early, and it may then be left behind for a third.
+pub const max_stray_loads = 3
+
 // The deposits between two emptyings, in order of time, and the emptying that ended them.
 pub data Load { deposits: List<Deposit>, emptying: Emptying? }
 
@@ -26,6 +33,21 @@ pub fn Load.has_unrecorded_emptying(self, doubted_rows: Set<Size>, limits: Limit
   }
 
   false
+}
+
+pub fn Load.has_heavy_deposit(self, limits: Limits) -> Bool {
+  @deposits.any(deposit => limits.is_heavy(deposit))
+}
+
+// Whether the readings bear out the emptying between this load and the next, by falling back to
+// where this load began. If it was logged early or late, they carry on, and if scraps were left
+// behind, they don't fall that far.
+pub fn Load.is_seen_emptied_before(self, next: Load) -> Bool {
+  first = @deposits.first() else return false
+  last = @deposits.last() else return false
+  following = next.deposits.first() else return false
+  last.after - following.before > residue_grams
+    and (following.before - first.before).abs() <= residue_grams
 }
 
 // Returns every bin that either file names, in order of name.

@@ -1,6 +1,6 @@
 // Sets what each load was charged beside what the hauler weighed.
 
-import ./bins { Bin, Load }
+import ./bins { Bin, Load, max_stray_loads }
 import ./limits { Limits }
 import ./records { Grams }
 
@@ -15,6 +15,7 @@ pub table Gap | label: Str {
   incomplete  | "lighter than the hauler's, but some weights are stuck or before the records"
 }
 
+// `has_heavy_deposit` is also true of a light load that may have been hauled with another's.
 pub data Weights { charged: Int, hauled: Grams, has_heavy_deposit: Bool }
 
 pub type Weighing = compared(Weights) | skipped(Gap)
@@ -56,11 +57,41 @@ pub fn weigh(
   limits: Limits,
 ) -> List<Weighing> {
   doubted_rows = repeated_rows.union(stuck_rows)
-  List.filled_by(bin.loads.size, at => {
+  alone = List.filled_by(bin.loads.size, at => {
     load = bin.loads[at]
     may_be_short = at == 0 or load.deposits.any(deposit => stuck_rows.has(deposit.row))
     weigh_load(load, doubted_rows, may_be_short, limits)
   })
+
+  // A stray deposit adds to the hauler's weight, so it can only make a load read low.
+  List.filled_by(alone.size, at => {
+    if alone[at] is :compared(weights)
+        and weights.disagreement(limits) == :low
+        and may_hold_stray(bin, alone, at, limits) {
+      return Weighing.compared(Weights { ..weights, has_heavy_deposit: true })
+    }
+
+    alone[at]
+  })
+}
+
+// Whether a heavy deposit that's recorded in a load nearby may have left with the one at `at`.
+fn may_hold_stray(bin: Bin, weighings: [Weighing], at: Size, limits: Limits) -> Bool {
+  require at < bin.loads.size == weighings.size
+
+  for near in max(at - max_stray_loads, 0)..min(at + max_stray_loads + 1, bin.loads.size) {
+    if near == at or not bin.loads[near].has_heavy_deposit(limits) { continue }
+
+    // It didn't stray if the hauler weighed all of its own load, and the readings bear out the
+    // emptying that it would have crossed.
+    was_hauled = weighings[near] is :compared(own) and own.disagreement(limits) != :high
+    crossed = if near < at { near } else { near - 1 }
+    if not (was_hauled and bin.loads[crossed].is_seen_emptied_before(bin.loads[crossed + 1])) {
+      return true
+    }
+  }
+
+  false
 }
 
 fn weigh_load(load: Load, doubted_rows: Set<Size>, may_be_short: Bool, limits: Limits) -> Weighing {
@@ -74,7 +105,7 @@ fn weigh_load(load: Load, doubted_rows: Set<Size>, may_be_short: Bool, limits: L
   weights = Weights {
     charged: counted.sum(deposit => deposit.grams()),
     hauled,
-    has_heavy_deposit: counted.any(deposit => limits.is_heavy(deposit)),
+    has_heavy_deposit: load.has_heavy_deposit(limits),
   }
 
   // Missing weights would explain a total that's too low, but not one that's too high.

@@ -1,0 +1,83 @@
+// One unusually heavy deposit never condemns a scale, wherever it comes and whatever becomes of it.
+import ./audit
+import ./days { Day, Fate, Heavy, heavy_deposits, records_of }
+import ./findings { Reason }
+import ./limits { Limits }
+
+fn faults(days: [Day], heavy: Heavy? = none) -> List<Reason> {
+  both = records_of(days, heavy)
+  audit.run(both.deposits, both.emptyings, Limits {}).bins[0].findings.map(one => one.reason())
+}
+
+// Returns the heavy deposits with which the bin is suspect.
+fn condemning(days: [Day], grams: Int = 30_000) -> List<Heavy> {
+  heavy_deposits(days, grams).filter(heavy => faults(days, heavy).size > 0)
+}
+
+const low = Day { hauler_error: 1000 }
+
+test "a heavy deposit that's hauled with the load before its own doesn't complete a bias" {
+  days = [low, low, Day { logged_late: -5m }, Day { bags: each([2100, 3000], List<Int>()) }]
+  expect faults(days) == []
+  expect condemning(days) == []
+}
+
+test "a heavy deposit that's hauled with the load after its own doesn't complete a bias" {
+  days = [
+    Day { bags: each([2100, 3000], List<Int>()), logged_late: each(8m, 0m) },
+    Day {},
+    low,
+    low,
+  ]
+  expect faults(days) == []
+  expect condemning(days) == []
+}
+
+test "a heavy deposit that's logged a day early and hauled a day late doesn't complete a bias" {
+  days = [Day { bags: [2100, 3000], logged_late: each(8m, 18m) }, Day {}, Day {}, low, low]
+  expect faults(days) == []
+  expect condemning(days) == []
+}
+
+test "a heavy deposit doesn't complete a bias where only the hauler's weights show it strayed" {
+  swapped: List<Day> = [low, low, Day { logged_late: 18m }, Day { bags: [], logged_late: -15m }]
+  left_behind: List<Day> = [
+    Day { bags: [] },
+    Day { bags: [], logged_late: 12m },
+    Day { bags: [6500, 600], hauler_error: 7500 },
+    low,
+  ]
+  days = each(swapped, left_behind)
+  expect faults(days) == []
+  expect condemning(days) == []
+}
+
+test "a heavy deposit that's hauled three loads after its own doesn't complete a bias" {
+  late: List<Day> = [Day { bags: [1980], logged_late: 18m }, Day { bags: [], logged_late: 18m }]
+  days = late + [Day { bags: [1349, 877] }, Day {}, low, low]
+  expect faults(days) == []
+  expect condemning(days) == []
+}
+
+test "a heavy deposit that's hauled with its own load doesn't hide a bias beside it" {
+  heavy = Heavy { day: each(0, 4), turn: each(0..3), fate: :hauled }
+  expect faults([Day {}, low, low, low, Day {}], heavy) == [:reads_low]
+}
+
+test "no heavy deposit in another load hides a scale that reads high" {
+  high = Day { hauler_error: -1000 }
+  fate = each(Fate.hauled, :only_the_scale_saw_it, :leaned_on_the_bin, :lifted_the_bin)
+  heavy = Heavy { day: each(0, 4), turn: each(0..3), fate }
+  expect faults([Day {}, high, high, high, Day {}], heavy) == [:reads_high]
+}
+
+test "a long bias is reported whole, although a heavy deposit may have strayed into it" {
+  both = records_of([Day {}, low, low, low, low, low, low], Heavy {
+    day: 0,
+    turn: 1,
+    fate: :hauled_a_day_late,
+  })
+
+  found = audit.run(both.deposits, both.emptyings, Limits {}).bins[0].findings
+  expect found.map(one => (one.reason(), one.deposits.size)) == [(:reads_low, 12)]
+}
