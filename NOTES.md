@@ -39,6 +39,8 @@
   isn't counted. A run of deposits that weigh nothing carries on through an emptying.
 - A creep may go up or down. It survives setbacks of up to a fifth of its limit, and a lone odd
   reading. Loads that are steady before and after it aren't in its period.
+- A heavy deposit that has lost over half of its weight by the load's next deposit is a *lean*. The
+  creep check reads the load without it.
 - A load's total leaves out repeated and stuck deposits, and those whose reading fell.
 - A load that has stuck deposits, or comes before the bin's first emptying, may be missing weight.
   So it can read high, but not low.

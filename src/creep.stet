@@ -1,7 +1,7 @@
 // Finds periods in which a bin's empty weight crept up or down. The empty weight is the reading
 // before the first deposit that follows an emptying.
 
-import ./bins { Bin }
+import ./bins { Bin, Load }
 import ./findings { Finding }
 import ./limits { Limits }
 import ./records { Reading }
@@ -21,9 +21,11 @@ type Climb { base: Empty, first: Empty, last: Empty }
 
 // The readings of the deposits in `doubted_rows` aren't used.
 pub fn find(bin: Bin, doubted_rows: Set<Size>, limits: Limits) -> List<Finding> {
+  leans = Set.of(bin.loads.flat_map(load => leaning_rows(load, limits)))
   var found = List<Finding>()
   for sign in [1, -1] {
-    for climb in climbs(empty_weights(bin, doubted_rows, sign, limits), limits.creep_grams) {
+    empties = empty_weights(bin, doubted_rows, leans, sign, limits)
+    for climb in climbs(empties, limits.creep_grams) {
       found.push(Finding {
         fault: :creep(from: climb.base.weight, to: climb.last.weight),
         deposits: bin.loads[climb.first.load..climb.last.load + 1].flat_map(load => load.deposits),
@@ -34,7 +36,30 @@ pub fn find(bin: Bin, doubted_rows: Set<Size>, limits: Limits) -> List<Finding> 
   found
 }
 
-fn empty_weights(bin: Bin, doubted_rows: Set<Size>, sign: Int, limits: Limits) -> List<Empty> {
+// Returns the heavy deposits whose weight had gone by the next deposit, as when someone leans on
+// the bin. The load is read as if they hadn't been made, or their fall would hide two empty
+// weights.
+fn leaning_rows(load: Load, limits: Limits) -> List<Size> {
+  var rows = List<Size>()
+  for at, deposit in load.deposits {
+    if limits.is_heavy(deposit)
+        and load.deposits.get(at + 1) is some(next)
+        and (deposit.after - next.before) * 2 > deposit.grams() {
+      rows.push(deposit.row)
+    }
+  }
+
+  rows
+}
+
+fn empty_weights(
+  bin: Bin,
+  doubted_rows: Set<Size>,
+  leans: Set<Size>,
+  sign: Int,
+  limits: Limits,
+) -> List<Empty> {
+  ignored_rows = doubted_rows.union(leans)
   var empties = List<Empty>()
 
   // Nothing says that the bin was empty when the records began.
@@ -42,12 +67,13 @@ fn empty_weights(bin: Bin, doubted_rows: Set<Size>, sign: Int, limits: Limits) -
     // An emptying that was logged early or late shows as a fall in the load after or before it.
     // The bin then wasn't empty at this load's first deposit.
     if bin.loads[load - 1..load + 1].any(
-      near => near.has_unrecorded_emptying(doubted_rows, limits)
+      near => near.has_unrecorded_emptying(ignored_rows, limits)
     ) {
       continue
     }
 
-    if bin.loads[load].deposits.first() is some(first) and not doubted_rows.has(first.row) {
+    if bin.loads[load].deposits.first_where(deposit => not leans.has(deposit.row)) is some(first)
+        and not doubted_rows.has(first.row) {
       empties.push(Empty { load, weight: first.before, level: sign * first.before })
     }
   }

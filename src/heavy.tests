@@ -81,3 +81,21 @@ test "a long bias is reported whole, although a heavy deposit may have strayed i
   found = audit.run(both.deposits, both.emptyings, Limits {}).bins[0].findings
   expect found.map(one => (one.reason(), one.deposits.size)) == [(:reads_low, 12)]
 }
+
+fn drifting(empty_weights: [Int]) -> List<Day> {
+  List.filled_by(empty_weights.size, at => {
+    Day { empty_weight: empty_weights[at], bags: [2000 + at, 3000 + at] }
+  })
+}
+
+test "a heavy deposit doesn't hide a creep if it's hauled on time, or was only someone leaning" {
+  heavy = Heavy { day: each(0..4), turn: each(1, 2), fate: each(Fate.hauled, :leaned_on_the_bin) }
+  expect faults(drifting([0, 200, 400, 600]), heavy) == [:creep]
+  expect faults(drifting([0, 200, 400, 600]), Heavy { ..heavy, day: 2, turn: 0 }) == [:creep]
+}
+
+test "someone who leans on the bin doesn't hide the loads in which it was clean" {
+  days = drifting([0, 200, 400, 0, 0, 400, 600])
+  expect faults(days) == []
+  expect faults(days, Heavy { day: each(0..7), turn: each(0..3), fate: :leaned_on_the_bin }) == []
+}
