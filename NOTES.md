@@ -39,8 +39,13 @@
   isn't counted. A run of deposits that weigh nothing carries on through an emptying.
 - A creep may go up or down. It survives setbacks of up to a fifth of its limit, and a lone odd
   reading. Loads that are steady before and after it aren't in its period.
-- A heavy deposit that has lost over half of its weight by the load's next deposit is a *lean*. The
+- A heavy deposit is a *lean* if the load's next deposit starts within 500 g of where it did. The
   creep check reads the load without it.
+- A heavy deposit *upsets* the creep check if the emptying after its load isn't borne out. So does
+  one that isn't a lean, if its load has a fall of over half of `--tolerance-grams`, or if it opens
+  the load, unless that has other deposits, follows a borne-out emptying and begins between its
+  neighbors. A creep must then be complete before the last empty weight ahead of that load, or add
+  a fifth more than its limit after the next three loads and two more empty weights.
 - A load's total leaves out repeated and stuck deposits, and those whose reading fell.
 - A load that has stuck deposits, or comes before the bin's first emptying, may be missing weight.
   So it can read high, but not low.

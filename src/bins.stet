@@ -4,7 +4,7 @@ import ./limits { Limits }
 import ./records { Deposit, Emptying, Reading }
 
 // How far the reading may wander by itself, as residue builds up or liquid drains away.
-const residue_grams = 500
+pub const residue_grams = 500
 
 // A heavy deposit may be logged in one load and hauled with another. Emptyings that are logged late
 // can put it two loads early, and it may then be left behind for a third.

@@ -1,10 +1,10 @@
 // Finds periods in which a bin's empty weight crept up or down. The empty weight is the reading
 // before the first deposit that follows an emptying.
 
-import ./bins { Bin, Load }
+import ./bins { Bin, Load, max_stray_loads, residue_grams }
 import ./findings { Finding }
 import ./limits { Limits }
-import ./records { Reading }
+import ./records { Deposit, Reading }
 
 // One jump, such as a new container or scraps left behind, isn't a creep. So no emptying counts for
 // more than a third of the limit.
@@ -13,19 +13,30 @@ const min_steps = 3
 // Drips and residue may set the empty weight back by a fifth of the limit without ending a creep.
 const setbacks_in_limit = 5
 
-// `level` is the weight, or its negative in the search for a fall.
-type Empty { load: Size, weight: Reading, level: Int }
+// `at` is its position among the bin's empty weights. `level` is the weight, or its negative in the
+// search for a fall.
+type Empty { at: Size, load: Size, weight: Reading, level: Int }
+
+// The empty weight at `at` was a new peak. It counts for this many thirds of a gram.
+type Rise { at: Size, thirds: Size }
 
 // The empty weight had left `base` after `first`, and reached its peak at `last`.
-type Climb { base: Empty, first: Empty, last: Empty }
+type Climb { base: Empty, first: Empty, last: Empty, rises: List<Rise> = [] }
+
+// One heavy deposit may have made, hidden or changed the rises to the empty weights in start..end.
+type Upset { start: Int, end: Int }
 
 // The readings of the deposits in `doubted_rows` aren't used.
 pub fn find(bin: Bin, doubted_rows: Set<Size>, limits: Limits) -> List<Finding> {
   leans = Set.of(bin.loads.flat_map(load => leaning_rows(load, limits)))
+  unsettled = unsettled_loads(bin, leans, limits)
   var found = List<Finding>()
   for sign in [1, -1] {
     empties = empty_weights(bin, doubted_rows, leans, sign, limits)
-    for climb in climbs(empties, limits.creep_grams) {
+    steady = without_blips(empties, limits.creep_grams / setbacks_in_limit)
+    upsets = unsettled.map(load => upset_by(load, empties, steady))
+    for climb in climbs(steady, limits.creep_grams) {
+      if not is_convincing(climb, upsets, limits.creep_grams) { continue }
       found.push(Finding {
         fault: :creep(from: climb.base.weight, to: climb.last.weight),
         deposits: bin.loads[climb.first.load..climb.last.load + 1].flat_map(load => load.deposits),
@@ -44,7 +55,7 @@ fn leaning_rows(load: Load, limits: Limits) -> List<Size> {
   for at, deposit in load.deposits {
     if limits.is_heavy(deposit)
         and load.deposits.get(at + 1) is some(next)
-        and (deposit.after - next.before) * 2 > deposit.grams() {
+        and (next.before - deposit.before).abs() <= residue_grams {
       rows.push(deposit.row)
     }
   }
@@ -74,35 +85,108 @@ fn empty_weights(
 
     if bin.loads[load].deposits.first_where(deposit => not leans.has(deposit.row)) is some(first)
         and not doubted_rows.has(first.row) {
-      empties.push(Empty { load, weight: first.before, level: sign * first.before })
+      empties.push(Empty {
+        at: empties.size,
+        load,
+        weight: first.before,
+        level: sign * first.before,
+      })
     }
   }
 
   empties
 }
 
-fn climbs(empties: [Empty], limit: Int) -> List<Climb> {
+fn climbs(steady: [Empty], limit: Int) -> List<Climb> {
   setback = limit / setbacks_in_limit
-  steady = without_blips(empties, setback)
   var found = List<Climb>(), at = 0
   while at < steady.size {
     base = steady[at]
-    var climb = Climb { base, first: base, last: base }, thirds = 0
+    var climb = Climb { base, first: base, last: base }
     while at < steady.size and steady[at].level >= climb.last.level - setback {
       empty = steady[at]
       if empty.level <= base.level + setback { climb.first = empty }
       if empty.level > climb.last.level {
-        thirds += min((empty.level - climb.last.level) * min_steps, limit)
+        thirds = min((empty.level - climb.last.level) * min_steps, limit)
+        climb.rises.push(Rise { at: empty.at, thirds })
         climb.last = empty
       }
 
       at += 1
     }
 
-    if thirds >= limit * min_steps { found.push(climb) }
+    found.push(climb)
   }
 
   found
+}
+
+// Whether the climb reaches the limit, and does so wholly before or after each upset.
+fn is_convincing(climb: Climb, upsets: [Upset], limit: Int) -> Bool {
+  var thirds = 0
+  for rise in climb.rises {
+    thirds += rise.thirds
+    if thirds < limit * min_steps { continue }
+
+    // The later upsets come too late to matter, and of the others, the last leaves least after it.
+    upset =
+      upsets[..upsets.partition_point(upset => upset.start <= rise.at)].last() else return true
+    after = climb.rises.sum(later => if later.at >= upset.end { later.thirds } else { 0 })
+
+    // An empty weight that was hidden may have been higher by as much as a setback.
+    return after >= (limit + limit / setbacks_in_limit) * min_steps
+  }
+
+  false
+}
+
+// Returns the loads whose heavy deposits may have added, hidden or changed an empty weight.
+fn unsettled_loads(bin: Bin, leans: Set<Size>, limits: Limits) -> List<Size> {
+  var unsettled = List<Size>()
+  for at, load in bin.loads {
+    if not load.has_heavy_deposit(limits) { continue }
+
+    kept = load.deposits.filter(deposit => not leans.has(deposit.row))
+    gives_empty_weight = at > 0
+      and kept.first() is some(first)
+      and limits.is_heavy(first)
+      and (kept.size == 1 or not starts_in_line(bin, at))
+    changes_fall = kept.any(deposit => limits.is_heavy(deposit)) and has_any_fall(kept, limits)
+    later = bin.loads[at + 1..].first_items(max_stray_loads)
+    may_stay =
+      later.any(near => near.deposits.size > 0) and not load.is_seen_emptied_before(later[0])
+    if gives_empty_weight or changes_fall or may_stay { unsettled.push(at) }
+  }
+
+  unsettled
+}
+
+// Whether the emptying before a load is borne out, and the load begins between its two neighbors.
+fn starts_in_line(bin: Bin, at: Size) -> Bool {
+  [previous, load, next, ..] = bin.loads[at - 1..] else return false
+  if not previous.is_seen_emptied_before(load) or next.deposits.is_empty() { return false }
+  starts = [previous, load, next].map(one => one.deposits[0].before)
+  min(starts[0], starts[2]) <= starts[1] <= max(starts[0], starts[2])
+}
+
+// A heavy deposit can dwarf a fall or split it in two, so that it isn't taken for an emptying.
+fn has_any_fall(deposits: [Deposit], limits: Limits) -> Bool {
+  readings = deposits.flat_map(deposit => [deposit.before, deposit.after])
+  for at in 1..readings.size {
+    if (readings[at - 1] - readings[at]) * 2 > limits.tolerance_grams { return true }
+  }
+
+  false
+}
+
+// Besides the empty weights that the deposit may have reached, it takes in the one on each side.
+// Whether those are blips depends on their neighbors, and so does the rise that follows.
+fn upset_by(load: Size, empties: [Empty], steady: [Empty]) -> Upset {
+  first_after = steady.partition_point(empty => empty.load <= load + max_stray_loads)
+  Upset {
+    start: empties.partition_point(empty => empty.load < load) - 1,
+    end: if steady.get(first_after + 1) is some(second) { second.at + 1 } else { empties.size },
+  }
 }
 
 // Drops each lone reading that's out of line with its two neighbors, so that one bad emptying

@@ -1,4 +1,5 @@
 // Simulates some days at one bin twice over: as they were, and with one heavy deposit added.
+import random
 import ./history { History }
 import ./records { Deposit, Emptying }
 
@@ -67,3 +68,46 @@ pub fn heavy_deposits(days: [Day], grams: Int = 30_000) -> List<Heavy> {
 
   all
 }
+
+// Whether the files are just those of a harmless deposit in a bin with another history. That
+// happens if it's left behind by an emptying that's logged at another time, and then either reads
+// as a lean, or opens a load with the true empty weight of a day that had no other deposit.
+pub fn is_disguised(days: [Day], heavy: Heavy) -> Bool {
+  bags = days[heavy.day].bags
+  if heavy.fate != :hauled_a_day_late or heavy.turn < bags.size { return false }
+
+  both = records_of(days, heavy)
+  at = both.deposits.find_where(one => one.row == 0) else panic("the heavy deposit is row 0")
+  [big, next, ..] = both.deposits[at..] else return false
+  not both.emptyings.any(emptying => big.time <= emptying.time < next.time)
+    and (bags.is_empty() or (next.before - big.before).abs() <= 500)
+}
+
+// Days that come close to a bias or a creep, with loads of any size and some mistimed emptyings.
+pub fn unruly_days(seed: u32) -> List<Day> {
+  var rng = random.new(u64(seed)), days = List<Day>()
+  direction = pick(edit rng, [1, 0, 0, -1])
+  drift = pick(edit rng, [0, 1, 1, -1])
+  scale = pick(edit rng, [1, 1, 40])
+  for _ in 0..10 {
+    count = pick(edit rng, [0, 1, 1, 2, 2, 2, 3, 3])
+    bags = List.filled_by(count, _ => rng.between(100, 3000) * scale / 16 + rng.between(50, 2000))
+    error = pick(edit rng, [1, 1, 1, 0, 0, -1]) * direction * (600 + bags.sum() / 10)
+
+    // The emptyings are logged in the right order. If they weren't, the hauler's weights would
+    // belong to other loads, and nothing in the files need show it.
+    earliest = (days.last()?.logged_late else 0s) - 10m * (count + 1) + 1s
+    days.push(Day {
+      empty_weight: (days.last()?.empty_weight else 0)
+        + drift * pick(edit rng, [0, 0, 0, 60, -90, 170, 170, 250, -400, 900]),
+      bags,
+      drained: bags.first_items(2).sum() * pick(edit rng, [0, 0, 1, 25]) / 100,
+      hauler_error: if rng.below(12) == 0 { none } else { error },
+      logged_late: max(1m * pick(edit rng, [0, 0, 0, 0, 0, 0, -15, -5, 8, 12, 18]), earliest),
+    })
+  }
+
+  days
+}
+
+fn pick(edit rng: random.Rng, choices: [Int]) -> Int { choices[rng.below(choices.size)] }

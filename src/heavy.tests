@@ -1,6 +1,6 @@
 // One unusually heavy deposit never condemns a scale, wherever it comes and whatever becomes of it.
 import ./audit
-import ./days { Day, Fate, Heavy, heavy_deposits, records_of }
+import ./days { Day, Fate, Heavy, heavy_deposits, is_disguised, records_of, unruly_days }
 import ./findings { Reason }
 import ./limits { Limits }
 
@@ -91,11 +91,59 @@ fn drifting(empty_weights: [Int]) -> List<Day> {
 test "a heavy deposit doesn't hide a creep if it's hauled on time, or was only someone leaning" {
   heavy = Heavy { day: each(0..4), turn: each(1, 2), fate: each(Fate.hauled, :leaned_on_the_bin) }
   expect faults(drifting([0, 200, 400, 600]), heavy) == [:creep]
-  expect faults(drifting([0, 200, 400, 600]), Heavy { ..heavy, day: 2, turn: 0 }) == [:creep]
+  expect faults(drifting([0, 200, 400, 600]), Heavy { ..heavy, turn: 0, fate: :leaned_on_the_bin })
+    == [:creep]
 }
 
 test "someone who leans on the bin doesn't hide the loads in which it was clean" {
   days = drifting([0, 200, 400, 0, 0, 400, 600])
   expect faults(days) == []
   expect faults(days, Heavy { day: each(0..7), turn: each(0..3), fate: :leaned_on_the_bin }) == []
+}
+
+test "a heavy deposit doesn't make a creep by hiding the loads in which the bin was clean" {
+  days = drifting([0, 200, 400, 0, 0, 400, 600])
+  expect faults(days) == []
+  expect condemning(days) == []
+}
+
+test "a heavy deposit beside an emptying isn't the third step of a creep" {
+  sign = each(1, -1)
+  var days = drifting([0, 200, 400, 400, 400, 400].map(weight => weight * sign))
+  days[2].logged_late = each(0m, 8m, -5m)
+  days[each(2, 3)].bags.truncate(each(0, 2))
+  expect faults(days) == []
+  expect condemning(days) == []
+}
+
+test "a heavy deposit that opens a load counts if its empty weight is in line, and not alone" {
+  heavy = Heavy { day: each(1, 2), turn: 0, fate: :hauled }
+  var days = drifting([0, 200, 400, 600])
+  expect faults(days, heavy) == [:creep]
+  days[heavy.day].bags = []
+  expect faults(days, heavy) == []
+}
+
+test "no heavy deposit hides a long creep, and nor does one in every load" {
+  days = drifting(List.filled_by(16, day => day * 200))
+  heavy = Heavy { day: each(0, 3, 4, 8, 15), turn: each(0..3), fate: each(Fate.all) }
+  expect faults(days, heavy).has(:creep)
+  expect faults(days.map(day => Day { ..day, bags: [12_000] })) == [:creep]
+}
+
+fn unfairly_condemning(days: [Day], seed: u32) -> List<Heavy> {
+  grams = if seed % 2 == 0 { 10_000 } else { 30_000 }
+  condemning(days, grams).filter(heavy => not is_disguised(days, heavy))
+}
+
+test "a heavy deposit doesn't make a suspect of a bin that's close to being one" (seed: u32) {
+  days = unruly_days(seed)
+  if faults(days) == [] { expect unfairly_condemning(days, seed) == [] }
+}
+
+test "nor does it in the rare cases that a long search found" {
+  seed = u32(each(116, 2480, 4715, 5578, 7574, 8732, 12_985))
+  days = unruly_days(seed)
+  expect faults(days) == []
+  expect unfairly_condemning(days, seed) == []
 }
