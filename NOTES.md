@@ -36,7 +36,8 @@
 - A heavy deposit that's recorded twice is a repeat. One that only shares its starting reading with
   its neighbor isn't, since someone may have leaned on the bin.
 - In a stuck run, one card's taps within the repeat window are one visit, and one heavy deposit
-  isn't counted. A run of deposits that weigh nothing carries on through an emptying.
+  isn't counted. The count starts again after a heavy deposit that's all that links its neighbors.
+  A run of deposits that weigh nothing carries on through an emptying.
 - A creep may go up or down. It survives setbacks of up to a fifth of its limit, and a lone odd
   reading. Loads that are steady before and after it aren't in its period.
 - A heavy deposit is a *lean* if the load's next deposit starts within 500 g of where it did. The

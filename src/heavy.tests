@@ -2,7 +2,9 @@
 import ./audit
 import ./days { Day, Fate, Heavy, heavy_deposits, is_disguised, records_of, unruly_days }
 import ./findings { Reason }
+import ./history { Step, history }
 import ./limits { Limits }
+import ./records
 
 fn faults(days: [Day], heavy: Heavy? = none) -> List<Reason> {
   both = records_of(days, heavy)
@@ -146,4 +148,30 @@ test "nor does it in the rare cases that a long search found" {
   days = unruly_days(seed)
   expect faults(days) == []
   expect unfairly_condemning(days, seed) == []
+}
+
+// With so few readings, deposits often share them, and some weigh nothing or fall.
+const readings: List<records.Reading> = [0, 700, 29_500, 30_000]
+
+test "a heavy record with any readings doesn't make any three taps stuck or repeated" {
+  set_time_limit(120s)
+  var light = List<Step>(), heavy = List<Step>()
+  for before in readings {
+    for after in readings {
+      edit kind = if after - before >= 10_000 { heavy } else { light }
+      kind.push(:tap("a", before, after))
+    }
+  }
+
+  for pattern in 0..light.size.pow(3) {
+    taps = List.filled_by(3, at => light[pattern / light.size.pow(at) % light.size])
+    if is_suspect(taps) { continue }
+    for at in 0..=3 {
+      for tap in heavy { expect not is_suspect(taps[..at] + [tap] + taps[at..]) }
+    }
+  }
+}
+
+fn is_suspect(steps: [Step]) -> Bool {
+  audit.run(history(steps).deposits, [], Limits {}).bins[0].findings.size > 0
 }

@@ -9,6 +9,13 @@ import ./records { Deposit }
 const min_visits = 3
 
 pub fn find(bin: Bin, limits: Limits) -> List<Finding> {
+  // The reading is frozen all through, and no heavy deposit is needed to show it.
+  claim every finding in result {
+    finding.fault == :stuck
+      and is_frozen_run(finding.deposits)
+      and stands_without_any_heavy(finding.deposits, limits)
+  }
+
   var found = List<Finding>(), run = List<Deposit>()
   for load in bin.loads {
     for at, deposit in load.deposits {
@@ -37,17 +44,68 @@ fn is_still(deposit: Deposit) -> Bool { not has_risen(deposit) and not has_falle
 
 // Whether a frozen run has enough visits, without the help of one unusually heavy deposit.
 fn is_stuck(run: [Deposit], limits: Limits) -> Bool {
-  set_aside = run.find_where(deposit => limits.is_heavy(deposit))
-  var visits = 0, previous: Deposit? = none
+  claim if result { stands_without_any_heavy(run, limits) }
+
+  var visits = 0, previous: Deposit? = none, has_set_aside = false
+  spec var start = 0
   for at, deposit in run {
-    if at == set_aside { continue }
-    if not (previous is some(last) and is_same_visit(last, deposit, limits)) { visits += 1 }
-    previous = deposit
+    invariant 0 <= start and visits + (if has_set_aside { 1 } else { 0 }) <= at - start
+    invariant every seen in start..at {
+      if limits.is_heavy(run[seen]) { has_set_aside and not is_only_link(run, seen) }
+    }
+
+    if limits.is_heavy(deposit) and is_only_link(run, at) {
+      visits = 0
+      previous = none
+      has_set_aside = false
+      spec start = at + 1
+    } else if limits.is_heavy(deposit) and not has_set_aside {
+      has_set_aside = true
+    } else {
+      if not (previous is some(last) and is_same_visit(last, deposit, limits)) { visits += 1 }
+      previous = deposit
+    }
+
+    if visits >= min_visits {
+      prove is_enough(run, start, at + 1, limits)
+      return true
+    }
   }
 
-  visits >= min_visits
+  false
+}
+
+// Whether the run would fall into two without the deposit at `at`.
+fn is_only_link(run: [Deposit], at: Size) -> Bool {
+  0 < at < run.size - 1 and not is_frozen(run[at - 1], run[at + 1], was_emptied: false)
 }
 
 fn is_same_visit(first: Deposit, second: Deposit, limits: Limits) -> Bool {
   first.card == second.card and second.time - first.time <= limits.repeat_window
+}
+
+spec fn are_frozen(first: Deposit, second: Deposit) -> Bool {
+  first.before == second.before
+    or first.after == second.after
+    or (-20 < first.after - first.before < 20 and -20 < second.after - second.before < 20)
+}
+
+pub spec fn is_frozen_run(run: [Deposit]) -> Bool {
+  every at in 1..run.size { are_frozen(run[at - 1], run[at]) }
+}
+
+pub spec fn stands_without_any_heavy(run: [Deposit], limits: Limits) -> Bool {
+  any start in 0..run.size {
+    any end in 0..=run.size { is_enough(run, start, end, limits) }
+  }
+}
+
+// There are three deposits in start..end, and with any heavy one taken out, there'd still be three
+// and no break.
+spec fn is_enough(run: [Deposit], start: Int, end: Int, limits: Limits) -> Bool {
+  0 <= start and start + 3 <= end <= run.size and every at in start..end {
+    if run[at].after - run[at].before >= limits.heavy_grams {
+      start + 4 <= end and (at == start or at == end - 1 or are_frozen(run[at - 1], run[at + 1]))
+    }
+  }
 }

@@ -40,3 +40,9 @@ test "a heavy deposit doesn't complete a run, and doesn't hide one" {
   expect stuck(taps([(0, 30_000), (0, 700), (0, 900)])) == []
   expect stuck(taps([(0, 30_000), (0, 700), (0, 900), (0, 1500)])) == [[1, 2, 3, 4]]
 }
+
+test "a heavy deposit doesn't join two short runs into one" {
+  expect stuck(taps([(0, 700), (0, 30_000), (29_000, 30_000), (29_500, 30_000)])) == []
+  expect stuck(taps([(0, 700), (0, 900), (0, 30_000), (29_000, 30_000)])) == []
+  expect stuck(taps([(0, 700), (0, 30_000), (0, 900), (0, 1500)])) == [[1, 2, 3, 4]]
+}
