@@ -8,11 +8,24 @@ import ./records { Deposit, Reading }
 // Returns a finding for each load that has repeats. The first record of a visit isn't a repeat.
 // Nor is a deposit in `stuck_rows`, whose readings come up again because they're frozen.
 pub fn find(bin: Bin, stuck_rows: Set<Size>, limits: Limits) -> List<Finding> {
+  // A repeat has an earlier record, and one heavy deposit alone is neither of the two.
+  claim every finding in result { holds_repeats(finding, bin, limits) }
+
   var found = List<Finding>(), last_charged = Map<(Text, Int), Moment>()
-  for load in bin.loads {
+  for number, load in bin.loads {
+    invariant every finding in found { holds_repeats(finding, bin, limits) }
+    invariant every key, _ in last_charged { was_charged(bin, number, 0, key) }
+
     var repeats = List<Deposit>(), readings_seen = Set<(Reading, Reading)>()
     var previous: Deposit? = none
-    for deposit in load.deposits {
+    for at, deposit in load.deposits {
+      invariant every repeat in repeats { is_repeat_in(bin, repeat, limits) }
+      invariant every key, _ in last_charged { was_charged(bin, number, at, key) }
+      invariant if previous is some(last) { load.deposits[..at].has(last) }
+      invariant every pair in readings_seen {
+        any seen in load.deposits[..at] { seen.before == pair.0 and seen.after == pair.1 }
+      }
+
       if not has_risen(deposit) { continue }
 
       // A bin only fills between emptyings, so it can't pass through the same readings twice.
@@ -21,6 +34,7 @@ pub fn find(bin: Bin, stuck_rows: Set<Size>, limits: Limits) -> List<Finding> {
       has_same_weight = last_charged.get((deposit.card, deposit.grams())) is some(earlier)
         and deposit.time - earlier <= limits.repeat_window
       is_repeat = has_same_readings or has_same_start or has_same_weight
+      prove if is_repeat { has_original(bin, number, at, limits) }
       if is_repeat and not stuck_rows.has(deposit.row) { repeats.push(deposit) }
 
       previous = deposit
@@ -39,4 +53,42 @@ fn includes(deposit: Deposit, previous: Deposit, limits: Limits) -> Bool {
   deposit.before == previous.before
     and not limits.is_heavy(deposit)
     and not limits.is_heavy(previous)
+}
+
+pub spec fn holds_repeats(finding: Finding, bin: Bin, limits: Limits) -> Bool {
+  finding.fault == :repeated
+    and every deposit in finding.deposits { is_repeat_in(bin, deposit, limits) }
+}
+
+spec fn is_repeat_in(bin: Bin, deposit: Deposit, limits: Limits) -> Bool {
+  any number, load in bin.loads {
+    any at, one in load.deposits { one == deposit and has_original(bin, number, at, limits) }
+  }
+}
+
+// An earlier record has the same start, or the same card and weight. Both are heavy, or neither is.
+spec fn has_original(bin: Bin, number: Int, at: Int, limits: Limits) -> Bool {
+  if not (0 <= number < bin.loads.size and 0 <= at < bin.loads[number].deposits.size) {
+    return false
+  }
+
+  repeat = bin.loads[number].deposits[at]
+  grams = repeat.after - repeat.before
+  was_charged(bin, number, at, (repeat.card, grams))
+    or any original in bin.loads[number].deposits[..at] {
+      original.before == repeat.before
+        and (original.after - original.before >= limits.heavy_grams)
+          == (grams >= limits.heavy_grams)
+    }
+}
+
+// Whether a card was charged a weight before the deposit at `at` of load `number`.
+spec fn was_charged(bin: Bin, number: Int, at: Int, charge: (Text, Int)) -> Bool {
+  any earlier, load in bin.loads {
+    any turn, one in load.deposits {
+      (earlier < number or (earlier == number and turn < at))
+        and one.card == charge.0
+        and one.after - one.before == charge.1
+    }
+  }
 }
