@@ -52,10 +52,20 @@ pub fn Load.is_seen_emptied_before(self, next: Load) -> Bool {
 
 // Returns every bin that either file names, in order of name.
 pub fn gather(deposits: [Deposit], emptyings: [Emptying]) -> List<Bin> {
+  // A bin's loads hold all of its deposits and no others, each with the emptying that took it away.
+  claim every bin in result { is_sorted_from(bin, deposits, emptyings) }
+  claim every deposit in deposits {
+    any bin in result { bin.name == deposit.bin }
+  }
+
+  claim result.all_distinct(bin => bin.name)
+
   deposits_by_bin = deposits.group_by(deposit => deposit.bin)
   emptyings_by_bin = emptyings.group_by(emptying => emptying.bin)
   var names = (deposits_by_bin.keys() + emptyings_by_bin.keys()).sorted()
   names.dedup()
+  prove every deposit in deposits { deposits_by_bin.keys().has(deposit.bin) }
+  prove every deposit in deposits { names.has(deposit.bin) }
   names.map(name => Bin {
     name,
     loads: split_into_loads(deposits_by_bin.get(name) else [], emptyings_by_bin.get(name) else []),
@@ -63,15 +73,55 @@ pub fn gather(deposits: [Deposit], emptyings: [Emptying]) -> List<Bin> {
 }
 
 fn split_into_loads(deposits: [Deposit], emptyings: [Emptying]) -> List<Load> {
+  claim are_loads_of(result, deposits, emptyings)
+
   // A bin's reading rises as it fills, which orders the deposits that share a time.
   in_order = deposits.sorted_by(deposit => (deposit.time, deposit.before, deposit.after))
   var loads = List<Load>(), start = 0
-  for emptying in emptyings.sorted_by(emptying => emptying.time) {
+  schedule = emptyings.sorted_by(emptying => emptying.time)
+  for done, emptying in schedule {
+    invariant loads.size == done and 0 <= start <= in_order.size
+    invariant every at in 0..done { loads[at].emptying == schedule[at] }
+    invariant loads.filter_map(load => load.emptying) == schedule[..done]
+    invariant loads.flat_map(load => load.deposits) == in_order[..start]
+    invariant every at in 0..done {
+      every one in loads[at].deposits { is_due(one, schedule, at) }
+    }
+
+    invariant every one in in_order[start..] { done == 0 or one.time > schedule[done - 1].time }
+    invariant start == 0 or (done > 0 and in_order[start - 1].time <= schedule[done - 1].time)
+
     end = in_order.partition_point(deposit => deposit.time <= emptying.time)
     loads.push(Load { deposits: copy in_order[start..end], emptying })
     start = end
   }
 
   loads.push(Load { deposits: copy in_order[start..], emptying: none })
+  prove loads.filter_map(load => load.emptying) == schedule
   loads
+}
+
+pub spec fn is_sorted_from(bin: Bin, deposits: [Deposit], emptyings: [Emptying]) -> Bool {
+  are_loads_of(
+    bin.loads,
+    deposits.filter(deposit => deposit.bin == bin.name),
+    emptyings.filter(emptying => emptying.bin == bin.name),
+  )
+}
+
+// Each emptying ends a load, in order of time, and each deposit is in just the load that it's due.
+spec fn are_loads_of(loads: [Load], deposits: [Deposit], emptyings: [Emptying]) -> Bool {
+  schedule = loads.filter_map(load => load.emptying)
+  loads.size == schedule.size + 1
+    and is_permutation(schedule, emptyings)
+    and is_permutation(loads.flat_map(load => load.deposits), deposits)
+    and (every at in 1..schedule.size { schedule[at - 1].time <= schedule[at].time })
+    and every at, load in loads {
+      load.emptying == schedule.get(at) and every one in load.deposits { is_due(one, schedule, at) }
+    }
+}
+
+spec fn is_due(deposit: Deposit, schedule: [Emptying], at: Int) -> Bool {
+  (if schedule.get(at - 1) is some(previous) { previous.time < deposit.time })
+    and (if schedule.get(at) is some(next) { deposit.time <= next.time })
 }
