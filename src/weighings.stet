@@ -1,6 +1,8 @@
 // Sets what each load was charged beside what the hauler weighed.
 
 import ./bins { Bin, Load, max_stray_loads }
+import ./evidence
+import ./findings { Finding }
 import ./limits { Limits }
 import ./records { Grams }
 
@@ -56,6 +58,13 @@ pub fn weigh(
   stuck_rows: Set<Size>,
   limits: Limits,
 ) -> List<Weighing> {
+  claim result.size == bin.loads.size
+  claim every found: List<Finding> {
+    if are_rows_of(repeated_rows, stuck_rows, found) {
+      evidence.are_true_weighings(result, bin, found, limits)
+    }
+  }
+
   doubted_rows = repeated_rows.union(stuck_rows)
   alone = List.filled_by(bin.loads.size, at => {
     load = bin.loads[at]
@@ -79,6 +88,15 @@ pub fn weigh(
 fn may_hold_stray(bin: Bin, weighings: [Weighing], at: Size, limits: Limits) -> Bool {
   require at < bin.loads.size == weighings.size
 
+  claim result == any near, load in bin.loads {
+    near != at
+      and at - 3 <= near <= at + 3
+      and evidence.holds_heavy(load, limits)
+      and not (weighings[near] is :compared(own)
+        and own.disagreement(limits) != :high
+        and evidence.shows_emptying(bin, if near < at { near } else { near - 1 }))
+  }
+
   for near in max(at - max_stray_loads, 0)..min(at + max_stray_loads + 1, bin.loads.size) {
     if near == at or not bin.loads[near].has_heavy_deposit(limits) { continue }
 
@@ -95,6 +113,19 @@ fn may_hold_stray(bin: Bin, weighings: [Weighing], at: Size, limits: Limits) -> 
 }
 
 fn weigh_load(load: Load, doubted_rows: Set<Size>, may_be_short: Bool, limits: Limits) -> Weighing {
+  claim if result is :compared(weights) {
+    evidence.is_weighed(load)
+      and weights.hauled == evidence.hauled(load)
+      and weights.has_heavy_deposit == evidence.holds_heavy(load, limits)
+  }
+
+  claim every found: List<Finding> {
+    if result is :compared(weights)
+        and every row: Size { doubted_rows.has(row) == evidence.is_miscounted(found, row) } {
+      weights.charged == evidence.charged(load, found)
+    }
+  }
+
   emptying = load.emptying else return :skipped(:not_emptied)
   if load.deposits.is_empty() { return :skipped(:no_deposits) }
   hauled = emptying.hauled else return :skipped(:not_weighed)
@@ -111,4 +142,10 @@ fn weigh_load(load: Load, doubted_rows: Set<Size>, may_be_short: Bool, limits: L
   // Missing weights would explain a total that's too low, but not one that's too high.
   if may_be_short and weights.disagreement(limits) == :low { return :skipped(:incomplete) }
   :compared(weights)
+}
+
+pub spec fn are_rows_of(repeated_rows: Set<Size>, stuck_rows: Set<Size>, found: [Finding]) -> Bool {
+  every row: Size {
+    (repeated_rows.has(row) or stuck_rows.has(row)) == evidence.is_miscounted(found, row)
+  }
 }

@@ -1,0 +1,95 @@
+// What the files' own figures say about a load. Only claims use these, and they're kept apart from
+// the code that they judge.
+
+import ./bins { Bin, Load }
+import ./findings { Finding }
+import ./limits { Limits }
+import ./weighings { Direction, Weighing, is_beyond_tolerance }
+
+// Whether a bin's findings call this row a repeat or stuck.
+pub spec fn is_miscounted(found: [Finding], row: Size) -> Bool {
+  any finding in found {
+    (finding.fault == :repeated or finding.fault == :stuck)
+      and any deposit in finding.deposits { deposit.row == row }
+  }
+}
+
+pub spec fn charged(load: Load, found: [Finding]) -> Int {
+  load.deposits.sum(one => if is_miscounted(found, one.row) {
+    0
+  } else {
+    max(one.after - one.before, 0)
+  })
+}
+
+pub spec fn is_weighed(load: Load) -> Bool {
+  load.emptying is some(emptying) and emptying.hauled is not none
+}
+
+pub spec fn hauled(load: Load) -> Int { load.emptying?.hauled else 0 }
+
+pub spec fn is_off(load: Load, direction: Direction, found: [Finding], limits: Limits) -> Bool {
+  excess = charged(load, found) - hauled(load)
+  is_weighed(load)
+    and is_beyond_tolerance(if direction == :high { excess } else { -excess }, hauled(load), limits)
+}
+
+pub spec fn holds_heavy(load: Load, limits: Limits) -> Bool {
+  any one in load.deposits { one.after - one.before >= limits.heavy_grams }
+}
+
+// Whether a load within three of `at` has a heavy deposit that may have left with it: the hauler
+// didn't account for that load, or the readings don't show the emptying on this side of it.
+pub spec fn may_have_stray(bin: Bin, at: Int, found: [Finding], limits: Limits) -> Bool {
+  any near, load in bin.loads {
+    near != at
+      and at - 3 <= near <= at + 3
+      and holds_heavy(load, limits)
+      and (not is_weighed(load)
+        or is_off(load, :high, found, limits)
+        or not shows_emptying(bin, if near < at { near } else { near - 1 }))
+  }
+}
+
+// Whether the reading fell back after the load at `at`, to about where that load began.
+pub spec fn shows_emptying(bin: Bin, at: Int) -> Bool {
+  if not (0 <= at < bin.loads.size - 1) { return false }
+  earlier = bin.loads[at].deposits
+  later = bin.loads[at + 1].deposits
+  earlier.size > 0
+    and later.size > 0
+    and earlier[earlier.size - 1].after - later[0].before > 500
+    and -500 <= later[0].before - earlier[0].before <= 500
+}
+
+pub spec fn may_owe_to_heavy(
+  bin: Bin,
+  at: Int,
+  direction: Direction,
+  found: [Finding],
+  limits: Limits,
+) -> Bool {
+  0 <= at < bin.loads.size
+    and (holds_heavy(bin.loads[at], limits)
+      or (direction == :low and may_have_stray(bin, at, found, limits)))
+}
+
+// A load that was compared has its own figures, and is flagged if a heavy deposit may explain them.
+pub spec fn are_true_weighings(
+  weighings: [Weighing],
+  bin: Bin,
+  found: [Finding],
+  limits: Limits,
+) -> Bool {
+  weighings.size == bin.loads.size and every at, load in bin.loads {
+    if weighings[at] is :compared(weights) {
+      is_weighed(load)
+        and weights.hauled == hauled(load)
+        and weights.charged == charged(load, found)
+        and (if holds_heavy(load, limits) { weights.has_heavy_deposit })
+        and (if is_off(load, :low, found, limits) and may_have_stray(bin, at, found, limits) {
+          weights.has_heavy_deposit
+        })
+    }
+  }
+}
