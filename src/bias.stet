@@ -1,6 +1,7 @@
 // Finds periods in which a scale kept disagreeing with the hauler in the same direction.
 
 import ./bins { Bin }
+import ./evidence
 import ./findings { Bias, Finding }
 import ./limits { Limits }
 import ./weighings { Direction, Weighing, is_beyond_tolerance }
@@ -12,18 +13,37 @@ data Run { start: Size, end: Size, direction: Direction }
 pub fn find(bin: Bin, weighings: [Weighing], limits: Limits) -> List<Finding> {
   require weighings.size == bin.loads.size
 
-  biased_runs(weighings, limits).map(run => {
-    weights = weighings[run.start..run.end].filter_map(weighing => weighing.weights())
-    Finding {
-      fault: :bias(Bias {
-        direction: run.direction,
-        emptyings: weights.size,
-        charged: weights.sum(load => load.charged),
-        hauled: weights.sum(load => Int(load.hauled)),
-      }),
-      deposits: bin.loads[run.start..run.end].flat_map(load => load.deposits),
+  claim every finding in result { finding.fault is :bias(_) }
+  claim every found: List<Finding> {
+    if evidence.are_true_weighings(weighings, bin, found, limits) {
+      every finding in result { evidence.is_true_bias(finding, bin, found, limits) }
     }
-  })
+  }
+
+  biased_runs(weighings, limits).map(run => finding_for(run, bin, weighings))
+}
+
+fn finding_for(run: Run, bin: Bin, weighings: [Weighing]) -> Finding {
+  claim result.fault is :bias(bias) and bias.direction == run.direction
+  claim every found: List<Finding>, limits: Limits {
+    if evidence.are_true_weighings(weighings, bin, found, limits)
+        and is_sound(run, weighings, limits) {
+      evidence.is_bias_over(result, bin, run.start, run.end, found, limits)
+    }
+  }
+
+  weights = weighings[run.start..run.end].map(
+    weighing => weighing.weights() else panic("every load of a run was compared")
+  )
+  Finding {
+    fault: :bias(Bias {
+      direction: run.direction,
+      emptyings: weights.size,
+      charged: weights.sum(load => load.charged),
+      hauled: weights.sum(load => Int(load.hauled)),
+    }),
+    deposits: bin.loads[run.start..run.end].flat_map(load => load.deposits),
+  }
 }
 
 fn biased_runs(weighings: [Weighing], limits: Limits) -> List<Run> {
@@ -130,6 +150,16 @@ spec fn is_plain_bias(
   end = first + limits.run_length
   all_disagree(weighings, first, end, direction, limits)
     and every at in first..end { not is_heavy(weighings, at) }
+}
+
+spec fn is_sound(run: Run, weighings: [Weighing], limits: Limits) -> Bool {
+  run.end - run.start >= limits.run_length
+    and all_disagree(weighings, run.start, run.end, run.direction, limits)
+    and every at in run.start..run.end {
+      if is_heavy(weighings, at) {
+        at - run.start >= limits.run_length or run.end - (at + 1) >= limits.run_length
+      }
+    }
 }
 
 spec fn covers(runs: [Run], start: Int, end: Int, direction: Direction) -> Bool {

@@ -93,3 +93,33 @@ pub spec fn are_true_weighings(
     }
   }
 }
+
+// The finding is a bias over just the loads in start..end, whose figures bear it out.
+pub spec fn is_bias_over(
+  finding: Finding,
+  bin: Bin,
+  start: Int,
+  end: Int,
+  found: [Finding],
+  limits: Limits,
+) -> Bool {
+  :bias(bias) = finding.fault else return false
+  if not (0 <= start <= end <= bin.loads.size) { return false }
+  loads = bin.loads[start..end]
+  bias.emptyings == end - start >= limits.run_length >= 3
+    and finding.deposits == loads.flat_map(load => load.deposits)
+    and bias.charged == loads.sum(load => charged(load, found))
+    and bias.hauled == loads.sum(load => hauled(load))
+    and (every at in start..end { is_off(bin.loads[at], bias.direction, found, limits) })
+    and every at in start..end {
+      if may_owe_to_heavy(bin, at, bias.direction, found, limits) {
+        at - start >= limits.run_length or end - (at + 1) >= limits.run_length
+      }
+    }
+}
+
+pub spec fn is_true_bias(finding: Finding, bin: Bin, found: [Finding], limits: Limits) -> Bool {
+  any start in 0..=bin.loads.size {
+    any end in 0..=bin.loads.size { is_bias_over(finding, bin, start, end, found, limits) }
+  }
+}
