@@ -4,6 +4,7 @@ import ./bias
 import ./bins { Bin }
 import ./coverage { Coverage }
 import ./creep
+import ./evidence
 import ./findings { Finding, rows_in }
 import ./limits { Limits }
 import ./records { Deposit, Emptying }
@@ -18,23 +19,95 @@ pub data BinAudit { name: Text, deposit_count: Int, findings: List<Finding>, cov
 pub data Audit { bins: List<BinAudit>, charges: List<Charge> }
 
 pub fn run(deposits: [Deposit], emptyings: [Emptying], limits: Limits) -> Audit {
-  audits = bins.gather(deposits, emptyings).map(bin => audit_bin(bin, limits))
+  // Each bin is audited once, and its findings are borne out by its own records.
+  claim result.bins.all_distinct(audit => audit.name)
+  claim every deposit in deposits {
+    any audit in result.bins { audit.name == deposit.bin }
+  }
+
+  claim every audit in result.bins {
+    any bin: Bin {
+      bins.is_sorted_from(bin, deposits, emptyings) and is_fair(audit, bin, limits)
+    }
+  }
+
+  // No deposit is listed twice.
+  claim result.charges.all_distinct(charge => charge.deposit.row)
+
+  // Every bin's findings reach the list, and so does each deposit that's heavy or fell.
+  claim every audit in result.bins {
+    every finding in audit.findings {
+      every deposit in finding.deposits { review.lists(result.charges, deposit, finding.reason()) }
+    }
+  }
+
+  claim every deposit in deposits {
+    (if deposit.grams() >= limits.heavy_grams { review.lists(result.charges, deposit, :heavy) })
+      and (if deposit.grams() <= -20 { review.lists(result.charges, deposit, :fell) })
+  }
+
+  // Nothing else does.
+  claim every charge in result.charges { deposits.has(charge.deposit) and charge.reasons.size > 0 }
+
+  claim every charge in result.charges {
+    every reason in charge.reasons {
+      review.is_odd(deposits, charge.deposit.row, reason, limits) or any audit in result.bins {
+        review.is_doubted(audit.findings, charge.deposit.row, reason)
+      }
+    }
+  }
+
+  gathered = bins.gather(deposits, emptyings)
+  audits = gathered.map(bin => audit_bin(bin, limits))
   found = audits.flat_map(bin => bin.findings)
+  prove every audit in audits {
+    every finding in audit.findings {
+      every one in finding.deposits { deposits.has(one) }
+    }
+  }
+
   Audit { bins: audits, charges: review.charges_to_review(deposits, found, limits) }
 }
 
 fn audit_bin(bin: Bin, limits: Limits) -> BinAudit {
+  claim is_fair(result, bin, limits)
+
   frozen = stuck.find(bin, limits)
   stuck_rows = rows_in(frozen)
   repeated = repeats.find(bin, stuck_rows, limits)
   repeated_rows = rows_in(repeated)
   creeping = creep.find(bin, stuck_rows.union(repeated_rows), limits)
   weighed = weighings.weigh(bin, repeated_rows, stuck_rows, limits)
-  found = frozen + repeated + creeping + bias.find(bin, weighed, limits)
+  biased = bias.find(bin, weighed, limits)
+  spec miscounted = frozen + repeated
+  found = (frozen + repeated + creeping + biased).sorted_by(finding => finding.start())
+  prove every finding in found {
+    miscounted.has(finding) or finding.fault is :creep(_, _) | :bias(_)
+  }
+
+  prove every finding in miscounted { found.has(finding) }
+  prove weighings.are_rows_of(repeated_rows, stuck_rows, found)
+  prove evidence.are_true_weighings(weighed, bin, found, limits)
   BinAudit {
     name: bin.name,
     deposit_count: bin.deposit_count(),
-    findings: found.sorted_by(finding => finding.start()),
+    findings: found,
     coverage: coverage.measure(bin, weighed, limits),
+  }
+}
+
+spec fn is_fair(audit: BinAudit, bin: Bin, limits: Limits) -> Bool {
+  audit.name == bin.name and every finding in audit.findings {
+    bin.holds_all(finding.deposits) and is_justified(finding, bin, audit.findings, limits)
+  }
+}
+
+spec fn is_justified(finding: Finding, bin: Bin, found: [Finding], limits: Limits) -> Bool {
+  match finding.fault {
+    :repeated => repeats.holds_repeats(finding, bin, limits)
+    :stuck => stuck.is_frozen_run(finding.deposits)
+      and stuck.stands_without_any_heavy(finding.deposits, limits)
+    :creep(_, _) => true
+    :bias(_) => evidence.is_true_bias(finding, bin, found, limits)
   }
 }

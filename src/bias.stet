@@ -13,7 +13,10 @@ data Run { start: Size, end: Size, direction: Direction }
 pub fn find(bin: Bin, weighings: [Weighing], limits: Limits) -> List<Finding> {
   require weighings.size == bin.loads.size
 
-  claim every finding in result { finding.fault is :bias(_) }
+  claim every finding in result {
+    finding.fault is :bias(_) and bin.holds_all(finding.deposits)
+  }
+
   claim every found: List<Finding> {
     if evidence.are_true_weighings(weighings, bin, found, limits) {
       every finding in result { evidence.is_true_bias(finding, bin, found, limits) }
@@ -25,6 +28,7 @@ pub fn find(bin: Bin, weighings: [Weighing], limits: Limits) -> List<Finding> {
 
 fn finding_for(run: Run, bin: Bin, weighings: [Weighing]) -> Finding {
   claim result.fault is :bias(bias) and bias.direction == run.direction
+  claim bin.holds_all(result.deposits)
   claim every found: List<Finding>, limits: Limits {
     if evidence.are_true_weighings(weighings, bin, found, limits)
         and is_sound(run, weighings, limits) {

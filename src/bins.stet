@@ -58,6 +58,12 @@ pub fn gather(deposits: [Deposit], emptyings: [Emptying]) -> List<Bin> {
     any bin in result { bin.name == deposit.bin }
   }
 
+  claim every bin in result {
+    every load in bin.loads {
+      every one in load.deposits { deposits.has(one) }
+    }
+  }
+
   claim result.all_distinct(bin => bin.name)
 
   deposits_by_bin = deposits.group_by(deposit => deposit.bin)
@@ -74,6 +80,9 @@ pub fn gather(deposits: [Deposit], emptyings: [Emptying]) -> List<Bin> {
 
 fn split_into_loads(deposits: [Deposit], emptyings: [Emptying]) -> List<Load> {
   claim are_loads_of(result, deposits, emptyings)
+  claim every load in result {
+    every one in load.deposits { deposits.has(one) }
+  }
 
   // A bin's reading rises as it fills, which orders the deposits that share a time.
   in_order = deposits.sorted_by(deposit => (deposit.time, deposit.before, deposit.after))
@@ -124,4 +133,10 @@ spec fn are_loads_of(loads: [Load], deposits: [Deposit], emptyings: [Emptying]) 
 spec fn is_due(deposit: Deposit, schedule: [Emptying], at: Int) -> Bool {
   (if schedule.get(at - 1) is some(previous) { previous.time < deposit.time })
     and (if schedule.get(at) is some(next) { deposit.time <= next.time })
+}
+
+pub spec fn Bin.holds_all(self, deposits: [Deposit]) -> Bool {
+  every deposit in deposits {
+    any load in @loads { load.deposits.has(deposit) }
+  }
 }

@@ -28,6 +28,10 @@ type Upset { start: Int, end: Int }
 
 // The readings of the deposits in `doubted_rows` aren't used.
 pub fn find(bin: Bin, doubted_rows: Set<Size>, limits: Limits) -> List<Finding> {
+  claim every finding in result {
+    finding.fault is :creep(_, _) and bin.holds_all(finding.deposits)
+  }
+
   leans = Set.of(bin.loads.flat_map(load => leaning_rows(load, limits)))
   unsettled = unsettled_loads(bin, leans, limits)
   var found = List<Finding>()

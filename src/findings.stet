@@ -35,5 +35,11 @@ pub fn Finding.start(self) -> Moment { @deposits[0].time }
 pub fn Finding.end(self) -> Moment { @deposits[@deposits.size - 1].time }
 
 pub fn rows_in(found: [Finding]) -> Set<Size> {
+  claim every row: Size {
+    result.has(row) == any finding in found {
+      any deposit in finding.deposits { deposit.row == row }
+    }
+  }
+
   Set.of(found.flat_map(finding => finding.deposits.map(deposit => deposit.row)))
 }

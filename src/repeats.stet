@@ -10,6 +10,7 @@ import ./records { Deposit, Reading }
 pub fn find(bin: Bin, stuck_rows: Set<Size>, limits: Limits) -> List<Finding> {
   // A repeat has an earlier record, and one heavy deposit alone is neither of the two.
   claim every finding in result { holds_repeats(finding, bin, limits) }
+  claim every finding in result { bin.holds_all(finding.deposits) }
 
   var found = List<Finding>(), last_charged = Map<(Text, Int), Moment>()
   for number, load in bin.loads {

@@ -12,6 +12,7 @@ pub fn find(bin: Bin, limits: Limits) -> List<Finding> {
   // The reading is frozen all through, and no heavy deposit is needed to show it.
   claim every finding in result {
     finding.fault == :stuck
+      and bin.holds_all(finding.deposits)
       and is_frozen_run(finding.deposits)
       and stands_without_any_heavy(finding.deposits, limits)
   }
