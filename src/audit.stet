@@ -79,6 +79,7 @@ fn audit_bin(bin: Bin, limits: Limits) -> BinAudit {
   creeping = creep.find(bin, stuck_rows.union(repeated_rows), limits)
   weighed = weighings.weigh(bin, repeated_rows, stuck_rows, limits)
   biased = bias.find(bin, weighed, limits)
+  spec biases = biased
   spec miscounted = frozen + repeated
   found = (frozen + repeated + creeping + biased).sorted_by(finding => finding.start())
   prove every finding in found {
@@ -86,8 +87,10 @@ fn audit_bin(bin: Bin, limits: Limits) -> BinAudit {
   }
 
   prove every finding in miscounted { found.has(finding) }
+  prove every finding in biases { found.has(finding) }
   prove weighings.are_rows_of(repeated_rows, stuck_rows, found)
   prove evidence.are_true_weighings(weighed, bin, found, limits)
+  prove evidence.misses_no_bias(biases, bin, found, limits)
   BinAudit {
     name: bin.name,
     deposit_count: bin.deposit_count(),
@@ -97,9 +100,11 @@ fn audit_bin(bin: Bin, limits: Limits) -> BinAudit {
 }
 
 spec fn is_fair(audit: BinAudit, bin: Bin, limits: Limits) -> Bool {
-  audit.name == bin.name and every finding in audit.findings {
-    bin.holds_all(finding.deposits) and is_justified(finding, bin, audit.findings, limits)
-  }
+  audit.name == bin.name
+    and evidence.misses_no_bias(audit.findings, bin, audit.findings, limits)
+    and every finding in audit.findings {
+      bin.holds_all(finding.deposits) and is_justified(finding, bin, audit.findings, limits)
+    }
 }
 
 spec fn is_justified(finding: Finding, bin: Bin, found: [Finding], limits: Limits) -> Bool {

@@ -23,11 +23,18 @@ pub fn find(bin: Bin, weighings: [Weighing], limits: Limits) -> List<Finding> {
     }
   }
 
+  claim every found: List<Finding> {
+    if evidence.are_true_weighings(weighings, bin, found, limits)
+        and evidence.compares_plain_loads(weighings, bin, found, limits) {
+      evidence.misses_no_bias(result, bin, found, limits)
+    }
+  }
+
   biased_runs(weighings, limits).map(run => finding_for(run, bin, weighings))
 }
 
 fn finding_for(run: Run, bin: Bin, weighings: [Weighing]) -> Finding {
-  claim result.fault is :bias(bias) and bias.direction == run.direction
+  claim evidence.takes_in(result, bin, run.start, run.end, run.direction)
   claim bin.holds_all(result.deposits)
   claim every found: List<Finding>, limits: Limits {
     if evidence.are_true_weighings(weighings, bin, found, limits)

@@ -1,5 +1,6 @@
 // Sorts the records into bins, and each bin's deposits into the loads that the hauler took away.
 
+import ./evidence
 import ./limits { Limits }
 import ./records { Deposit, Emptying, Reading }
 
@@ -22,8 +23,16 @@ pub fn Bin.deposit_count(self) -> Int { @loads.sum(load => load.deposits.size) }
 // Whether the reading fell by more than half of what had gone into the bin, and by more than noise.
 // The readings of the deposits in `doubted_rows` are ignored.
 pub fn Load.has_unrecorded_emptying(self, doubted_rows: Set<Size>, limits: Limits) -> Bool {
+  claim if evidence.never_falls(self, limits) { not result }
+
   var readings = List<Reading>()
-  for deposit in @deposits {
+  for done, deposit in @deposits {
+    invariant readings.size == 0
+      or any one in @deposits[..done] { one.after == readings[readings.size - 1] }
+    invariant if evidence.never_falls(self, limits) {
+      every at in 1..readings.size { readings[at - 1] - readings[at] <= limits.tolerance_grams }
+    }
+
     if not doubted_rows.has(deposit.row) { readings += [deposit.before, deposit.after] }
   }
 

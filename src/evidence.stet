@@ -123,3 +123,82 @@ pub spec fn is_true_bias(finding: Finding, bin: Bin, found: [Finding], limits: L
     any end in 0..=bin.loads.size { is_bias_over(finding, bin, start, end, found, limits) }
   }
 }
+
+// The load is off, and nothing else would explain it.
+pub spec fn is_plainly_off(
+  bin: Bin,
+  at: Int,
+  direction: Direction,
+  found: [Finding],
+  limits: Limits,
+) -> Bool {
+  load = bin.loads.get(at) else return false
+  load.deposits.size > 0
+    and is_off(load, direction, found, limits)
+    and not holds_heavy(load, limits)
+    and never_falls(load, limits)
+    and (direction == :high
+      or (at > 0
+        and (every one in load.deposits { not is_miscounted(found, one.row) })
+        and every near, other in bin.loads {
+          if at - 3 <= near <= at + 3 { not holds_heavy(other, limits) }
+        }))
+}
+
+// No reading is more than the tolerance below an earlier one.
+pub spec fn never_falls(load: Load, limits: Limits) -> Bool {
+  every at, one in load.deposits {
+    one.before - one.after <= limits.tolerance_grams and every earlier in load.deposits[..at] {
+      earlier.after - one.before <= limits.tolerance_grams
+    }
+  }
+}
+
+pub spec fn compares_plain_loads(
+  weighings: [Weighing],
+  bin: Bin,
+  found: [Finding],
+  limits: Limits,
+) -> Bool {
+  every at, weighing in weighings {
+    every direction: Direction {
+      if is_plainly_off(bin, at, direction, found, limits) {
+        weighing is :compared(weights) and not weights.has_heavy_deposit
+      }
+    }
+  }
+}
+
+// Wherever enough loads in a row are plainly off, a bias in `reported` holds all of their deposits.
+pub spec fn misses_no_bias(
+  reported: [Finding],
+  bin: Bin,
+  found: [Finding],
+  limits: Limits,
+) -> Bool {
+  every first in 0..=bin.loads.size - limits.run_length {
+    every direction: Direction {
+      if every at in first..first + limits.run_length {
+        is_plainly_off(bin, at, direction, found, limits)
+      } {
+        any finding in reported {
+          takes_in(finding, bin, first, first + limits.run_length, direction)
+        }
+      }
+    }
+  }
+}
+
+pub spec fn takes_in(
+  finding: Finding,
+  bin: Bin,
+  start: Int,
+  end: Int,
+  direction: Direction,
+) -> Bool {
+  finding.fault is :bias(bias) and bias.direction == direction and every at, load in bin.loads {
+    if start <= at < end {
+      every one in load.deposits { finding.deposits.has(one) }
+    }
+  }
+}

@@ -65,6 +65,12 @@ pub fn weigh(
     }
   }
 
+  claim every found: List<Finding> {
+    if are_rows_of(repeated_rows, stuck_rows, found) {
+      evidence.compares_plain_loads(result, bin, found, limits)
+    }
+  }
+
   doubted_rows = repeated_rows.union(stuck_rows)
   alone = List.filled_by(bin.loads.size, at => {
     load = bin.loads[at]
@@ -123,6 +129,16 @@ fn weigh_load(load: Load, doubted_rows: Set<Size>, may_be_short: Bool, limits: L
     if result is :compared(weights)
         and every row: Size { doubted_rows.has(row) == evidence.is_miscounted(found, row) } {
       weights.charged == evidence.charged(load, found)
+    }
+  }
+
+  claim every found: List<Finding> {
+    if load.deposits.size > 0
+        and evidence.never_falls(load, limits)
+        and (every row: Size { doubted_rows.has(row) == evidence.is_miscounted(found, row) })
+        and (evidence.is_off(load, :high, found, limits)
+          or (evidence.is_weighed(load) and not may_be_short)) {
+      result is :compared(_)
     }
   }
 
