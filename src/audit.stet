@@ -112,7 +112,7 @@ spec fn is_justified(finding: Finding, bin: Bin, found: [Finding], limits: Limit
     :repeated => repeats.holds_repeats(finding, bin, limits)
     :stuck => stuck.is_frozen_run(finding.deposits)
       and stuck.stands_without_any_heavy(finding.deposits, limits)
-    :creep(_, _) => true
+    :creep(_, _) => creep.has_moved_enough(finding, limits)
     :bias(_) => evidence.is_true_bias(finding, bin, found, limits)
   }
 }

@@ -32,14 +32,28 @@ pub fn find(bin: Bin, doubted_rows: Set<Size>, limits: Limits) -> List<Finding> 
     finding.fault is :creep(_, _) and bin.holds_all(finding.deposits)
   }
 
+  claim every finding in result { has_moved_enough(finding, limits) }
+
   leans = Set.of(bin.loads.flat_map(load => leaning_rows(load, limits)))
   unsettled = unsettled_loads(bin, leans, limits)
   var found = List<Finding>()
   for sign in [1, -1] {
+    invariant every finding in found { has_moved_enough(finding, limits) }
+
     empties = empty_weights(bin, doubted_rows, leans, sign, limits)
     steady = without_blips(empties, limits.creep_grams / setbacks_in_limit)
     upsets = unsettled.map(load => upset_by(load, empties, steady))
+    prove every i in 0..upsets.size {
+      every j in 0..i {
+        upsets[j].start <= upsets[i].start and upsets[j].end <= upsets[i].end
+      }
+    } by {
+      later_load_upsets_later(unsettled[j], unsettled[i], empties, steady)
+    }
+
     for climb in climbs(steady, limits.creep_grams) {
+      invariant every finding in found { has_moved_enough(finding, limits) }
+
       if not is_convincing(climb, upsets, limits.creep_grams) { continue }
       found.push(Finding {
         fault: :creep(from: climb.base.weight, to: climb.last.weight),
@@ -74,11 +88,17 @@ fn empty_weights(
   sign: Int,
   limits: Limits,
 ) -> List<Empty> {
+  claim every at, empty in result { empty.at == at and empty.level == sign * empty.weight }
+  claim are_in_order(result)
+
   ignored_rows = doubted_rows.union(leans)
   var empties = List<Empty>()
 
   // Nothing says that the bin was empty when the records began.
   for load in 1..bin.loads.size {
+    invariant are_in_order(empties) and every empty in empties { empty.load < load }
+    invariant every at, empty in empties { empty.at == at and empty.level == sign * empty.weight }
+
     // An emptying that was logged early or late shows as a fall in the load after or before it.
     // The bin then wasn't empty at this load's first deposit.
     if bin.loads[load - 1..load + 1].any(
@@ -102,12 +122,22 @@ fn empty_weights(
 }
 
 fn climbs(steady: [Empty], limit: Int) -> List<Climb> {
+  proved require are_in_order(steady)
+  claim every climb in result { are_rises_in_order(climb.rises) }
+  claim every climb in result {
+    steady.has(climb.base) and steady.has(climb.last) and adds_up(climb, limit)
+  }
+
   setback = limit / setbacks_in_limit
   var found = List<Climb>(), at = 0
   while at < steady.size {
     base = steady[at]
     var climb = Climb { base, first: base, last: base }
     while at < steady.size and steady[at].level >= climb.last.level - setback {
+      invariant climb.base == base and steady.has(climb.last) and adds_up(climb, limit)
+      invariant are_rises_in_order(climb.rises)
+      invariant every rise in climb.rises { at > 0 and rise.at <= steady[at - 1].at }
+
       empty = steady[at]
       if empty.level <= base.level + setback { climb.first = empty }
       if empty.level > climb.last.level {
@@ -127,8 +157,19 @@ fn climbs(steady: [Empty], limit: Int) -> List<Climb> {
 
 // Whether the climb reaches the limit, and does so wholly before or after each upset.
 fn is_convincing(climb: Climb, upsets: [Upset], limit: Int) -> Bool {
+  proved require limit > 0, are_rises_in_order(climb.rises), are_upsets_in_order(upsets)
+  claim if result { climb.rises.sum(rise => rise.thirds) >= 3 * limit }
+  claim if result {
+    every upset in upsets {
+      climb.rises.sum(rise => if rise.at < upset.start { rise.thirds } else { 0 }) >= 3 * limit
+        or climb.rises.sum(rise => if rise.at >= upset.end { rise.thirds } else { 0 }) >= 3 * limit
+    }
+  }
+
   var thirds = 0
-  for rise in climb.rises {
+  for done, rise in climb.rises {
+    invariant thirds == climb.rises[..done].sum(earlier => earlier.thirds)
+
     thirds += rise.thirds
     if thirds < limit * min_steps { continue }
 
@@ -146,8 +187,12 @@ fn is_convincing(climb: Climb, upsets: [Upset], limit: Int) -> Bool {
 
 // Returns the loads whose heavy deposits may have added, hidden or changed an empty weight.
 fn unsettled_loads(bin: Bin, leans: Set<Size>, limits: Limits) -> List<Size> {
+  claim result.is_sorted()
+
   var unsettled = List<Size>()
   for at, load in bin.loads {
+    invariant unsettled.is_sorted() and every earlier in unsettled { earlier < at }
+
     if not load.has_heavy_deposit(limits) { continue }
 
     kept = load.deposits.filter(deposit => not leans.has(deposit.row))
@@ -196,8 +241,13 @@ fn upset_by(load: Size, empties: [Empty], steady: [Empty]) -> Upset {
 // Drops each lone reading that's out of line with its two neighbors, so that one bad emptying
 // doesn't cut a long creep into two that are too short to report.
 fn without_blips(empties: [Empty], setback: Int) -> List<Empty> {
+  proved require are_in_order(empties)
+  claim are_in_order(result) and every empty in result { empties.has(empty) }
+
   var kept = List<Empty>()
   for at, empty in empties {
+    invariant are_in_order(kept) and every one in kept { empties[..at].has(one) }
+
     is_blip = kept.last() is some(previous)
       and empties.get(at + 1) is some(next)
       and next.level >= previous.level - setback
@@ -206,4 +256,43 @@ fn without_blips(empties: [Empty], setback: Int) -> List<Empty> {
   }
 
   kept
+}
+
+pub spec fn has_moved_enough(finding: Finding, limits: Limits) -> Bool {
+  finding.fault is :creep(from, to) and (to - from).abs() >= limits.creep_grams
+}
+
+// The rises count for no more than the climb's height, and none for more than a third of the limit.
+spec fn adds_up(climb: Climb, limit: Int) -> Bool {
+  climb.rises.sum(rise => rise.thirds) <= 3 * (climb.last.level - climb.base.level)
+    and every rise in climb.rises { rise.thirds <= limit }
+}
+
+spec fn are_in_order(empties: [Empty]) -> Bool {
+  every i in 0..empties.size {
+    every j in 0..i {
+      empties[j].at < empties[i].at and empties[j].load < empties[i].load
+    }
+  }
+}
+
+spec fn are_rises_in_order(rises: [Rise]) -> Bool {
+  every i in 0..rises.size {
+    every j in 0..i { rises[j].at <= rises[i].at }
+  }
+}
+
+spec fn are_upsets_in_order(upsets: [Upset]) -> Bool {
+  every i in 0..upsets.size {
+    every j in 0..i {
+      upsets[j].start <= upsets[i].start and upsets[j].end <= upsets[i].end
+    }
+  }
+}
+
+proof fn later_load_upsets_later(first: Size, second: Size, empties: [Empty], steady: [Empty]) {
+  require first <= second, are_in_order(empties), are_in_order(steady)
+  require every empty in steady { empty.at < empties.size }
+  claim upset_by(first, empties, steady).start <= upset_by(second, empties, steady).start
+  claim upset_by(first, empties, steady).end <= upset_by(second, empties, steady).end
 }
