@@ -14,11 +14,28 @@ pub data Coverage { skipped: List<Skipped>, could_show_bias: Bool }
 pub fn measure(bin: Bin, weighings: [Weighing], limits: Limits) -> Coverage {
   require weighings.size == bin.loads.size
 
+  // Every deposit that wasn't compared is owned up to.
+  claim result.skipped.sum(skipped => skipped.deposits)
+    == uncompared(bin, weighings, bin.loads.size)
+  claim if result.could_show_bias {
+    any end in 0..=weighings.size { are_compared(weighings, end - limits.run_length, end) }
+  }
+
   var by_gap = Map<Gap, Skipped>(), in_a_row = 0, could_show_bias = false
   for at, load in bin.loads {
+    invariant by_gap.values().sum(skipped => skipped.deposits) == uncompared(bin, weighings, at)
+    invariant in_a_row >= 0 and are_compared(weighings, at - in_a_row, at)
+    invariant if could_show_bias {
+      any end in 0..=weighings.size { are_compared(weighings, end - limits.run_length, end) }
+    }
+
     match weighings[at] {
       :compared(_) => {
         in_a_row += 1
+        prove if in_a_row >= limits.run_length {
+          are_compared(weighings, at + 1 - limits.run_length, at + 1)
+        }
+
         if in_a_row >= limits.run_length { could_show_bias = true }
       }
       :skipped(gap) => {
@@ -34,4 +51,19 @@ pub fn measure(bin: Bin, weighings: [Weighing], limits: Limits) -> Coverage {
   }
 
   Coverage { skipped: by_gap.values(), could_show_bias }
+}
+
+// Counts the deposits that weren't compared, in the loads before `end`.
+spec fn uncompared(bin: Bin, weighings: [Weighing], end: Int) -> Int {
+  range_list(0, end).sum(at => {
+    if weighings.get(at) is some(:skipped(_)) and bin.loads.get(at) is some(load) {
+      load.deposits.size
+    } else {
+      0
+    }
+  })
+}
+
+spec fn are_compared(weighings: [Weighing], start: Int, end: Int) -> Bool {
+  0 <= start and end <= weighings.size and every at in start..end { weighings[at] is :compared(_) }
 }
