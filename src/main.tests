@@ -144,3 +144,63 @@ test "--csv lists the charges for a spreadsheet, which won't run or convert a na
       == CommandResult { exit_code: 1, stdout: "{header}{rows[0]}\r\n{rows[1]}\r\n" }
   })
 }
+
+// A bin with one deposit on each of four days, and the reason that they're listed with.
+table Scale | reason: Str {
+  healthy   | ""
+  heavy     | "unusually heavy"
+  falling   | "reading fell"
+  stuck     | "stuck reading"
+  creeping  | "creeping empty weight"
+  high      | "reads high"
+  low       | "reads low"
+}
+
+// Returns the readings before and after, and the hauler's weight.
+fn day_at(scale: Scale, day: Int) -> (Int, Int, Int) {
+  match scale {
+    :healthy => (0, 2000, 2000)
+    :heavy => (0, 10_000, 10_000)
+    :falling => (20, 0, 0)
+    :stuck => (70, 70, 900)
+    :creeping => (day * 200, day * 200 + 2000, 2000)
+    :high => (0, 2501, 2000)
+    :low => (0, 1499, 2000)
+  }
+}
+
+test "both reports list just the charges of each faulty bin, whatever the other bins hold"
+    with scenarios {
+  scales = [each(Scale.all), each(Scale.all), Scale.healthy, Scale.high]
+  var deposits = "", emptyings = "", expected = List<(Int, Int, Str)>()
+  for bin in 0..scales.size { emptyings.add("B{bin},2027-01-01 06:00,\n") }
+
+  // The bins' rows are interleaved, as in a real export.
+  for day in 0..4 {
+    for bin, scale in scales {
+      (before, after, hauled) = day_at(scale, day)
+      deposits.add("B{bin},2027-01-0{day + 1} 07:30,c,{before},{after}\n")
+      emptyings.add("B{bin},2027-01-0{day + 1} 20:00,{hauled}\n")
+      if scale != :healthy {
+        expected.push((bin, day * scales.size + bin + 2, scale.reason))
+      }
+    }
+  }
+
+  listed = expected.sorted().map(((_, row, reason)) => "{row} {reason}")
+  with_tool(() => {
+    sheet = check(deposits, emptyings, "--csv")
+    expect sheet.exit_code == 1
+    expect sheet.stdout.replace("\"", "")
+        .lines()[1..]
+        .map(line => "{line.cut(',').0} {line.cut_last(',').1 else ""}")
+      == listed
+
+    report = check(deposits, emptyings)
+    expect report.exit_code == 1
+    charges = report.stdout.cut_text("Charges to review\n").1 else ""
+    expect charges.lines()[1..]
+        .map(line => "{line.trim().cut(' ').0} {line.cut_text(" g  ").1 else ""}")
+      == listed
+  })
+}

@@ -49,3 +49,24 @@ test "a bin can't be emptied twice at one time" {
     problem: "row 2 already empties this bin at this time",
   }
 }
+
+type Line = deposit | blank | cleared | deposit_with_a_long_note
+
+// The review list knows a deposit by its row, so two with one number would be listed as one.
+test "each deposit has the row that a spreadsheet shows, and none is lost" (lines: List<Line>) {
+  ending = each("\n", "\r\n")
+  var text = "bin,time,card,before_g,after_g,note{ending}", rows = List<Int>()
+  for number, line in lines {
+    text.add(match line {
+      :deposit => "A,2027-01-05 07:30,c,0,1,"
+      :blank => ""
+      :cleared => ",,,,,"
+      :deposit_with_a_long_note => "A,2027-01-05 07:30,c,0,1,\"two{ending}lines\""
+    })
+
+    text.add(ending)
+    if line is :deposit | :deposit_with_a_long_note { rows.push(number + 2) }
+  }
+
+  expect read_deposits(text).map(deposit => Int(deposit.row)) == rows
+}
