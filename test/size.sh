@@ -52,3 +52,17 @@ awk 'BEGIN {
 }'
 expect_summary "One long bias" \
   "Checked 100,000 deposits in 1 bin: 1 suspect bin, 100,000 charges to review."
+
+# 100,000 loads of one heavy deposit each, which all read low. The empty weight rises three times
+# and drops back, over and over, so every rise has to be set against the heavy deposits around it.
+awk 'BEGIN {
+  print "bin,time,card,before_g,after_g" > "deposits.csv"
+  print "bin,time,hauler_g" > "emptyings.csv"
+  for (n = 0; n < 100000; n++) {
+    hour = sprintf("%d-01-01 %02d", 2000 + int(n / 20), n % 20)
+    printf "A,%s:00,1,%d,%d\n", hour, n % 4 * 200, n % 4 * 200 + 12000 > "deposits.csv"
+    printf "A,%s:30,15000\n", hour > "emptyings.csv"
+  }
+}'
+expect_summary "Nothing but heavy deposits" \
+  "Checked 100,000 deposits in 1 bin: 1 suspect bin, 100,000 charges to review."
