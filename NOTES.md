@@ -12,11 +12,16 @@
   bias by "the same direction". We report both directions, and say which.
 - **Do the charges of a creeping bin deserve review?** A shifted zero cancels out of after minus
   before, but may be a sign of a failing scale. We list them, with that reason.
+- **How much may "one heavy deposit never condemns a scale" cost?** We put that rule first. Where a
+  heavy deposit may have strayed into another load or upset an empty weight, a short low bias or a
+  small creep isn't reported until it lasts longer, and the report doesn't say that it held back.
+  Two or more heavy deposits can still make a suspect together.
 
 ## Rules that must always hold
 1. Weights are whole grams. Nothing is rounded on the way to a verdict.
 2. No deposit is listed for review twice.
-3. No charge that a suspect scale puts in doubt is left off the list.
+3. No charge that a suspect scale puts in doubt is left off the list. No other is on it, unless it's
+   unusually heavy or its reading fell.
 4. One unusually heavy deposit never condemns a scale.
 5. A bias is reported only when several consecutive emptyings disagree with the hauler in the same
    direction.

@@ -38,22 +38,53 @@ deposits concerned on the list:
 | Reads high, or low | Three loads in a row are all heavier, or all lighter, than the hauler says, each by more than both 5% and 500 g. | `--run-length`, `--tolerance-percent`, `--tolerance-grams` |
 
 A deposit of 10 kg or more (`--heavy-grams`), or one whose reading fell, is listed too, but doesn't
-make its bin suspect. A bias has to stand without any one heavy deposit: there must be three
-disagreeing loads in a row wholly before or after that deposit's load.
+make its bin suspect. A fault has to stand without any one heavy deposit. For a bias, there must be
+three disagreeing loads in a row wholly before or after that deposit's load, and any light load that
+it may have been hauled with. For a creep, the same goes for the empty weights that it may have
+upset. So a real fault that's near a heavy deposit can take some more emptyings to show.
 
 The report also says which loads couldn't be compared with the hauler, and why. Read that part even
 when there's nothing to review.
 
 ## How sure it is
-**Proved,** for any input:
-- No row of the deposits file is on the review list twice. Every deposit that a check has put in
-  doubt is on it, with that reason, and so is every unusually heavy one.
-- Given each load's total and whether it has a heavy deposit, a bias is found only where at least
-  three consecutive loads are beyond the tolerance in the same direction, and never depends on one
-  load that has a heavy deposit. None is missed where enough such loads in a row have no heavy
-  deposit. The comparison is exact, to the gram.
+**Proved,** for any records and limits. The proofs start from the records as they were read, and end
+at the findings and the review list, before they're printed. They cover the runs that finish.
+- **Loads.** Each deposit is in one load of its own bin, between the emptyings before and after it.
+- **The review list.** No row is on it twice. It has every deposit of every bin's findings, every
+  heavy deposit and every one whose reading fell by 20 g or more, each with that reason. It has no
+  other deposit, and no other reason.
+- **A bias** covers at least three consecutive weighed loads, and holds just their deposits. In each
+  load, the deposits add up to more, or in each to less, than the hauler's weight, beyond the
+  tolerance and to the gram. That sum leaves out falls, and the deposits that are reported as
+  repeated or stuck. The totals that the finding gives are those sums.
+- **No bias rests on one load with a heavy deposit,** or on one light load that may have been hauled
+  with a heavy deposit from up to three loads away. "May" means that the deposit's own load wasn't
+  weighed or reads high, or that the readings don't show the emptying on that side of it.
+- **No plain bias is missed.** That's enough such loads in a row that have deposits, none of them
+  heavy, and no fall of more than `--tolerance-grams`. A light one must also follow an emptying,
+  have no repeated or stuck deposit, and be over three loads from any heavy one.
+- **A stuck run** has a frozen reading all through, and three deposits in a row that would still be
+  frozen with any one heavy deposit taken out.
+- **A repeat** has an earlier record with the same start, or with the same card and weight. Both are
+  heavy, or neither is.
+- **A creep** goes from one empty weight to another that's at least `--creep-grams` away, and no
+  step counts for more than a third of that. Given the stretches that a heavy deposit may have
+  upset, it reaches that limit wholly before or after each.
+- **Coverage.** Given which loads were compared, the deposits of the others are all counted, and a
+  bin only passes for checked if enough loads in a row were compared.
 
-**Only tested:** reading the files; sorting deposits into loads, adding them up and deciding which
-can be compared; finding repeats, stuck readings and creep, and that a heavy deposit sets off none
-of those; picking out a bias's deposits; and printing. The tests include simulated months with each
-fault, but no real bin's data. A million deposits take about a second and 350 MB.
+**Only tested:**
+- Reading the files, including that each deposit gets its own row number, and the options.
+- Printing, and the exit code.
+- That repeats, stuck readings and creeps aren't missed, their time limits, and their periods.
+- Picking out the empty weights, and the stretches of them that a heavy deposit may have upset.
+- That adding one heavy deposit to a clean bin never makes it suspect. The tests try it at every
+  place in simulated days, with drifting empty weights and mistimed emptyings, and have it hauled,
+  left behind for a day, or be a false reading.
+
+That last rule can fail where the files hide what happened: if two emptyings are logged in the wrong
+order, if a heavy deposit is hauled more than three loads from its own, or if it's left behind by a
+mistimed emptying and happens to read just as a harmless one would.
+
+The tests include simulated months with each fault, but no real bin's data. A million deposits take
+about a second and 350 MB.
