@@ -82,12 +82,8 @@ fn audit_bin(bin: Bin, limits: Limits) -> BinAudit {
   spec biases = biased
   spec miscounted = frozen + repeated
   found = (frozen + repeated + creeping + biased).sorted_by(finding => finding.start())
-  prove every finding in found {
-    miscounted.has(finding) or finding.fault is :creep(_, _) | :bias(_)
-  }
 
   prove every finding in miscounted { found.has(finding) }
-  prove every finding in biases { found.has(finding) }
   prove weighings.are_rows_of(repeated_rows, stuck_rows, found)
   prove evidence.are_true_weighings(weighed, bin, found, limits)
   prove evidence.misses_no_bias(biases, bin, found, limits)

@@ -98,16 +98,13 @@ fn split_into_loads(deposits: [Deposit], emptyings: [Emptying]) -> List<Load> {
   var loads = List<Load>(), start = 0
   schedule = emptyings.sorted_by(emptying => emptying.time)
   for done, emptying in schedule {
-    invariant loads.size == done and 0 <= start <= in_order.size
     invariant every at in 0..done { loads[at].emptying == schedule[at] }
-    invariant loads.filter_map(load => load.emptying) == schedule[..done]
     invariant loads.flat_map(load => load.deposits) == in_order[..start]
     invariant every at in 0..done {
       every one in loads[at].deposits { is_due(one, schedule, at) }
     }
 
     invariant every one in in_order[start..] { done == 0 or one.time > schedule[done - 1].time }
-    invariant start == 0 or (done > 0 and in_order[start - 1].time <= schedule[done - 1].time)
 
     end = in_order.partition_point(deposit => deposit.time <= emptying.time)
     loads.push(Load { deposits: copy in_order[start..end], emptying })

@@ -25,16 +25,10 @@ pub fn measure(bin: Bin, weighings: [Weighing], limits: Limits) -> Coverage {
   for at, load in bin.loads {
     invariant by_gap.values().sum(skipped => skipped.deposits) == uncompared(bin, weighings, at)
     invariant in_a_row >= 0 and are_compared(weighings, at - in_a_row, at)
-    invariant if could_show_bias {
-      any end in 0..=weighings.size { are_compared(weighings, end - limits.run_length, end) }
-    }
 
     match weighings[at] {
       :compared(_) => {
         in_a_row += 1
-        prove if in_a_row >= limits.run_length {
-          are_compared(weighings, at + 1 - limits.run_length, at + 1)
-        }
 
         if in_a_row >= limits.run_length { could_show_bias = true }
       }

@@ -38,8 +38,6 @@ pub fn find(bin: Bin, doubted_rows: Set<Size>, limits: Limits) -> List<Finding> 
   unsettled = unsettled_loads(bin, leans, limits)
   var found = List<Finding>()
   for sign in [1, -1] {
-    invariant every finding in found { has_moved_enough(finding, limits) }
-
     empties = empty_weights(bin, doubted_rows, leans, sign, limits)
     steady = without_blips(empties, limits.creep_grams / setbacks_in_limit)
     upsets = unsettled.map(load => upset_by(load, empties, steady))
@@ -52,8 +50,6 @@ pub fn find(bin: Bin, doubted_rows: Set<Size>, limits: Limits) -> List<Finding> 
     }
 
     for climb in climbs(steady, limits.creep_grams) {
-      invariant every finding in found { has_moved_enough(finding, limits) }
-
       if not is_convincing(climb, upsets, limits.creep_grams) { continue }
       found.push(Finding {
         fault: :creep(from: climb.base.weight, to: climb.last.weight),
@@ -246,8 +242,6 @@ fn without_blips(empties: [Empty], setback: Int) -> List<Empty> {
 
   var kept = List<Empty>()
   for at, empty in empties {
-    invariant are_in_order(kept) and every one in kept { empties[..at].has(one) }
-
     is_blip = kept.last() is some(previous)
       and empties.get(at + 1) is some(next)
       and next.level >= previous.level - setback

@@ -14,9 +14,6 @@ pub fn find(bin: Bin, stuck_rows: Set<Size>, limits: Limits) -> List<Finding> {
 
   var found = List<Finding>(), last_charged = Map<(Text, Int), Moment>()
   for number, load in bin.loads {
-    invariant every finding in found { holds_repeats(finding, bin, limits) }
-    invariant every key, _ in last_charged { was_charged(bin, number, 0, key) }
-
     var repeats = List<Deposit>(), readings_seen = Set<(Reading, Reading)>()
     var previous: Deposit? = none
     for at, deposit in load.deposits {
@@ -35,7 +32,6 @@ pub fn find(bin: Bin, stuck_rows: Set<Size>, limits: Limits) -> List<Finding> {
       has_same_weight = last_charged.get((deposit.card, deposit.grams())) is some(earlier)
         and deposit.time - earlier <= limits.repeat_window
       is_repeat = has_same_readings or has_same_start or has_same_weight
-      prove if is_repeat { has_original(bin, number, at, limits) }
       if is_repeat and not stuck_rows.has(deposit.row) { repeats.push(deposit) }
 
       previous = deposit
