@@ -67,7 +67,7 @@ at the findings and the review list, before they're printed. They cover the runs
   frozen with any one heavy deposit taken out.
 - **A repeat** has an earlier record with the same start, or with the same card and weight. Both are
   heavy, or neither is.
-- **A creep** goes from one empty weight to another that's at least `--creep-grams` away, and no
+- **A creep** gives two weights that are at least `--creep-grams` apart. Given the empty weights, no
   step counts for more than a third of that. Given the stretches that a heavy deposit may have
   upset, it reaches that limit wholly before or after each.
 - **Coverage.** Given which loads were compared, the deposits of the others are all counted, and a
