@@ -75,7 +75,7 @@ at the findings and the review list, before they're printed. They cover the runs
 
 **Only tested:**
 - Reading the files, including that each deposit gets its own row number, and the options.
-- Printing, and the exit code.
+- Which reason each kind of finding gives, printing, and the exit code.
 - That repeats, stuck readings and creeps aren't missed, their time limits, and their periods.
 - Picking out the empty weights, and the stretches of them that a heavy deposit may have upset.
 - That adding one heavy deposit to a clean bin never makes it suspect. The tests try it at every
