@@ -14,6 +14,13 @@ test "a frozen pair of readings is one fault, and not also a run of repeats" {
   expect rows(found) == [[1, 2, 3]]
 }
 
+test "a scale that overcharges by repeats isn't said to read low" {
+  load: List<Step> = [:tap("a", 0, 1000), :tap("b", 0, 3000), :tap("c", 3000, 4000), :haul(4000)]
+  outcome = audit_of([Step.haul(none)] + load + load + load)
+  expect faults(outcome.bins[0].findings) == [:repeated, :repeated, :repeated]
+  expect outcome.charges.map(charge => charge.deposit.row) == [2, 5, 8]
+}
+
 // Returns each finding's reason, and the first and last day of its period.
 fn periods(seed: u32, trouble: Trouble) -> List<(findings.Reason, Int, Int)> {
   both = history(month(seed, trouble))
