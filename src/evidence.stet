@@ -34,6 +34,13 @@ pub spec fn is_off(load: Load, direction: Direction, found: [Finding], limits: L
     and is_beyond_tolerance(if direction == :high { excess } else { -excess }, hauled(load), limits)
 }
 
+// Whether the residents were charged for less than was hauled, counting every charge, doubted or
+// not.
+pub spec fn is_undercharged(load: Load, limits: Limits) -> Bool {
+  billed = load.deposits.sum(one => max(one.after - one.before, 0))
+  is_beyond_tolerance(hauled(load) - billed, hauled(load), limits)
+}
+
 pub spec fn holds_heavy(load: Load, limits: Limits) -> Bool {
   any one in load.deposits { one.after - one.before >= limits.heavy_grams }
 }
@@ -86,6 +93,7 @@ pub spec fn are_true_weighings(
       is_weighed(load)
         and weights.hauled == hauled(load)
         and weights.charged == charged(load, found)
+        and (if is_off(load, :low, found, limits) { is_undercharged(load, limits) })
         and (if holds_heavy(load, limits) { weights.has_heavy_deposit })
         and (if is_off(load, :low, found, limits) and may_have_stray(bin, at, found, limits) {
           weights.has_heavy_deposit
@@ -111,6 +119,9 @@ pub spec fn is_bias_over(
     and bias.charged == loads.sum(load => charged(load, found))
     and bias.hauled == loads.sum(load => hauled(load))
     and (every at in start..end { is_off(bin.loads[at], bias.direction, found, limits) })
+    and (if bias.direction == :low {
+      every at in start..end { is_undercharged(bin.loads[at], limits) }
+    })
     and every at in start..end {
       if may_owe_to_heavy(bin, at, bias.direction, found, limits) {
         at - start >= limits.run_length or end - (at + 1) >= limits.run_length

@@ -123,6 +123,7 @@ fn weigh_load(load: Load, doubted_rows: Set<Size>, may_be_short: Bool, limits: L
     evidence.is_weighed(load)
       and weights.hauled == evidence.hauled(load)
       and weights.has_heavy_deposit == evidence.holds_heavy(load, limits)
+      and (if weights.disagreement(limits) == :low { evidence.is_undercharged(load, limits) })
   }
 
   claim every found: List<Finding> {
