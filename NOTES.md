@@ -54,7 +54,7 @@
   a fifth more than its limit after the next three loads and two more empty weights.
 - A load's total leaves out repeated and stuck deposits, and those whose reading fell.
 - A load that has stuck deposits, or comes before the bin's first emptying, may be missing weight.
-  So it can read high, but not low.
+  So it can read high, but not low. One with repeats reads low only if it would with them counted.
 - An emptying is *borne out* if the reading falls across it by more than 500 g, to within 500 g of
   where the load began.
 - A heavy deposit may have been hauled with any of the three loads before or after its own. That's

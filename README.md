@@ -56,7 +56,8 @@ at the findings and the review list, before they're printed. They cover the runs
 - **A bias** covers at least three consecutive weighed loads, and holds just their deposits. In each
   load, the deposits add up to more, or in each to less, than the hauler's weight, beyond the
   tolerance and to the gram. That sum leaves out falls, and the deposits that are reported as
-  repeated or stuck. The totals that the finding gives are those sums.
+  repeated or stuck. The totals that the finding gives are those sums. A light load is still light
+  with the repeated and stuck deposits counted.
 - **No bias rests on one load with a heavy deposit,** or on one light load that may have been hauled
   with a heavy deposit from up to three loads away. "May" means that the deposit's own load wasn't
   weighed or reads high, or that the readings don't show the emptying on that side of it.

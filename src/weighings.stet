@@ -14,7 +14,7 @@ pub table Gap | label: Str {
   not_weighed | "the hauler gave no weight"
   no_deposits | "no deposits are recorded"
   fell        | "the reading fell, as if an emptying is missing or mistimed"
-  incomplete  | "lighter than the hauler's, but some weights are stuck or before the records"
+  incomplete  | "lighter than the hauler's, but some weights are stuck, repeated or before the records"
 }
 
 // `has_heavy_deposit` is also true of a light load that may have been hauled with another's.
@@ -138,7 +138,9 @@ fn weigh_load(load: Load, doubted_rows: Set<Size>, may_be_short: Bool, limits: L
         and evidence.never_falls(load, limits)
         and (every row: Size { doubted_rows.has(row) == evidence.is_miscounted(found, row) })
         and (evidence.is_off(load, :high, found, limits)
-          or (evidence.is_weighed(load) and not may_be_short)) {
+          or (evidence.is_undercharged(load, limits)
+            and evidence.is_weighed(load)
+            and not may_be_short)) {
       result is :compared(_)
     }
   }
@@ -157,7 +159,13 @@ fn weigh_load(load: Load, doubted_rows: Set<Size>, may_be_short: Bool, limits: L
   }
 
   // Missing weights would explain a total that's too low, but not one that's too high.
-  if may_be_short and weights.disagreement(limits) == :low { return :skipped(:incomplete) }
+  // A repeat may hold scraps of its own, so the load has to be light with those counted too.
+  billed = Weights { ..weights, charged: load.deposits.sum(deposit => max(deposit.grams(), 0)) }
+  if weights.disagreement(limits) == :low
+      and (may_be_short or billed.disagreement(limits) != :low) {
+    return :skipped(:incomplete)
+  }
+
   :compared(weights)
 }
 

@@ -55,3 +55,10 @@ test "a load with missing weights can read high, but not low" {
   expect weighing(steps + [Step.haul(4000)], stuck: [2]) == compared(5000, 4000)
   expect weighing(steps + [Step.haul(6000)], stuck: [2]) == :skipped(:incomplete)
 }
+
+test "a load with a repeat reads low only if it would with the repeat counted" {
+  steps: List<Step> = [:tap("a", 0, 1000), :tap("b", 0, 3000)]
+  expect weighing(steps + [Step.haul(1500)], repeated: [2]) == compared(1000, 1500)
+  expect weighing(steps + [Step.haul(each(1501, 4500))], repeated: [2]) == :skipped(:incomplete)
+  expect weighing(steps + [Step.haul(4501)], repeated: [2]) == compared(1000, 4501)
+}
