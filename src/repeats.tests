@@ -40,3 +40,17 @@ test "each load's repeats make one finding" {
   load: List<Step> = [:tap("a", 0, 500), :tap("a", 0, 500), :tap("a", 0, 500), :haul(500)]
   expect repeated(load + load) == [[2, 3], [5, 6]]
 }
+
+test "a deposit after a bag was taken back out isn't a repeat" {
+  after = each(900, 1200)
+  expect repeated([:tap("a", 500, 900), :tap("a", 900, 500), :tap("b", 500, after)]) == []
+}
+
+test "a lighter deposit after an emptying that isn't logged doesn't include the one before" {
+  expect repeated([:tap("a", 0, 2000), :tap(each("a", "b"), 0, 1500)]) == []
+}
+
+test "two days that begin alike aren't a repeat, although the emptying between isn't logged" {
+  day: List<Step> = [:tap("a", 0, 800), :tap("b", 800, 3000)]
+  expect repeated(day + [Step.tap("a", 0, 800), :tap("c", 800, 2100)]) == []
+}
