@@ -54,3 +54,38 @@ test "two days that begin alike aren't a repeat, although the emptying between i
   day: List<Step> = [:tap("a", 0, 800), :tap("b", 800, 3000)]
   expect repeated(day + [Step.tap("a", 0, 800), :tap("c", 800, 2100)]) == []
 }
+
+// How a day at a working scale goes. Any two of them have readings in common.
+type Day = usual | a_bag_is_taken_back | one_big_bag
+
+// How many deposits late an emptying is logged.
+type Lateness = Int where -5 <= it <= 5
+
+fn readings_on(day: Day, number: Int) -> List<Int> {
+  midday = 1000 + number
+  match day {
+    :usual => [0, 800, midday, 7000, 7600]
+    :a_bag_is_taken_back => [0, 800, midday, 800, midday, 800, midday + 4000]
+    // A lone bag that a heavier one follows reads just as if that were charged for both.
+    :one_big_bag => [0, 9000 - number * 20]
+  }
+}
+
+test "a working scale has no repeats, whichever emptyings are missing or mistimed" (
+  days: [(Day, Lateness?); 6],
+) {
+  var taps = List<Step>(), logged_before = List<Int>()
+  for number, (day, lateness) in days {
+    readings = readings_on(day, number)
+    for at in 1..readings.size { taps.push(:tap("a", readings[at - 1], readings[at])) }
+    if lateness is some(late) { logged_before.push(taps.size + late) }
+  }
+
+  var steps = List<Step>()
+  for at, tap in taps {
+    if logged_before.has(at) { steps.push(:haul(none)) }
+    steps.push(tap)
+  }
+
+  expect repeated(steps) == []
+}
