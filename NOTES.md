@@ -38,6 +38,11 @@
 - A deposit at the very time of an emptying goes out with it.
 - A change of less than 20 g weighs nothing: it's no repeat and no fall, and can be a stuck reading.
 - Only the later record of a repeat is listed. A stuck deposit isn't also called a repeat.
+- An earlier deposit's readings aren't a repeat if the bin really came back to them. That shows if
+  the deposit starts where the reading stood, or if the next one is new and carries on from it.
+  Beside a heavy deposit, an ordinary one gets the benefit of the doubt.
+- A deposit that starts where the previous one started isn't a repeat if it's 20 g or more lighter,
+  unless both are one card's within the repeat window.
 - A heavy deposit that's recorded twice is a repeat. One that only shares its starting reading with
   its neighbor isn't, since someone may have leaned on the bin.
 - In a stuck run, one card's taps within the repeat window are one visit, and one heavy deposit

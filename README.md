@@ -32,7 +32,7 @@ deposits concerned on the list:
 
 | Fault | When | Options |
 |-|-|-|
-| Repeated deposit | One card is charged the same weight again within 60 seconds. Or, within a load, a deposit has both readings of an earlier one, or starts where the previous one started. | `--repeat-seconds` |
+| Repeated deposit | One card is charged the same weight again within 60 seconds. Or, within a load, a deposit has both readings of an earlier one although the bin didn't come back to them, or is charged for the previous one's scraps too. | `--repeat-seconds` |
 | Stuck reading | Three visits in a row weigh nothing, or share their reading before or their reading after. | |
 | Creeping empty weight | The first reading after each emptying moves 500 g in one direction. No emptying counts for more than a third of that, so one jump isn't a creep. | `--creep-grams` |
 | Reads high, or low | Three loads in a row are all heavier, or all lighter, than the hauler says, each by more than both 5% and 500 g. | `--run-length`, `--tolerance-percent`, `--tolerance-grams` |

@@ -1,6 +1,6 @@
 // The limits that separate a fault from ordinary noise, and the plain tests of a deposit's weight.
 
-import ./records { Deposit, Grams, max_grams }
+import ./records { Deposit, Grams, Reading, max_grams }
 
 pub data Limits {
   heavy_grams: Grams = 10_000,
@@ -20,6 +20,14 @@ pub type Several = Int where it >= 3
 const min_movement_grams = 20
 
 pub fn Limits.is_heavy(self, deposit: Deposit) -> Bool { deposit.grams() >= @heavy_grams }
+
+pub fn Limits.is_same_visit(self, first: Deposit, second: Deposit) -> Bool {
+  first.card == second.card and second.time - first.time <= @repeat_window
+}
+
+pub fn is_same_reading(first: Reading, second: Reading) -> Bool {
+  (first - second).abs() < min_movement_grams
+}
 
 pub fn has_risen(deposit: Deposit) -> Bool { deposit.grams() >= min_movement_grams }
 

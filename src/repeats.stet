@@ -2,7 +2,7 @@
 
 import ./bins { Bin }
 import ./findings { Finding }
-import ./limits { Limits, has_risen }
+import ./limits { Limits, has_fallen, has_risen, is_same_reading }
 import ./records { Deposit, Reading }
 
 // Returns a finding for each load that has repeats. The first record of a visit isn't a repeat.
@@ -16,6 +16,9 @@ pub fn find(bin: Bin, stuck_rows: Set<Size>, limits: Limits) -> List<Finding> {
   for number, load in bin.loads {
     var repeats = List<Deposit>(), readings_seen = Set<(Reading, Reading)>()
     var previous: Deposit? = none
+
+    // Where the reading stands, leaving out the records that only copy an earlier one.
+    var level = load.deposits.first()?.before else continue
     for at, deposit in load.deposits {
       invariant every repeat in repeats { is_repeat_in(bin, repeat, limits) }
       invariant every key, _ in last_charged { was_charged(bin, number, at, key) }
@@ -24,16 +27,31 @@ pub fn find(bin: Bin, stuck_rows: Set<Size>, limits: Limits) -> List<Finding> {
         any seen in load.deposits[..at] { seen.before == pair.0 and seen.after == pair.1 }
       }
 
+      is_copy = not readings_seen.add((deposit.before, deposit.after))
+      if has_fallen(deposit) {
+        previous = deposit
+        level = deposit.after
+      }
+
       if not has_risen(deposit) { continue }
 
-      // A bin only fills between emptyings, so it can't pass through the same readings twice.
-      has_same_readings = not readings_seen.add((deposit.before, deposit.after))
+      // A bin passes through the same readings again if a bag is taken back out, or an emptying
+      // isn't logged. The deposits around them show that, unless they're copies too.
+      next = deposit_after(bin, number, at)
+      is_resumed = next is some(later)
+        and not readings_seen.has((later.before, later.after))
+        and is_same_reading(later.before, deposit.after)
+        and not is_same_reading(level, deposit.after)
+      has_same_readings = is_copy
+        and not (is_resumed or is_same_reading(level, deposit.before))
+        and not is_obscured(deposit, previous, next, limits)
       has_same_start = previous is some(last) and includes(deposit, last, limits)
       has_same_weight = last_charged.get((deposit.card, deposit.grams())) is some(earlier)
         and deposit.time - earlier <= limits.repeat_window
       is_repeat = has_same_readings or has_same_start or has_same_weight
       if is_repeat and not stuck_rows.has(deposit.row) { repeats.push(deposit) }
 
+      if not has_same_readings { level = deposit.after }
       previous = deposit
       last_charged[(deposit.card, deposit.grams())] = deposit.time
     }
@@ -44,10 +62,27 @@ pub fn find(bin: Bin, stuck_rows: Set<Size>, limits: Limits) -> List<Finding> {
   found
 }
 
+// An emptying that's logged late puts the next deposit in the next load.
+fn deposit_after(bin: Bin, number: Size, at: Size) -> read Deposit? {
+  bin.loads[number].deposits.get(at + 1) else bin.loads.get(number + 1)?.deposits.first()
+}
+
+// Whether a heavy neighbor, whose readings may be false, hides how an ordinary deposit fits in.
+fn is_obscured(deposit: Deposit, previous: Deposit?, next: read Deposit?, limits: Limits) -> Bool {
+  not limits.is_heavy(deposit)
+    and ((previous is some(earlier) and limits.is_heavy(earlier))
+      or (next is some(later) and limits.is_heavy(later)))
+}
+
 // Whether a deposit started from the same reading as the one before, and so is charged for both.
+// It can't be if it's lighter, except where one visit is recorded again as the scale settles.
 // A heavy deposit doesn't count, since the reading also goes back when someone leans on the bin.
 fn includes(deposit: Deposit, previous: Deposit, limits: Limits) -> Bool {
   deposit.before == previous.before
+    and has_risen(previous)
+    and (deposit.after > previous.after
+      or is_same_reading(deposit.after, previous.after)
+      or limits.is_same_visit(previous, deposit))
     and not limits.is_heavy(deposit)
     and not limits.is_heavy(previous)
 }

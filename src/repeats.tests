@@ -55,6 +55,29 @@ test "two days that begin alike aren't a repeat, although the emptying between i
   expect repeated(day + [Step.tap("a", 0, 800), :tap("c", 800, 2100)]) == []
 }
 
+test "records that are sent again are repeats, wherever the reading then carries on" {
+  sent: List<Step> = [:tap("a", 0, 500), :tap("b", 500, 500), :tap("c", 500, 900)]
+  next = each([Step.tap("d", 900, 1500)], [Step.haul(900), :tap("d", 0, 600)], List<Step>())
+  expect repeated(sent + sent + next) == [[4, 6]]
+  expect repeated(sent + sent[..1] + next) == [[4]]
+}
+
+test "a visit that settles lower is a repeat" {
+  expect repeated([:tap("a", 0, 600), :wait(2s), :tap("a", 0, 500)]) == [[2]]
+}
+
+test "a false heavy reading doesn't make a repeat of a day that begins like the last" {
+  taps: List<Step> = [
+    :tap("a", 0, 800),
+    :tap("b", 800, 3000),
+    :tap("a", 0, 800),
+    :tap("c", 800, 900),
+  ]
+  at = each(0..=4)
+  heavy = each(Step.tap("d", 800, 30_800), :tap("d", -29_200, 800))
+  expect repeated(taps[..at] + [heavy] + taps[at..]) == []
+}
+
 // How a day at a working scale goes. Any two of them have readings in common.
 type Day = usual | a_bag_is_taken_back | one_big_bag
 

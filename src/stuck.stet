@@ -63,7 +63,7 @@ fn is_stuck(run: [Deposit], limits: Limits) -> Bool {
     } else if limits.is_heavy(deposit) and not has_set_aside {
       has_set_aside = true
     } else {
-      if not (previous is some(last) and is_same_visit(last, deposit, limits)) { visits += 1 }
+      if not (previous is some(last) and limits.is_same_visit(last, deposit)) { visits += 1 }
       previous = deposit
     }
 
@@ -79,10 +79,6 @@ fn is_stuck(run: [Deposit], limits: Limits) -> Bool {
 // Whether the run would fall into two without the deposit at `at`.
 fn is_only_link(run: [Deposit], at: Size) -> Bool {
   0 < at < run.size - 1 and not is_frozen(run[at - 1], run[at + 1], was_emptied: false)
-}
-
-fn is_same_visit(first: Deposit, second: Deposit, limits: Limits) -> Bool {
-  first.card == second.card and second.time - first.time <= limits.repeat_window
 }
 
 spec fn are_frozen(first: Deposit, second: Deposit) -> Bool {
