@@ -27,6 +27,10 @@ test "a slow creep is found through small setbacks" {
   expect faults(creeps(weights)) == [:creep(from: 40, to: 600)]
 }
 
+test "a little residue beforehand doesn't hide a creep" {
+  expect faults(creeps([90, 0, 200, 400, 600])) == [:creep(from: 0, to: 600)]
+}
+
 test "one odd emptying doesn't hide a creep" {
   expect faults(creeps([0, 150, 300, each(4000, -4000), 450, 600])) == [:creep(from: 0, to: 600)]
 }
