@@ -1,6 +1,8 @@
 import ./history { Step, bin_of, faults, rows }
 
 type Noise = Int where -50 <= it <= 50
+type Wander = Int where -300 <= it <= 300
+type Gain = Int where 0 <= it <= 250
 type Jump = Int where -100_000 <= it <= 100_000
 
 // Checks a bin with one deposit in each load, which starts from one of these empty weights.
@@ -57,4 +59,24 @@ test "one jump amid noise is never a creep, whether it stays or comes back" (
     + during.map(noise => noise + jump)
     + after.map(noise => Int(noise))
   expect creeps(weights) == []
+}
+
+test "a plain creep is found, whatever comes before and after it" (
+  before: [Wander; 3],
+  gains: [Gain; 4],
+  after: [Wander; 3],
+) {
+  // It's just long enough. It rests at both ends, so that neither is a lone odd reading.
+  var weights: List<Int> = [0, 0], thirds = 0
+  while thirds < 1500 {
+    gain = gains.get(weights.size - 2) else min((1500 - thirds).ceil_div(3), 167)
+    weights.push(weights[weights.size - 1] + gain)
+    thirds += min(gain * 3, 500)
+  }
+
+  top = weights[weights.size - 1]
+  whole = before.map(weight => Int(weight)) + weights + [top] + after.map(weight => top + weight)
+  sign = each(1, -1)
+  expect faults(creeps(whole.map(weight => weight * sign)))
+    .any(fault => fault is :creep(from, to) and from * sign <= 0 and to * sign >= top)
 }
