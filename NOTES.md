@@ -48,8 +48,9 @@
 - In a stuck run, one card's taps within the repeat window are one visit, and one heavy deposit
   isn't counted. The count starts again after a heavy deposit that's all that links its neighbors.
   A run of deposits that weigh nothing carries on through an emptying.
-- A creep may go up or down. It survives setbacks of up to a fifth of its limit, and a lone odd
-  reading. Loads that are steady before and after it aren't in its period.
+- A creep may go up or down, and is measured from its farthest weight. It survives setbacks of up to
+  a fifth of its limit. A lone odd reading is left out, even if it's the creep's first or last.
+  Loads that are steady before and after it aren't in its period.
 - A heavy deposit is a *lean* if the load's next deposit starts within 500 g of where it did. The
   creep check reads the load without it.
 - A heavy deposit *upsets* the creep check if the emptying after its load isn't borne out. So does

@@ -26,7 +26,7 @@ test "the period leaves out the steady loads before and after" {
 
 test "a slow creep is found through small setbacks" {
   weights = List.filled_by(30, day => day * 20 + if day % 2 == 0 { 40 } else { -40 })
-  expect faults(creeps(weights)) == [:creep(from: 40, to: 600)]
+  expect faults(creeps(weights)) == [:creep(from: -20, to: 600)]
 }
 
 test "a little residue beforehand doesn't hide a creep" {
