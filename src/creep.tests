@@ -49,6 +49,14 @@ test "a stuck reading and the first reading of the records aren't empty weights"
   expect find(bin_of(steps), Set(), Limits {}) == []
 }
 
+test "a bin that wasn't emptied when the log says gives no empty weight" {
+  logged_early = [(0, 2000), (200, 2200), (400, 2400), (2400, 3400)]
+  never_emptied = [(0, 2000), (1950, 4100), (4100, 6000), (5900, 8000), (0, 2000)]
+  steps = each(logged_early[..], never_emptied[..])
+    .flat_map(((before, after)) => [Step.haul(none), :tap("a", before, after)])
+  expect find(bin_of(steps), Set(), Limits {}) == []
+}
+
 test "one jump amid noise is never a creep, whether it stays or comes back" (
   before: List<Noise>,
   during: List<Noise>,
