@@ -88,3 +88,22 @@ test "a plain creep is found, whatever comes before and after it" (
   expect faults(creeps(whole.map(weight => weight * sign)))
     .any(fault => fault is :creep(from, to) and from * sign <= 0 and to * sign >= top)
 }
+
+type Bag = Int where 20 <= it <= 3000
+type BagCount = Int where 0 <= it <= 3
+
+test "no log of emptyings, however wrong, makes a creep of a drift that's below the limit" (
+  days: [(BagCount, [(Bag, Bool); 3]); 8],
+) {
+  var steps = List<Step>()
+  for number, (count, bags) in days {
+    var reading = min(number * 160, 480)
+    for (grams, follows_logged_emptying) in bags[..count] {
+      if follows_logged_emptying { steps.push(:haul(none)) }
+      steps.push(:tap("a", reading, reading + grams))
+      reading += grams
+    }
+  }
+
+  expect find(bin_of(steps), Set(), Limits {}) == []
+}
