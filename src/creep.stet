@@ -13,6 +13,9 @@ const min_steps = 3
 // Drips and residue may set the empty weight back by a fifth of the limit without ending a creep.
 const setbacks_in_limit = 5
 
+// Up to a tenth of a load may drain away while it waits in the bin.
+const drains_in_load = 10
+
 // `at` is its position among the bin's empty weights. `level` is the weight, or its negative in the
 // search for a fall.
 type Empty { at: Size, load: Size, weight: Reading, level: Int }
@@ -88,12 +91,14 @@ fn empty_weights(
   claim are_in_order(result)
 
   ignored_rows = doubted_rows.union(leans)
-  var empties = List<Empty>()
+  var empties = List<Empty>(), last_used = 0
 
   // Nothing says that the bin was empty when the records began.
   for load in 1..bin.loads.size {
     invariant are_in_order(empties) and every empty in empties { empty.load < load }
     invariant every at, empty in empties { empty.at == at and empty.level == sign * empty.weight }
+
+    if bin.loads[load - 1].deposits.size > 0 { last_used = load - 1 }
 
     // An emptying that was logged early or late shows as a fall in the load after or before it.
     // The bin then wasn't empty at this load's first deposit.
@@ -104,7 +109,8 @@ fn empty_weights(
     }
 
     if bin.loads[load].deposits.first_where(deposit => not leans.has(deposit.row)) is some(first)
-        and not doubted_rows.has(first.row) {
+        and not doubted_rows.has(first.row)
+        and not carries_on(bin.loads[last_used], first) {
       empties.push(Empty {
         at: empties.size,
         load,
@@ -115,6 +121,13 @@ fn empty_weights(
   }
 
   empties
+}
+
+// Whether a deposit starts about where a load ended, so that the bin wasn't emptied between them.
+fn carries_on(load: Load, next: Deposit) -> Bool {
+  lowest = load.deposits.min_by(deposit => deposit.before) else return false
+  end = load.deposits[load.deposits.size - 1].after
+  (next.before - end).abs() * drains_in_load < end - lowest.before
 }
 
 fn climbs(steady: [Empty], limit: Int) -> List<Climb> {
