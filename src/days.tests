@@ -15,20 +15,26 @@ pub data Day {
 // What became of a heavy deposit's weight.
 pub type Fate =
   | hauled
-  | hauled_a_day_late
+  | hauled_late
   | only_the_scale_saw_it
   | leaned_on_the_bin  // the reading after is too high
   | lifted_the_bin     // the reading before is too low
 
-// It comes just before the bag at `turn`, or after the day's last bag.
-pub data Heavy { day: Int, turn: Int, fate: Fate, grams: Int = 30_000 }
+// It comes just before the bag at `turn`, or after the day's last bag. If it's hauled late, it stays
+// in the bin for `days_late` more days.
+pub data Heavy { day: Int, turn: Int, fate: Fate, grams: Int = 30_000, days_late: Int = 1 }
 
 // The records open with an emptying. The heavy deposit is row 0.
 pub fn records_of(days: [Day], heavy: Heavy?) -> History {
-  var both = History {}, time = Moment.epoch(), left_behind = 0
+  var both = History {}, time = Moment.epoch()
   both.emptyings.push(Emptying { row: 0, bin: "A", time, hauled: none })
   for number, day in days {
-    var reading = day.empty_weight + left_behind, scraps = replace(edit left_behind, 0)
+    var reading = day.empty_weight, scraps = 0
+    if heavy is some(big) and big.fate == :hauled_late {
+      if big.day < number <= big.day + big.days_late { reading += big.grams }
+      if number == big.day + big.days_late { scraps += big.grams }
+    }
+
     for turn in 0..=day.bags.size {
       time += 10m
       if heavy is some(big) and big.day == number and big.turn == turn {
@@ -36,7 +42,6 @@ pub fn records_of(days: [Day], heavy: Heavy?) -> History {
         both.deposits.push(deposit(0, time - 3m, before, big.grams))
         if big.fate is not :leaned_on_the_bin | :lifted_the_bin { reading += big.grams }
         if big.fate == :hauled { scraps += big.grams }
-        if big.fate == :hauled_a_day_late { left_behind = big.grams }
       }
 
       grams = day.bags.get(turn) else break
@@ -74,7 +79,7 @@ pub fn heavy_deposits(days: [Day], grams: Int = 30_000) -> List<Heavy> {
 // as a lean, or opens a load with the true empty weight of a day that had no other deposit.
 pub fn is_disguised(days: [Day], heavy: Heavy) -> Bool {
   bags = days[heavy.day].bags
-  if heavy.fate != :hauled_a_day_late or heavy.turn < bags.size { return false }
+  if heavy.fate != :hauled_late or heavy.turn < bags.size { return false }
 
   both = records_of(days, heavy)
   at = both.deposits.find_where(one => one.row == 0) else panic("the heavy deposit is row 0")

@@ -77,7 +77,7 @@ test "a long bias is reported whole, although a heavy deposit may have strayed i
   both = records_of([Day {}, low, low, low, low, low, low], Heavy {
     day: 0,
     turn: 1,
-    fate: :hauled_a_day_late,
+    fate: :hauled_late,
   })
 
   found = audit.run(both.deposits, both.emptyings, Limits {}).bins[0].findings
@@ -131,6 +131,18 @@ test "no heavy deposit hides a long creep, and nor does one in every load" {
   heavy = Heavy { day: each(0, 3, 4, 8, 15), turn: each(0..3), fate: each(Fate.all) }
   expect faults(days, heavy).has(:creep)
   expect faults(days.map(day => Day { ..day, bags: [12_000] })) == [:creep]
+}
+
+test "a heavy deposit that stays in the bin for days doesn't complete a bias when it goes" {
+  days = List.filled(5, Day {}) + [low, low]
+  expect faults(days) == []
+  expect faults(days, Heavy { day: 0, turn: 1, fate: :hauled_late, days_late: 4 }) == []
+}
+
+test "a heavy deposit that stays in the bin for days doesn't complete a creep when it goes" {
+  days = drifting([0, 0, 0, 0, 0, 0, 0, -200, -400, -530, -530])
+  expect faults(days) == []
+  expect faults(days, Heavy { day: 0, turn: 1, fate: :hauled_late, days_late: 9 }) == []
 }
 
 fn unfairly_condemning(days: [Day], seed: u32) -> List<Heavy> {
