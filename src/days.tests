@@ -62,12 +62,15 @@ fn deposit(row: Size, time: Moment, before: Int, grams: Int) -> Deposit {
   Deposit { row, bin: "A", time, card: "card {row}", before, after: before + grams }
 }
 
-// Returns every place for a heavy deposit, with every fate.
+// Returns every place for a heavy deposit, with every fate and every length of stay.
 pub fn heavy_deposits(days: [Day], grams: Int = 30_000) -> List<Heavy> {
   var all = List<Heavy>()
   for number, day in days {
     for turn in 0..=day.bags.size {
       for fate in Fate.all { all.push(Heavy { day: number, turn, fate, grams }) }
+      for days_late in 2..days.size - number {
+        all.push(Heavy { day: number, turn, fate: :hauled_late, grams, days_late })
+      }
     }
   }
 

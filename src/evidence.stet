@@ -58,6 +58,16 @@ pub spec fn may_have_stray(bin: Bin, at: Int, found: [Finding], limits: Limits) 
   }
 }
 
+// Whether the load at `at` begins at least half a heavy deposit above an earlier load that had one.
+pub spec fn may_have_leftover(bin: Bin, at: Int, limits: Limits) -> Bool {
+  0 <= at < bin.loads.size and bin.loads[at].deposits.size > 0 and any earlier in 0..at {
+    holds_heavy(bin.loads[earlier], limits)
+      and (start_of(bin.loads[at]) - start_of(bin.loads[earlier])) * 2 >= limits.heavy_grams
+  }
+}
+
+pub spec fn start_of(load: Load) -> Int { load.deposits.first()?.before else 0 }
+
 // Whether the reading fell back after the load at `at`, to about where that load began.
 pub spec fn shows_emptying(bin: Bin, at: Int) -> Bool {
   if not (0 <= at < bin.loads.size - 1) { return false }
@@ -78,7 +88,7 @@ pub spec fn may_owe_to_heavy(
 ) -> Bool {
   0 <= at < bin.loads.size
     and (holds_heavy(bin.loads[at], limits)
-      or (direction == :low and may_have_stray(bin, at, found, limits)))
+      or (direction == :low and (may_have_stray(bin, at, found, limits) or may_have_leftover(bin, at, limits))))
 }
 
 // A load that was compared has its own figures, and is flagged if a heavy deposit may explain them.
@@ -95,7 +105,7 @@ pub spec fn are_true_weighings(
         and weights.charged == charged(load, found)
         and (if is_off(load, :low, found, limits) { is_undercharged(load, limits) })
         and (if holds_heavy(load, limits) { weights.has_heavy_deposit })
-        and (if is_off(load, :low, found, limits) and may_have_stray(bin, at, found, limits) {
+        and (if is_off(load, :low, found, limits) and (may_have_stray(bin, at, found, limits) or may_have_leftover(bin, at, limits)) {
           weights.has_heavy_deposit
         })
     }
