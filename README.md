@@ -60,10 +60,13 @@ at the findings and the review list, before they're printed. They cover the runs
   with the repeated and stuck deposits counted.
 - **No bias rests on one load with a heavy deposit,** or on one light load that may have been hauled
   with a heavy deposit from up to three loads away. "May" means that the deposit's own load wasn't
-  weighed or reads high, or that the readings don't show the emptying on that side of it.
+  weighed or reads high, or that the readings don't show the emptying on that side of it. Nor does
+  one rest on a light load within three of a *leftover*. That's a load, any time after a heavy
+  deposit, that begins at least half of `--heavy-grams` above an earlier one.
 - **No plain bias is missed.** That's enough such loads in a row that have deposits, none of them
   heavy, and no fall of more than `--tolerance-grams`. A light one must also follow an emptying,
-  have no repeated or stuck deposit, and be over three loads from any heavy one.
+  have no repeated or stuck deposit, and be over three loads from any heavy one, and from any
+  leftover before it.
 - **A stuck run** has a frozen reading all through, and three deposits in a row that would still be
   frozen with any one heavy deposit taken out.
 - **A repeat** has an earlier record with the same start, or with the same card and weight. Both are
@@ -81,11 +84,11 @@ at the findings and the review list, before they're printed. They cover the runs
 - Picking out the empty weights, and the stretches of them that a heavy deposit may have upset.
 - That adding one heavy deposit to a clean bin never makes it suspect. The tests try it at every
   place in simulated days, with drifting empty weights and mistimed emptyings, and have it hauled,
-  left behind for a day, or be a false reading.
+  left behind for any number of days, or be a false reading.
 
 That last rule can fail where the files hide what happened: if two emptyings are logged in the wrong
-order, if a heavy deposit is hauled more than three loads from its own, or if it's left behind by a
-mistimed emptying and happens to read just as a harmless one would.
+order, if a heavy deposit is hauled more than three loads from the last one whose readings show it,
+or if it's left behind by a mistimed emptying and happens to read just as a harmless one would.
 
 The tests include simulated months with each fault, but no real bin's data. A million deposits take
 about a second and 350 MB.

@@ -48,6 +48,46 @@ pub fn Load.has_heavy_deposit(self, limits: Limits) -> Bool {
   @deposits.any(deposit => limits.is_heavy(deposit))
 }
 
+// Returns, for each load, whether an earlier load's heavy deposit may still be in the bin when it
+// begins. Half of a heavy deposit's weight is enough, as the rest may have drained away.
+pub fn Bin.heavy_leftovers(self, limits: Limits) -> List<Bool> {
+  claim result.size == @loads.size
+  claim every at, has_leftover in result {
+    has_leftover == evidence.begins_with_leftover(self, at, limits)
+  }
+
+  var leftovers = List<Bool>(), lowest_start: Reading? = none, has_had_heavy = false
+  for at, load in @loads {
+    invariant leftovers.size == at
+    invariant every done, has_leftover in leftovers {
+      has_leftover == evidence.begins_with_leftover(self, done, limits)
+    }
+
+    invariant has_had_heavy
+      == any earlier in 0..at { evidence.holds_heavy(@loads[earlier], limits) }
+    invariant every earlier in 0..at {
+      if evidence.start_of(self, earlier) is some(start) {
+        lowest_start is some(lowest) and lowest <= start
+      }
+    }
+
+    invariant lowest_start is none
+      or any earlier in 0..at { evidence.start_of(self, earlier) == lowest_start }
+
+    start = load.deposits.first()?.before else {
+      leftovers.push(false)
+      continue
+    }
+
+    lowest = lowest_start else start
+    leftovers.push(has_had_heavy and (start - lowest) * 2 >= limits.heavy_grams)
+    lowest_start = min(lowest, start)
+    if load.has_heavy_deposit(limits) { has_had_heavy = true }
+  }
+
+  leftovers
+}
+
 // Whether the readings bear out the emptying between this load and the next, by falling back to
 // where this load began. If it was logged early or late, they carry on, and if scraps were left
 // behind, they don't fall that far.

@@ -196,13 +196,21 @@ fn is_convincing(climb: Climb, upsets: [Upset], limit: Int) -> Bool {
   false
 }
 
-// Returns the loads whose heavy deposits may have added, hidden or changed an empty weight.
+// Returns the loads whose own or leftover heavy deposits may have added, hidden or changed an empty
+// weight.
 fn unsettled_loads(bin: Bin, leans: Set<Size>, limits: Limits) -> List<Size> {
   claim result.is_sorted()
 
+  leftovers = bin.heavy_leftovers(limits)
   var unsettled = List<Size>()
   for at, load in bin.loads {
     invariant unsettled.is_sorted() and every earlier in unsettled { earlier < at }
+
+    // While a leftover stays put, it shifts every empty weight alike.
+    if leftovers[at] and not is_seen_emptied_on_both_sides(bin, at) {
+      unsettled.push(at)
+      continue
+    }
 
     if not load.has_heavy_deposit(limits) { continue }
 
@@ -219,6 +227,11 @@ fn unsettled_loads(bin: Bin, leans: Set<Size>, limits: Limits) -> List<Size> {
   }
 
   unsettled
+}
+
+fn is_seen_emptied_on_both_sides(bin: Bin, at: Size) -> Bool {
+  [previous, load, next, ..] = bin.loads[at - 1..] else return false
+  previous.is_seen_emptied_before(load) and load.is_seen_emptied_before(next)
 }
 
 // Whether the emptying before a load is borne out, and the load begins between its two neighbors.

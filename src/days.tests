@@ -20,8 +20,8 @@ pub type Fate =
   | leaned_on_the_bin  // the reading after is too high
   | lifted_the_bin     // the reading before is too low
 
-// It comes just before the bag at `turn`, or after the day's last bag. If it's hauled late, it stays
-// in the bin for `days_late` more days.
+// It comes just before the bag at `turn`, or after the day's last bag. If it's hauled late, it
+// stays in the bin for `days_late` more days.
 pub data Heavy { day: Int, turn: Int, fate: Fate, grams: Int = 30_000, days_late: Int = 1 }
 
 // The records open with an emptying. The heavy deposit is row 0.

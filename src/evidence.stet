@@ -4,6 +4,7 @@
 import ./bins { Bin, Load }
 import ./findings { Finding }
 import ./limits { Limits }
+import ./records { Reading }
 import ./weighings { Direction, Weighing, is_beyond_tolerance }
 
 // Whether a bin's findings call this row a repeat or stuck.
@@ -58,15 +59,21 @@ pub spec fn may_have_stray(bin: Bin, at: Int, found: [Finding], limits: Limits) 
   }
 }
 
-// Whether the load at `at` begins at least half a heavy deposit above an earlier load that had one.
+// Whether the load at `at`, or one of the three before it, may have begun with a heavy deposit in
+// it.
 pub spec fn may_have_leftover(bin: Bin, at: Int, limits: Limits) -> Bool {
-  0 <= at < bin.loads.size and bin.loads[at].deposits.size > 0 and any earlier in 0..at {
-    holds_heavy(bin.loads[earlier], limits)
-      and (start_of(bin.loads[at]) - start_of(bin.loads[earlier])) * 2 >= limits.heavy_grams
+  any near in at - 3..=at { begins_with_leftover(bin, near, limits) }
+}
+
+// After a heavy deposit, the load begins at least half such a weight above an earlier one.
+pub spec fn begins_with_leftover(bin: Bin, at: Int, limits: Limits) -> Bool {
+  start = start_of(bin, at) else return false
+  (any earlier in 0..at { holds_heavy(bin.loads[earlier], limits) }) and any earlier in 0..at {
+    start_of(bin, earlier) is some(lower) and (start - lower) * 2 >= limits.heavy_grams
   }
 }
 
-pub spec fn start_of(load: Load) -> Int { load.deposits.first()?.before else 0 }
+pub spec fn start_of(bin: Bin, at: Int) -> Reading? { bin.loads.get(at)?.deposits.first()?.before }
 
 // Whether the reading fell back after the load at `at`, to about where that load began.
 pub spec fn shows_emptying(bin: Bin, at: Int) -> Bool {
@@ -88,7 +95,8 @@ pub spec fn may_owe_to_heavy(
 ) -> Bool {
   0 <= at < bin.loads.size
     and (holds_heavy(bin.loads[at], limits)
-      or (direction == :low and (may_have_stray(bin, at, found, limits) or may_have_leftover(bin, at, limits))))
+      or (direction == :low
+        and (may_have_stray(bin, at, found, limits) or may_have_leftover(bin, at, limits))))
 }
 
 // A load that was compared has its own figures, and is flagged if a heavy deposit may explain them.
@@ -105,9 +113,10 @@ pub spec fn are_true_weighings(
         and weights.charged == charged(load, found)
         and (if is_off(load, :low, found, limits) { is_undercharged(load, limits) })
         and (if holds_heavy(load, limits) { weights.has_heavy_deposit })
-        and (if is_off(load, :low, found, limits) and (may_have_stray(bin, at, found, limits) or may_have_leftover(bin, at, limits)) {
-          weights.has_heavy_deposit
-        })
+        and (if is_off(load, :low, found, limits)
+            and (may_have_stray(bin, at, found, limits) or may_have_leftover(bin, at, limits)) {
+              weights.has_heavy_deposit
+            })
     }
   }
 }
@@ -160,6 +169,7 @@ pub spec fn is_plainly_off(
     and never_falls(load, limits)
     and (direction == :high
       or (at > 0
+        and not may_have_leftover(bin, at, limits)
         and (every one in load.deposits { not is_miscounted(found, one.row) })
         and every near, other in bin.loads {
           if at - 3 <= near <= at + 3 { not holds_heavy(other, limits) }

@@ -78,11 +78,13 @@ pub fn weigh(
     weigh_load(load, doubted_rows, may_be_short, limits)
   })
 
-  // A stray deposit adds to the hauler's weight, so it can only make a load read low.
+  // A stray or leftover deposit adds to the hauler's weight, so it can only make a load read low.
+  leftovers = bin.heavy_leftovers(limits)
   List.filled_by(alone.size, at => {
     if alone[at] is :compared(weights)
         and weights.disagreement(limits) == :low
-        and may_hold_stray(bin, alone, at, limits) {
+        and (leftovers[max(at - max_stray_loads, 0)..at + 1].has(true)
+          or may_hold_stray(bin, alone, at, limits)) {
       return Weighing.compared(Weights { ..weights, has_heavy_deposit: true })
     }
 
