@@ -73,7 +73,7 @@
   `--tolerance-grams`, an emptying is probably missing or mistimed. That load isn't compared, and
   neither it nor the next gives an empty weight.
 - Nor does a load give an empty weight if it begins where the deposits before it ended, to within a
-  tenth of what their load had put in.
+  tenth of what their load had put in, with or without its heavy deposits.
 - A period runs from its first doubted deposit to its last.
 - `--csv` begins with a byte-order mark, and puts a ' before a name that a spreadsheet would run or
   convert, such as 101-705. It leaves out what couldn't be compared with the hauler.

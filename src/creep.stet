@@ -110,7 +110,7 @@ fn empty_weights(
 
     if bin.loads[load].deposits.first_where(deposit => not leans.has(deposit.row)) is some(first)
         and not doubted_rows.has(first.row)
-        and not carries_on(bin.loads[last_used], first) {
+        and not carries_on(bin.loads[last_used], first, leans, limits) {
       empties.push(Empty {
         at: empties.size,
         load,
@@ -124,10 +124,15 @@ fn empty_weights(
 }
 
 // Whether a deposit starts about where a load ended, so that the bin wasn't emptied between them.
-fn carries_on(load: Load, next: Deposit) -> Bool {
-  lowest = load.deposits.min_by(deposit => deposit.before) else return false
-  end = load.deposits[load.deposits.size - 1].after
-  (next.before - end).abs() * drains_in_load < end - lowest.before
+// A heavy deposit's weight may be false, so the load's end is also tried without it.
+fn carries_on(load: Load, next: Deposit, leans: Set<Size>, limits: Limits) -> Bool {
+  kept = load.deposits.filter(deposit => not leans.has(deposit.row))
+  last = kept.last() else return false
+  lowest = kept.map(deposit => deposit.before).min() else panic("the load has a deposit")
+  heavy_grams = kept.filter(deposit => limits.is_heavy(deposit)).sum(deposit => deposit.grams())
+  [last.after, last.after - heavy_grams].any(
+    end => (next.before - end).abs() * drains_in_load < end - lowest
+  )
 }
 
 fn climbs(steady: [Empty], limit: Int) -> List<Climb> {
