@@ -62,7 +62,8 @@ at the findings and the review list, before they're printed. They cover the runs
   with a heavy deposit from up to three loads away. "May" means that the deposit's own load wasn't
   weighed or reads high, or that the readings don't show the emptying on that side of it. Nor does
   one rest on a light load within three of a *leftover*. That's a load, any time after a heavy
-  deposit, that begins at least half of `--heavy-grams` above an earlier one.
+  deposit, that begins at least half of `--heavy-grams` above an earlier one. A load with no
+  deposits is one too, if it follows a heavy deposit's load or a leftover.
 - **No plain bias is missed.** That's enough such loads in a row that have deposits, none of them
   heavy, and no fall of more than `--tolerance-grams`. A light one must also follow an emptying,
   have no repeated or stuck deposit, and be over three loads from any heavy one, and from any
@@ -87,8 +88,8 @@ at the findings and the review list, before they're printed. They cover the runs
   left behind for any number of days, or be a false reading.
 
 That last rule can fail where the files hide what happened: if two emptyings are logged in the wrong
-order, if a heavy deposit is hauled more than three loads from the last one whose readings show it,
-or if it's left behind by a mistimed emptying and happens to read just as a harmless one would.
+order, if a heavy deposit is hauled more than three loads from where the readings show it, or if
+it's left behind by a mistimed emptying and happens to read just as a harmless one would.
 
 The tests include simulated months with each fault, but no real bin's data. A million deposits take
 about a second and 350 MB.

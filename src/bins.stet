@@ -56,11 +56,13 @@ pub fn Bin.heavy_leftovers(self, limits: Limits) -> List<Bool> {
     has_leftover == evidence.begins_with_leftover(self, at, limits)
   }
 
-  var leftovers = List<Bool>(), lowest_start: Reading? = none, has_had_heavy = false
+  var leftovers = List<Bool>(), lowest_start: Reading? = none
+  var has_had_heavy = false, was_last_seen_heavy = false
   for at, load in @loads {
     invariant leftovers.size == at
-    invariant every done, has_leftover in leftovers {
-      has_leftover == evidence.begins_with_leftover(self, done, limits)
+    invariant was_last_seen_heavy == evidence.was_last_seen_heavy(self, at, limits)
+    invariant every done in 0..at {
+      leftovers[done] == evidence.begins_with_leftover(self, done, limits)
     }
 
     invariant has_had_heavy
@@ -75,14 +77,16 @@ pub fn Bin.heavy_leftovers(self, limits: Limits) -> List<Bool> {
       or any earlier in 0..at { evidence.start_of(self, earlier) == lowest_start }
 
     start = load.deposits.first()?.before else {
-      leftovers.push(false)
+      leftovers.push(was_last_seen_heavy)
       continue
     }
 
     lowest = lowest_start else start
-    leftovers.push(has_had_heavy and (start - lowest) * 2 >= limits.heavy_grams)
+    has_leftover = has_had_heavy and (start - lowest) * 2 >= limits.heavy_grams
+    leftovers.push(has_leftover)
     lowest_start = min(lowest, start)
-    if load.has_heavy_deposit(limits) { has_had_heavy = true }
+    was_last_seen_heavy = has_leftover or load.has_heavy_deposit(limits)
+    has_had_heavy = has_had_heavy or was_last_seen_heavy
   }
 
   leftovers

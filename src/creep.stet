@@ -212,7 +212,7 @@ fn unsettled_loads(bin: Bin, leans: Set<Size>, limits: Limits) -> List<Size> {
     invariant unsettled.is_sorted() and every earlier in unsettled { earlier < at }
 
     // While a leftover stays put, it shifts every empty weight alike.
-    if leftovers[at] and not is_seen_emptied_on_both_sides(bin, at) {
+    if leftovers[at] and load.deposits.size > 0 and not is_seen_emptied_on_both_sides(bin, at) {
       unsettled.push(at)
       continue
     }
