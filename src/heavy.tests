@@ -157,7 +157,26 @@ test "a heavy deposit doesn't make a suspect of a bin that's close to being one"
 
 test "nor does it in the rare cases that a long search found" {
   seed = u32(
-    each(116, 2480, 4715, 5578, 7574, 8732, 12_985, 494, 747, 1328, 1546, 2634, 2945, 3455, 75_406)
+    each(
+      116,
+      2480,
+      4715,
+      5578,
+      7574,
+      8732,
+      12_985,
+      494,
+      747,
+      1328,
+      1546,
+      2634,
+      2945,
+      3455,
+      75_406,
+      85_806,
+      139_827,
+      152_780,
+    )
   )
   days = unruly_days(seed)
   expect faults(days) == []
