@@ -68,8 +68,9 @@
   borne out. Otherwise, such a load that reads low counts as having a heavy deposit.
 - After a heavy deposit, a load begins with a *leftover* if it starts at least half of
   `--heavy-grams` above an earlier load. So does one with no deposits, right after a heavy deposit's
-  load or a leftover. If it or one of the next three reads low, that counts as
-  having a heavy deposit. It also upsets the creep check, unless both its emptyings are borne out.
+  load or a leftover. If it or one of the next three reads low, that counts as having a heavy
+  deposit. One with deposits also upsets the creep check, unless both its emptyings are borne out
+  and the load before has no heavy deposit.
 - If the reading falls within a load by more than half of what went in, and by more than
   `--tolerance-grams`, an emptying is probably missing or mistimed. That load isn't compared, and
   neither it nor the next gives an empty weight.

@@ -124,15 +124,22 @@ fn empty_weights(
 }
 
 // Whether a deposit starts about where a load ended, so that the bin wasn't emptied between them.
-// A heavy deposit's weight may be false, so the load's end is also tried without it.
+// A heavy deposit may be false or out of place, so the load's end is also tried without any.
 fn carries_on(load: Load, next: Deposit, leans: Set<Size>, limits: Limits) -> Bool {
-  kept = load.deposits.filter(deposit => not leans.has(deposit.row))
-  last = kept.last() else return false
-  lowest = kept.map(deposit => deposit.before).min() else panic("the load has a deposit")
-  heavy_grams = kept.filter(deposit => limits.is_heavy(deposit)).sum(deposit => deposit.grams())
-  [last.after, last.after - heavy_grams].any(
-    end => (next.before - end).abs() * drains_in_load < end - lowest
-  )
+  var lowest: Reading? = none, end = 0, ordinary_end: Int? = none, heavy_grams = 0
+  for deposit in load.deposits {
+    if leans.has(deposit.row) { continue }
+    lowest = min(lowest else deposit.before, deposit.before)
+    end = deposit.after
+    if limits.is_heavy(deposit) {
+      heavy_grams += deposit.grams()
+    } else {
+      ordinary_end = end - heavy_grams
+    }
+  }
+
+  start = lowest else return false
+  [end, ordinary_end else end].any(top => (next.before - top).abs() * drains_in_load < top - start)
 }
 
 fn climbs(steady: [Empty], limit: Int) -> List<Climb> {
@@ -212,7 +219,7 @@ fn unsettled_loads(bin: Bin, leans: Set<Size>, limits: Limits) -> List<Size> {
     invariant unsettled.is_sorted() and every earlier in unsettled { earlier < at }
 
     // While a leftover stays put, it shifts every empty weight alike.
-    if leftovers[at] and load.deposits.size > 0 and not is_seen_emptied_on_both_sides(bin, at) {
+    if leftovers[at] and load.deposits.size > 0 and not has_stayed_put(bin, at, limits) {
       unsettled.push(at)
       continue
     }
@@ -234,9 +241,12 @@ fn unsettled_loads(bin: Bin, leans: Set<Size>, limits: Limits) -> List<Size> {
   unsettled
 }
 
-fn is_seen_emptied_on_both_sides(bin: Bin, at: Size) -> Bool {
+// Whether a load's leftover can't just have come, and doesn't go with it.
+fn has_stayed_put(bin: Bin, at: Size, limits: Limits) -> Bool {
   [previous, load, next, ..] = bin.loads[at - 1..] else return false
-  previous.is_seen_emptied_before(load) and load.is_seen_emptied_before(next)
+  not previous.has_heavy_deposit(limits)
+    and previous.is_seen_emptied_before(load)
+    and load.is_seen_emptied_before(next)
 }
 
 // Whether the emptying before a load is borne out, and the load begins between its two neighbors.
