@@ -145,6 +145,19 @@ test "--csv lists the charges for a spreadsheet, which won't run or convert a na
   })
 }
 
+test "--csv doesn't pass off a bin that couldn't be checked as fine" with scenarios {
+  with_tool(() => {
+    expect check(one_deposit, "", "--csv").stderr == """
+      Too few emptyings in a row could be compared to look for a bias in: A
+
+      Not compared with the hauler
+      Bin  Loads  Deposits  Why
+      A        1         1  no emptying is recorded after them
+
+      """
+  })
+}
+
 // A bin with one deposit on each of four days, and the reason that they're listed with.
 table Scale | reason: Str {
   healthy   | ""
