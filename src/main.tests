@@ -158,6 +158,23 @@ test "--csv doesn't pass off a bin that couldn't be checked as fine" with scenar
   })
 }
 
+type Haul = weighed | unweighed | unlogged
+
+test "--csv owns up to just what the text report couldn't check" with scenarios {
+  var deposits = "", emptyings = ""
+  for day, haul in [each(Haul.all), each(Haul.all), each(Haul.all), Haul.weighed] {
+    deposits.add("A,2027-01-0{day + 1} 07:30,c,{day},{day + 800}\n")
+    hauled = if haul == :weighed { "800" } else { "" }
+    if haul != :unlogged { emptyings.add("A,2027-01-0{day + 1} 20:00,{hauled}\n") }
+  }
+
+  with_tool(() => {
+    // The scale is sound, so that's all that follows the report's first line.
+    unchecked = check(deposits, emptyings).stdout.cut('\n').1 else ""
+    expect check(deposits, emptyings, "--csv").stderr == unchecked.trim_start()
+  })
+}
+
 // A bin with one deposit on each of four days, and the reason that they're listed with.
 table Scale | reason: Str {
   healthy   | ""
