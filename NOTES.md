@@ -78,4 +78,4 @@
   tenth of what their load had put in, with or without its heavy deposits.
 - A period runs from its first doubted deposit to its last.
 - `--csv` begins with a byte-order mark, and puts a ' before a name that a spreadsheet would run or
-  convert, such as 101-705. It leaves out what couldn't be compared with the hauler.
+  convert, such as 101-705.

@@ -44,7 +44,7 @@ it may have been hauled with. For a creep, the same goes for the empty weights t
 upset. So a real fault that's near a heavy deposit can take some more emptyings to show.
 
 The report also says which loads couldn't be compared with the hauler, and why. Read that part even
-when there's nothing to review.
+when there's nothing to review. With `--csv`, it's printed to standard error.
 
 ## How sure it is
 **Proved,** for any records and limits. The proofs start from the records as they were read, and end

@@ -87,5 +87,10 @@ fn main() -> u8 {
     return io.report(exit_output_lost, "scalecheck: the report is incomplete: {e}")
   }
 
+  if options.csv {
+    unchecked = report.unchecked(outcome)
+    if not unchecked.is_empty() { io.print_error(unchecked) }
+  }
+
   if outcome.charges.is_empty() { exit_all_clear } else { exit_needs_review }
 }

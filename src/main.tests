@@ -131,7 +131,9 @@ test "a bin whose name differs between the files doesn't pass for checked" with 
 test "--csv lists the charges for a spreadsheet, which won't run or convert a name" with scenarios {
   with_tool(() => {
     header = "\u{feff}row,bin,time,card,before_g,after_g,charged_g,why\r\n"
-    expect check(one_deposit, one_emptying, "--csv") == CommandResult { stdout: header }
+    too_few = "Too few emptyings in a row could be compared to look for a bias in:"
+    expect check(one_deposit, one_emptying, "--csv")
+      == CommandResult { stdout: header, stderr: "{too_few} A\n" }
 
     deposits = "101동,2027-01-05 07:30,=1+1,0,20000\n101동,2027-01-05 07:40,3-4,20000,19000\n"
 
@@ -140,8 +142,18 @@ test "--csv lists the charges for a spreadsheet, which won't run or convert a na
       `"2","101동","2027-01-05 07:30:00","'=1+1","0","20000","20000","unusually heavy"`,
       `"3","101동","2027-01-05 07:40:00","'3-4","20000","19000","-1000","reading fell"`,
     ]
-    expect check(deposits, one_emptying, "--csv")
-      == CommandResult { exit_code: 1, stdout: "{header}{rows[0]}\r\n{rows[1]}\r\n" }
+    expect check(deposits, one_emptying, "--csv") == CommandResult {
+      exit_code: 1,
+      stdout: "{header}{rows[0]}\r\n{rows[1]}\r\n",
+      stderr: """
+        {too_few} 101동, A
+
+        Not compared with the hauler
+        Bin    Loads  Deposits  Why
+        101동      1         2  no emptying is recorded after them
+
+        """,
+    }
   })
 }
 

@@ -38,17 +38,27 @@ pub fn as_csv(audit: Audit) -> Text {
   "\u{feff}{sheet.take_text()}"
 }
 
+// What couldn't be compared with the hauler, which a spreadsheet of charges has no place for.
+pub fn unchecked(audit: Audit) -> Text {
+  var sections: List<Text> = [bias_warning(audit)]
+  if audit.bins.any(bin => bin.coverage.skipped.size > 0) { sections.push(skipped_section(audit)) }
+  sections.join("\n").trim()
+}
+
 fn summary(audit: Audit) -> Text {
   deposits = audit.bins.sum(bin => bin.deposit_count).with_noun("deposit")
   suspects = audit.bins.count(bin => bin.findings.size > 0).with_noun("suspect bin")
   charges = audit.charges.size.with_noun("charge")
   bins = audit.bins.size.with_noun("bin")
-  counts = "Checked {deposits} in {bins}: {suspects}, {charges} to review.\n"
+  "Checked {deposits} in {bins}: {suspects}, {charges} to review.\n{bias_warning(audit)}"
+}
+
+fn bias_warning(audit: Audit) -> Text {
   untested = audit.bins.filter(bin => not bin.coverage.could_show_bias).map(bin => bin.name)
-  if untested.is_empty() { return counts }
+  if untested.is_empty() { return "" }
 
   names = printf.replace_control_chars(untested.join(", "))
-  "{counts}Too few emptyings in a row could be compared to look for a bias in: {names}\n"
+  "Too few emptyings in a row could be compared to look for a bias in: {names}\n"
 }
 
 fn suspects_section(audit: Audit) -> Text {
