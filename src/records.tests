@@ -16,6 +16,14 @@ test "finds columns by name in a file that a spreadsheet saved" {
     == [Deposit { row: 4, bin: "101동", time, card: "1203호", before: -20, after: 750 }]
 }
 
+test "a name is the same with any kind of space around it" {
+  space = each(" ", "\u{a0}", "\u{3000}")
+  deposits = read_deposits(
+    "bin{space},time,card,before_g,after_g\n101동{space},2027-01-05 07:30,{space}c,0,1\n{space},,,,\n"
+  )
+  expect deposits.map(deposit => (deposit.bin, deposit.card)) == [("101동", "c")]
+}
+
 test "weights are read to the gram" (before: Reading, after: Reading) {
   deposits = read_deposits("{deposits_header}A,2027-01-05 07:30,c,{before},{after}")
   expect deposits.map(deposit => deposit.grams()) == [after - before]
