@@ -1,6 +1,7 @@
 // The manager's two files, and the records in them.
 
 import csv
+import unicode
 import ./local_time
 
 // A thousand tonnes. It's far beyond any bin, and keeps sums of weights from overflowing.
@@ -66,7 +67,7 @@ pub fn read_emptyings(text: Str) -> List<Emptying> {
 
 fn open_table(text: Str, columns: [Str]) -> csv.Reader {
   var reader = csv.named_reader(text, ',')
-  reader.rename_columns(name => name.trim().lower_ascii())
+  reader.rename_columns(name => unicode.trim(name).lower_ascii())
   for column in columns {
     if not reader.names.any(name => name == column) {
       fail BadRow { row: 1, problem: "no column is named {column} (needs {columns.join(", ")})" }
@@ -77,7 +78,9 @@ fn open_table(text: Str, columns: [Str]) -> csv.Reader {
 }
 
 // A spreadsheet saves a row that was cleared as a line of commas.
-fn is_blank_row(reader: csv.Reader) -> Bool { reader.row.all(text => text.is_blank()) }
+fn is_blank_row(reader: csv.Reader) -> Bool {
+  reader.row.all(text => unicode.trim(text).is_empty())
+}
 
 fn bad_row(reader: csv.Reader, problem: Str) -> BadRow {
   BadRow { row: reader.row_number, problem }
@@ -85,7 +88,7 @@ fn bad_row(reader: csv.Reader, problem: Str) -> BadRow {
 
 fn cell(reader: csv.Reader, column: Str) -> Text {
   text = reader.get(column) else panic("open_table found every column")
-  text.trim()
+  unicode.trim(text)
 }
 
 fn name_cell(reader: csv.Reader, column: Str) -> Text {
