@@ -50,6 +50,7 @@ when there's nothing to review. With `--csv`, it's printed to standard error.
 **Proved,** for any records and limits. The proofs start from the records as they were read, and end
 at the findings and the review list, before they're printed. They cover the runs that finish.
 - **Loads.** Each deposit is in one load of its own bin, between the emptyings before and after it.
+  A bin's deposits are in order of time.
 - **The review list.** No row is on it twice. It has every deposit of every bin's findings, every
   heavy deposit and every one whose reading fell by 20 g or more, each with that reason. It has no
   other deposit, and no other reason.
@@ -68,8 +69,8 @@ at the findings and the review list, before they're printed. They cover the runs
   heavy, and no fall of more than `--tolerance-grams`. A light one must also follow an emptying,
   have no repeated or stuck deposit, and be over three loads from any heavy one, and from any
   leftover before it.
-- **A stuck run** has a frozen reading all through, and three deposits in a row that would still be
-  frozen with any one heavy deposit taken out.
+- **A stuck run** is deposits that came one straight after another. It has a frozen reading all
+  through, and three in a row that would still be frozen with any one heavy deposit taken out.
 - **A repeat** has an earlier record with the same start, or with the same card and weight. Both are
   heavy, or neither is.
 - **A creep** gives two weights that are at least `--creep-grams` apart. Given the empty weights, no

@@ -168,16 +168,21 @@ pub spec fn is_sorted_from(bin: Bin, deposits: [Deposit], emptyings: [Emptying])
   )
 }
 
-// Each emptying ends a load, in order of time, and each deposit is in just the load that it's due.
+// Each emptying ends a load, and each deposit is in just the load that it's due, in order of time.
 spec fn are_loads_of(loads: [Load], deposits: [Deposit], emptyings: [Emptying]) -> Bool {
   schedule = loads.filter_map(load => load.emptying)
   loads.size == schedule.size + 1
     and is_permutation(schedule, emptyings)
     and is_permutation(loads.flat_map(load => load.deposits), deposits)
     and (every at in 1..schedule.size { schedule[at - 1].time <= schedule[at].time })
+    and is_in_order_of_time(loads.flat_map(load => load.deposits))
     and every at, load in loads {
       load.emptying == schedule.get(at) and every one in load.deposits { is_due(one, schedule, at) }
     }
+}
+
+spec fn is_in_order_of_time(deposits: [Deposit]) -> Bool {
+  every at in 1..deposits.size { deposits[at - 1].time <= deposits[at].time }
 }
 
 spec fn is_due(deposit: Deposit, schedule: [Emptying], at: Int) -> Bool {
@@ -189,4 +194,10 @@ pub spec fn Bin.holds_all(self, deposits: [Deposit]) -> Bool {
   every deposit in deposits {
     any load in @loads { load.deposits.has(deposit) }
   }
+}
+
+// Whether these deposits came one straight after another.
+pub spec fn Bin.holds_in_a_row(self, deposits: [Deposit]) -> Bool {
+  all = @loads.flat_map(load => load.deposits)
+  any start in 0..=all.size - deposits.size { all[start..start + deposits.size] == deposits }
 }

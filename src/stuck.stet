@@ -13,15 +13,30 @@ pub fn find(bin: Bin, limits: Limits) -> List<Finding> {
   claim every finding in result {
     finding.fault == :stuck
       and bin.holds_all(finding.deposits)
+      and bin.holds_in_a_row(finding.deposits)
       and is_frozen_run(finding.deposits)
       and stands_without_any_heavy(finding.deposits, limits)
   }
 
   var found = List<Finding>(), run = List<Deposit>()
-  for load in bin.loads {
+  spec all = bin.loads.flat_map(load => load.deposits)
+  spec var start = 0
+  for number, load in bin.loads {
+    invariant 0 <= start
+      and start + run.size == bin.loads[..number].flat_map(one => one.deposits).size <= all.size
+    invariant run == all[start..start + run.size]
+    invariant every finding in found { bin.holds_in_a_row(finding.deposits) }
+
+    spec earlier = bin.loads[..number].flat_map(one => one.deposits)
+    prove all == earlier + load.deposits + bin.loads[number + 1..].flat_map(one => one.deposits)
     for at, deposit in load.deposits {
+      invariant 0 <= start and start + run.size == earlier.size + at
+      invariant run == all[start..start + run.size]
+      invariant every finding in found { bin.holds_in_a_row(finding.deposits) }
+
       if run.last() is some(last) and not is_frozen(last, deposit, was_emptied: at == 0) {
         if is_stuck(run, limits) { found.push(Finding { fault: :stuck, deposits: run }) }
+        spec start = earlier.size + at
         run = []
       }
 
