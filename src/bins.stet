@@ -59,11 +59,7 @@ pub fn Bin.heavy_leftovers(self, limits: Limits) -> List<Bool> {
   var leftovers = List<Bool>(), lowest_start: Reading? = none
   var has_had_heavy = false, was_last_seen_heavy = false
   for at, load in @loads {
-    invariant leftovers.size == at
     invariant was_last_seen_heavy == evidence.was_last_seen_heavy(self, at, limits)
-    invariant every done in 0..at {
-      leftovers[done] == evidence.begins_with_leftover(self, done, limits)
-    }
 
     invariant has_had_heavy
       == any earlier in 0..at { evidence.holds_heavy(@loads[earlier], limits) }

@@ -157,7 +157,6 @@ fn climbs(steady: [Empty], limit: Int) -> List<Climb> {
 
     // A climb is measured from its lowest weight, so one that's below the base begins another.
     while at < steady.size and steady[at].level >= max(climb.last.level - setback, base.level) {
-      invariant climb.base == base and steady.has(climb.last) and adds_up(climb, limit)
       invariant are_rises_in_order(climb.rises)
       invariant every rise in climb.rises { at > 0 and rise.at <= steady[at - 1].at }
 

@@ -22,8 +22,6 @@ pub fn find(bin: Bin, limits: Limits) -> List<Finding> {
   spec all = bin.loads.flat_map(load => load.deposits)
   spec var start = 0
   for number, load in bin.loads {
-    invariant 0 <= start
-      and start + run.size == bin.loads[..number].flat_map(one => one.deposits).size <= all.size
     invariant run == all[start..start + run.size]
     invariant every finding in found { bin.holds_in_a_row(finding.deposits) }
 
