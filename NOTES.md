@@ -40,7 +40,7 @@
 - Only the later record of a repeat is listed. A stuck deposit isn't also called a repeat.
 - An earlier deposit's readings aren't a repeat if the bin really came back to them. That shows if
   the deposit starts where the reading stood, or if the next one is new and carries on from it.
-  Beside a heavy deposit, an ordinary one gets the benefit of the doubt.
+  A heavy neighbor's false reading doesn't count against it, and a heavy copy is always a repeat.
 - A deposit that starts where the previous one started isn't a repeat if it's 20 g or more lighter,
   unless both are one card's within the repeat window.
 - A heavy deposit that's recorded twice is a repeat. One that only shares its starting reading with
@@ -66,11 +66,10 @@
 - A heavy deposit may have been hauled with any of the three loads before or after its own. That's
   ruled out if its own load was compared and doesn't read high, and the emptying on that side is
   borne out. Otherwise, such a load that reads low counts as having a heavy deposit.
-- After a heavy deposit, a load begins with a *leftover* if it starts at least half of
-  `--heavy-grams` above an earlier load. So does one with no deposits, right after a heavy deposit's
-  load or a leftover. If it or one of the next three reads low, that counts as having a heavy
-  deposit. One with deposits also upsets the creep check, unless both its emptyings are borne out
-  and the load before has no heavy deposit.
+- The loads after a heavy deposit's have a *leftover*, until one begins less than half of
+  `--heavy-grams` above the lowest start so far. If such a load or one of the next three reads low,
+  that counts as having a heavy deposit. A leftover in a load with deposits also upsets the creep
+  check, unless both its emptyings are borne out and the load before has no heavy deposit.
 - If the reading falls within a load by more than half of what went in, and by more than
   `--tolerance-grams`, an emptying is probably missing or mistimed. That load isn't compared, and
   neither it nor the next gives an empty weight.

@@ -62,9 +62,8 @@ at the findings and the review list, before they're printed. They cover the runs
 - **No bias rests on one load with a heavy deposit,** or on one light load that may have been hauled
   with a heavy deposit from up to three loads away. "May" means that the deposit's own load wasn't
   weighed or reads high, or that the readings don't show the emptying on that side of it. Nor does
-  one rest on a light load within three of a *leftover*. That's a load, any time after a heavy
-  deposit, that begins at least half of `--heavy-grams` above an earlier one. A load with no
-  deposits is one too, if it follows a heavy deposit's load or a leftover.
+  one rest on a light load within three of a *leftover*. Each load after a heavy deposit's is one,
+  until a load begins less than half of `--heavy-grams` above the lowest start so far.
 - **No plain bias is missed.** That's enough such loads in a row that have deposits, none of them
   heavy, and no fall of more than `--tolerance-grams`. A light one must also follow an emptying,
   have no repeated or stuck deposit, and be over three loads from any heavy one, and from any

@@ -49,20 +49,16 @@ pub fn Load.has_heavy_deposit(self, limits: Limits) -> Bool {
 }
 
 // Returns, for each load, whether an earlier load's heavy deposit may still be in the bin when it
-// begins. Half of a heavy deposit's weight is enough, as the rest may have drained away.
+// begins. It's followed until a load begins less than half a heavy weight above the lowest so far.
 pub fn Bin.heavy_leftovers(self, limits: Limits) -> List<Bool> {
   claim result.size == @loads.size
   claim every at, has_leftover in result {
     has_leftover == evidence.begins_with_leftover(self, at, limits)
   }
 
-  var leftovers = List<Bool>(), lowest_start: Reading? = none
-  var has_had_heavy = false, was_last_seen_heavy = false
+  var leftovers = List<Bool>(), lowest_start: Reading? = none, may_be_in_bin = false
   for at, load in @loads {
-    invariant was_last_seen_heavy == evidence.was_last_seen_heavy(self, at, limits)
-
-    invariant has_had_heavy
-      == any earlier in 0..at { evidence.holds_heavy(@loads[earlier], limits) }
+    invariant may_be_in_bin == evidence.may_remain_before(self, at, limits)
     invariant every earlier in 0..at {
       if evidence.start_of(self, earlier) is some(start) {
         lowest_start is some(lowest) and lowest <= start
@@ -72,17 +68,14 @@ pub fn Bin.heavy_leftovers(self, limits: Limits) -> List<Bool> {
     invariant lowest_start is none
       or any earlier in 0..at { evidence.start_of(self, earlier) == lowest_start }
 
-    start = load.deposits.first()?.before else {
-      leftovers.push(was_last_seen_heavy)
-      continue
+    if load.deposits.first() is some(first) {
+      lowest = lowest_start else first.before
+      if (first.before - lowest) * 2 < limits.heavy_grams { may_be_in_bin = false }
+      lowest_start = min(lowest, first.before)
     }
 
-    lowest = lowest_start else start
-    has_leftover = has_had_heavy and (start - lowest) * 2 >= limits.heavy_grams
-    leftovers.push(has_leftover)
-    lowest_start = min(lowest, start)
-    was_last_seen_heavy = has_leftover or load.has_heavy_deposit(limits)
-    has_had_heavy = has_had_heavy or was_last_seen_heavy
+    leftovers.push(may_be_in_bin)
+    if load.has_heavy_deposit(limits) { may_be_in_bin = true }
   }
 
   leftovers

@@ -65,25 +65,22 @@ pub spec fn may_have_leftover(bin: Bin, at: Int, limits: Limits) -> Bool {
   any near in at - 3..=at { begins_with_leftover(bin, near, limits) }
 }
 
-// Its readings show one, or there have been no readings since a load that had one.
 pub spec fn begins_with_leftover(bin: Bin, at: Int, limits: Limits) -> Bool {
-  shows_leftover(bin, at, limits)
-    or (0 <= at < bin.loads.size
-      and bin.loads[at].deposits.size == 0
-      and was_last_seen_heavy(bin, at, limits))
+  at < bin.loads.size and may_remain_before(bin, at, limits) and has_room_for_heavy(bin, at, limits)
 }
 
-pub spec fn was_last_seen_heavy(bin: Bin, at: Int, limits: Limits) -> Bool {
+// A load before `at` has a heavy deposit, and none of those in between shows that it had gone.
+pub spec fn may_remain_before(bin: Bin, at: Int, limits: Limits) -> Bool {
   at <= bin.loads.size and any earlier in 0..at {
-    (holds_heavy(bin.loads[earlier], limits) or shows_leftover(bin, earlier, limits))
-      and every between in earlier + 1..at { bin.loads[between].deposits.size == 0 }
+    holds_heavy(bin.loads[earlier], limits)
+      and every between in earlier + 1..at { has_room_for_heavy(bin, between, limits) }
   }
 }
 
-// After a heavy deposit, the load begins at least half such a weight above an earlier one.
-spec fn shows_leftover(bin: Bin, at: Int, limits: Limits) -> Bool {
-  start = start_of(bin, at) else return false
-  (any earlier in 0..at { holds_heavy(bin.loads[earlier], limits) }) and any earlier in 0..at {
+// The load has no readings, or begins at least half a heavy weight above an earlier one.
+spec fn has_room_for_heavy(bin: Bin, at: Int, limits: Limits) -> Bool {
+  start = start_of(bin, at) else return true
+  any earlier in 0..at {
     start_of(bin, earlier) is some(lower) and (start - lower) * 2 >= limits.heavy_grams
   }
 }

@@ -145,6 +145,12 @@ test "a heavy deposit that stays in the bin for days doesn't complete a creep wh
   expect faults(days, Heavy { day: 0, turn: 1, fate: :hauled_late, days_late: 9 }) == []
 }
 
+test "a heavy deposit that has gone isn't taken for a leftover when an emptying is logged early" {
+  early = Day { bags: [8000, 1000], logged_late: -15m }
+  days = [Day {}, Day {}, early, Day {}, low, low, low]
+  expect faults(days, Heavy { day: 0, turn: 1, fate: :hauled }) == [:reads_low]
+}
+
 fn unfairly_condemning(days: [Day], seed: u32) -> List<Heavy> {
   grams = if seed % 2 == 0 { 10_000 } else { 30_000 }
   condemning(days, grams).filter(heavy => not is_disguised(days, heavy))

@@ -17,7 +17,7 @@ pub fn find(bin: Bin, stuck_rows: Set<Size>, limits: Limits) -> List<Finding> {
     var repeats = List<Deposit>(), readings_seen = Set<(Reading, Reading)>()
     var previous: Deposit? = none
 
-    // Where the reading stands, leaving out the records that only copy an earlier one.
+    // Where the reading stands, leaving out heavy deposits and records that only copy another.
     var level = load.deposits.first()?.before else continue
     for at, deposit in load.deposits {
       invariant every repeat in repeats { is_repeat_in(bin, repeat, limits) }
@@ -38,20 +38,16 @@ pub fn find(bin: Bin, stuck_rows: Set<Size>, limits: Limits) -> List<Finding> {
       // A bin passes through the same readings again if a bag is taken back out, or an emptying
       // isn't logged. The deposits around them show that, unless they're copies too.
       next = deposit_after(bin, number, at)
-      is_resumed = next is some(later)
-        and not readings_seen.has((later.before, later.after))
-        and is_same_reading(later.before, deposit.after)
-        and not is_same_reading(level, deposit.after)
-      has_same_readings = is_copy
-        and not (is_resumed or is_same_reading(level, deposit.before))
-        and not is_obscured(deposit, previous, next, limits)
+      is_next_a_copy = next is some(later) and readings_seen.has((later.before, later.after))
+      has_same_readings =
+        is_copy and not fits_in(deposit, level, if is_next_a_copy { none } else { next }, limits)
       has_same_start = previous is some(last) and includes(deposit, last, limits)
       has_same_weight = last_charged.get((deposit.card, deposit.grams())) is some(earlier)
         and deposit.time - earlier <= limits.repeat_window
       is_repeat = has_same_readings or has_same_start or has_same_weight
       if is_repeat and not stuck_rows.has(deposit.row) { repeats.push(deposit) }
 
-      if not has_same_readings { level = deposit.after }
+      if not has_same_readings and not limits.is_heavy(deposit) { level = deposit.after }
       previous = deposit
       last_charged[(deposit.card, deposit.grams())] = deposit.time
     }
@@ -67,11 +63,16 @@ fn deposit_after(bin: Bin, number: Size, at: Size) -> read Deposit? {
   bin.loads[number].deposits.get(at + 1) else bin.loads.get(number + 1)?.deposits.first()
 }
 
-// Whether a heavy neighbor, whose readings may be false, hides how an ordinary deposit fits in.
-fn is_obscured(deposit: Deposit, previous: Deposit?, next: read Deposit?, limits: Limits) -> Bool {
-  not limits.is_heavy(deposit)
-    and ((previous is some(earlier) and limits.is_heavy(earlier))
-      or (next is some(later) and limits.is_heavy(later)))
+// Whether the readings run through an ordinary deposit, which then isn't a stale record. They do if
+// it starts from `level`, or if it moves the reading to where the `next` one starts.
+fn fits_in(deposit: Deposit, level: Reading, next: read Deposit?, limits: Limits) -> Bool {
+  if limits.is_heavy(deposit) or is_same_reading(level, deposit.after) { return false }
+  if is_same_reading(level, deposit.before) { return true }
+  later = next else return false
+
+  // A heavy deposit's reading may be false, so it only counts against this one if it's at `level`.
+  is_same_reading(later.before, deposit.after)
+    or (limits.is_heavy(later) and not is_same_reading(later.before, level))
 }
 
 // Whether a deposit started from the same reading as the one before, and so is charged for both.

@@ -62,6 +62,18 @@ test "records that are sent again are repeats, wherever the reading then carries
   expect repeated(sent + sent[..1] + next) == [[4]]
 }
 
+test "a real heavy deposit doesn't hide a record that's sent again beside it" {
+  taps: List<Step> = [:tap("a", 0, 500), :tap("b", 500, 900)]
+  heavy = Step.tap("c", 900, 30_900)
+  expect repeated(taps + [heavy, taps[0]]) == [[4]]
+  expect repeated(taps + [taps[0], heavy]) == [[3]]
+}
+
+test "a false heavy reading doesn't make a repeat after a bag was taken back out" {
+  taps: List<Step> = [:tap("a", 0, 800), :tap("a", 800, 0), :tap("b", 0, 30_000), :tap("c", 0, 800)]
+  expect repeated(taps) == []
+}
+
 test "a visit that settles lower is a repeat" {
   expect repeated([:tap("a", 0, 600), :wait(2s), :tap("a", 0, 500)]) == [[2]]
 }
