@@ -15,7 +15,20 @@
 - **How much may "one heavy deposit never condemns a scale" cost?** We put that rule first. Where a
   heavy deposit may have strayed into another load or upset an empty weight, a short low bias or a
   small creep isn't reported until it lasts longer, and the report doesn't say that it held back.
-  Two or more heavy deposits can still make a suspect together.
+  So five loads that read 30% high give no suspect if the middle one has a heavy deposit. And after
+  one upset, however long ago, a creep needs a fifth more than its limit, and so four steps. The
+  report could list such near misses. Two or more heavy deposits can still make a suspect together.
+- **Is that rule to hold where the files hide what happened?** It doesn't in the rare cases that
+  README.md names. To cover them, a heavy deposit that reads as harmless would have to hold back
+  faults too.
+- **How far can the log of emptyings be trusted?** Where the readings fit both a fault and a wrong
+  log, we trust the log, and report the fault. So with emptyings missing from it, a day's only bag
+  and a heavier one the next day are a repeat, and three days' only bags are stuck. A hauler's
+  weight of 0 is believed too, so three of them are a bias, and a day off has to be left blank. The
+  other choice is to list these as not checked, and miss the real faults that read the same.
+- **Should a charge be listed if its weight has gone by the next deposit?** That happens if someone
+  leans on the bin, but also if liquid drains or an emptying isn't logged. It's only listed if it's
+  heavy, so a lean of 9 kg is billed.
 
 ## Rules that must always hold
 1. Weights are whole grams. Nothing is rounded on the way to a verdict.
@@ -41,6 +54,7 @@
 - An earlier deposit's readings aren't a repeat if the bin really came back to them. That shows if
   the deposit starts where the reading stood, or if the next one is new and carries on from it.
   A heavy neighbor's false reading doesn't count against it, and a heavy copy is always a repeat.
+  So is a copy that the reading falls to, if another copy or no deposit follows it.
 - A deposit that starts where the previous one started isn't a repeat if it's 20 g or more lighter,
   unless both are one card's within the repeat window.
 - A heavy deposit that's recorded twice is a repeat. One that only shares its starting reading with

@@ -14,7 +14,8 @@ if the report couldn't be written.
 
 ## The two files
 Both are UTF-8 CSV (in Excel, "CSV UTF-8"). Rows and columns may come in any order, and other
-columns are ignored. Weights are whole grams. A bad row stops the run, and is named.
+columns are ignored, though no two may share a name. Weights are whole grams. A bad row stops the
+run, and is named.
 
 Deposits have the scale's readings before and after each tap. The charge is the difference.
 
@@ -41,7 +42,8 @@ A deposit of 10 kg or more (`--heavy-grams`), or one whose reading fell, is list
 make its bin suspect. A fault has to stand without any one heavy deposit. For a bias, there must be
 three disagreeing loads in a row wholly before or after that deposit's load, and any light load that
 it may have been hauled with. For a creep, the same goes for the empty weights that it may have
-upset. So a real fault that's near a heavy deposit can take some more emptyings to show.
+upset, and at any time after those, it has to move a fifth further. So a heavy deposit can make a
+real fault take more emptyings to show, and can hide a short one.
 
 The report also says which loads couldn't be compared with the hauler, and why. Read that part even
 when there's nothing to review. With `--csv`, it's printed to standard error.
@@ -62,8 +64,9 @@ at the findings and the review list, before they're printed. They cover the runs
 - **No bias rests on one load with a heavy deposit,** or on one light load that may have been hauled
   with a heavy deposit from up to three loads away. "May" means that the deposit's own load wasn't
   weighed or reads high, or that the readings don't show the emptying on that side of it. Nor does
-  one rest on a light load within three of a *leftover*. Each load after a heavy deposit's is one,
-  until a load begins less than half of `--heavy-grams` above the lowest start so far.
+  one rest on a light load that has a *leftover*, or is up to three loads after one. The loads after
+  a heavy deposit's have one, until a load begins less than half of `--heavy-grams` above the lowest
+  start so far.
 - **No plain bias is missed.** That's enough such loads in a row that have deposits, none of them
   heavy, and no fall of more than `--tolerance-grams`. A light one must also follow an emptying,
   have no repeated or stuck deposit, and be over three loads from any heavy one, and from any
@@ -82,6 +85,9 @@ at the findings and the review list, before they're printed. They cover the runs
 - Reading the files, including that each deposit gets its own row number, and the options.
 - Which reason each kind of finding gives, printing, and the exit code.
 - That repeats, stuck readings and creeps aren't missed, their time limits, and their periods.
+- That a working scale has no repeats or creep where a bag is taken back out, or an emptying is
+  missing or mistimed, apart from the cases at the top of NOTES.md. The same goes for leaving out of
+  a bias the loads that have an unlogged emptying, or that may be missing weight.
 - Picking out the empty weights, and the stretches of them that a heavy deposit may have upset.
 - That adding one heavy deposit to a clean bin never makes it suspect. The tests try it at every
   place in simulated days, with drifting empty weights and mistimed emptyings, and have it hauled,
