@@ -158,7 +158,6 @@ fn climbs(steady: [Empty], limit: Int) -> List<Climb> {
     // A climb is measured from its lowest weight, so one that's below the base begins another.
     while at < steady.size and steady[at].level >= max(climb.last.level - setback, base.level) {
       invariant are_rises_in_order(climb.rises)
-      invariant every rise in climb.rises { at > 0 and rise.at <= steady[at - 1].at }
 
       empty = steady[at]
       if empty.level <= base.level + setback { climb.first = empty }

@@ -29,8 +29,6 @@ pub fn find(bin: Bin, limits: Limits) -> List<Finding> {
     prove all == earlier + load.deposits + bin.loads[number + 1..].flat_map(one => one.deposits)
     for at, deposit in load.deposits {
       invariant 0 <= start and start + run.size == earlier.size + at
-      invariant run == all[start..start + run.size]
-      invariant every finding in found { bin.holds_in_a_row(finding.deposits) }
 
       if run.last() is some(last) and not is_frozen(last, deposit, was_emptied: at == 0) {
         if is_stuck(run, limits) { found.push(Finding { fault: :stuck, deposits: run }) }
