@@ -246,3 +246,54 @@ test "both reports list just the charges of each faulty bin, whatever the other 
       == listed
   })
 }
+
+test "a heavy deposit that's hauled with its own load doesn't hide a large creep" with scenarios {
+  deposits = """
+    A,2026-12-01 08:00:00,p,0,1000
+    A,2026-12-01 09:00:00,q,1000,3000
+    A,2026-12-02 08:00:00,p,600,1600
+    A,2026-12-02 09:00:00,q,1600,3600
+    A,2026-12-03 08:00:00,p,1200,2200
+    A,2026-12-03 09:00:00,q,2200,14200
+    A,2026-12-04 08:00:00,p,1800,2800
+    A,2026-12-04 09:00:00,q,2800,4800
+    A,2026-12-05 08:00:00,p,2400,3400
+    A,2026-12-05 09:00:00,q,3400,5400
+
+    """
+  emptyings = """
+    A,2026-12-01 05:00:00,
+    A,2026-12-02 05:00:00,3000
+    A,2026-12-03 05:00:00,3000
+    A,2026-12-04 05:00:00,13000
+    A,2026-12-05 05:00:00,3000
+    A,2026-12-06 05:00:00,3000
+
+    """
+  with_tool(() => {
+    expect check(deposits, emptyings) == CommandResult {
+      exit_code: 1,
+      stdout: """
+        Checked 10 deposits in 1 bin: 1 suspect bin, 10 charges to review.
+
+        Suspect bins and periods
+        Bin  From                 To                   Fault                  Evidence
+        A    2026-12-01 08:00:00  2026-12-05 09:00:00  creeping empty weight  the empty bin went from 0 g to 2,400 g
+
+        Charges to review
+        Row  Bin  Time                 Card    Weight  Why
+          2  A    2026-12-01 08:00:00  p      1,000 g  creeping empty weight
+          3  A    2026-12-01 09:00:00  q      2,000 g  creeping empty weight
+          4  A    2026-12-02 08:00:00  p      1,000 g  creeping empty weight
+          5  A    2026-12-02 09:00:00  q      2,000 g  creeping empty weight
+          6  A    2026-12-03 08:00:00  p      1,000 g  creeping empty weight
+          7  A    2026-12-03 09:00:00  q     12,000 g  creeping empty weight; unusually heavy
+          8  A    2026-12-04 08:00:00  p      1,000 g  creeping empty weight
+          9  A    2026-12-04 09:00:00  q      2,000 g  creeping empty weight
+         10  A    2026-12-05 08:00:00  p      1,000 g  creeping empty weight
+         11  A    2026-12-05 09:00:00  q      2,000 g  creeping empty weight
+
+        """,
+    }
+  })
+}
