@@ -214,3 +214,37 @@ test "a heavy record with any readings doesn't make any three taps stuck or repe
 fn is_suspect(steps: [Step]) -> Bool {
   audit.run(history(steps).deposits, [], Limits {}).bins[0].findings.size > 0
 }
+
+// How far the empty weight moves at an emptying. It's less than half of a heavy deposit.
+type Move = Int where -4999 <= it <= 4999
+type Turn = Int where 1 <= it <= 3
+type Jitter = Int where -19 <= it <= 19
+
+// Each load has three bags, and may have a deposit of `grams` after the one at `Turn`.
+fn creeps_with(loads: [(Move, Turn?)], grams: Int, jitter: Int) -> List<findings.Fault> {
+  var steps: List<Step> = [:haul(none)], empty_weight = 0
+  for (move, extra_turn) in loads {
+    var reading = empty_weight
+    for turn in 1..=3 {
+      steps.push(:tap("a", reading, reading + 3000))
+      reading += 3000 + jitter
+      if extra_turn == turn {
+        steps.push(:tap("b", reading, reading + grams))
+        reading += grams + jitter
+      }
+    }
+
+    steps.push(:haul(none))
+    empty_weight += move
+  }
+
+  both = history(steps + [Step.tap("a", empty_weight, empty_weight + 3000)])
+  audit.run(both.deposits, both.emptyings, Limits {}).bins[0].findings.map(one => one.fault)
+}
+
+test "heavy deposits that leave with their own loads change no creep, however fast or far" (
+  loads: [(Move, Turn?); 7],
+  jitter: Jitter,
+) {
+  expect creeps_with(loads, each(10_000, 30_000), jitter) == creeps_with(loads, 800, jitter)
+}
