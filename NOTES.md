@@ -67,11 +67,17 @@
   Loads that are steady before and after it aren't in its period.
 - A heavy deposit is a *lean* if the load's next deposit starts within 500 g of where it did. The
   creep check reads the load without it.
-- A heavy deposit *upsets* the creep check if the emptying after its load isn't borne out. So does
-  one that isn't a lean, if its load has a fall of over half of `--tolerance-grams`, or if it opens
-  the load, unless that has other deposits, follows a borne-out emptying and begins between its
-  neighbors. A creep must then be complete before the last empty weight ahead of that load, or add
-  a fifth more than its limit after the next three loads and two more empty weights.
+- A heavy deposit has *left with its load* if it isn't the load's first, each of the load's deposits
+  starts within 20 g of where the last ended, and the next load begins less than half of
+  `--heavy-grams` from where this one began. It then holds back no creep, except where rule 4 comes
+  first. One case is a deposit of the load that falls by more than `--tolerance-grams`, and by more
+  than half of the ordinary deposits before it. The other is a load that carries on from the last,
+  whose heavy deposit can still be a leftover.
+- Any other heavy deposit *upsets* the creep check if the emptying after its load isn't borne out. So
+  does one that isn't a lean, if its load has a fall of over half of `--tolerance-grams`, or if it
+  opens the load, unless that has other deposits, follows a borne-out emptying and begins between
+  its neighbors. A creep must then be complete before the last empty weight ahead of that load, or
+  add a fifth more than its limit after the next three loads and two more empty weights.
 - A load's total leaves out repeated and stuck deposits, and those whose reading fell.
 - A load that has stuck deposits, or comes before the bin's first emptying, may be missing weight.
   So it can read high, but not low. One with repeats reads low only if it would with them counted.
@@ -87,8 +93,8 @@
 - If the reading falls within a load by more than half of what went in, and by more than
   `--tolerance-grams`, an emptying is probably missing or mistimed. That load isn't compared, and
   neither it nor the next gives an empty weight.
-- Nor does a load give an empty weight if it begins where the deposits before it ended, to within a
-  tenth of what their load had put in, with or without its heavy deposits.
+- Nor does a load give an empty weight if it *carries on*: it begins where the deposits before it
+  ended, to within a tenth of what their load had put in, with or without its heavy deposits.
 - A period runs from its first doubted deposit to its last.
 - `--csv` begins with a byte-order mark, and puts a ' before a name that a spreadsheet would run or
   convert, such as 101-705.

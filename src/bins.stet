@@ -50,15 +50,21 @@ pub fn Load.has_heavy_deposit(self, limits: Limits) -> Bool {
 
 // Returns, for each load, whether an earlier load's heavy deposit may still be in the bin when it
 // begins. It's followed until a load begins less than half a heavy weight above the lowest so far.
-pub fn Bin.heavy_leftovers(self, limits: Limits) -> List<Bool> {
+// Those of the `cleared` loads are known to have gone, and aren't followed.
+pub fn Bin.heavy_leftovers(self, limits: Limits, cleared: Set<Size>) -> List<Bool> {
   claim result.size == @loads.size
-  claim every at, has_leftover in result {
-    has_leftover == evidence.begins_with_leftover(self, at, limits)
+  claim if cleared.is_empty() {
+    every at, has_leftover in result {
+      has_leftover == evidence.begins_with_leftover(self, at, limits)
+    }
   }
 
   var leftovers = List<Bool>(), lowest_start: Reading? = none, may_be_in_bin = false
   for at, load in @loads {
-    invariant may_be_in_bin == evidence.may_remain_before(self, at, limits)
+    invariant if cleared.is_empty() {
+      may_be_in_bin == evidence.may_remain_before(self, at, limits)
+    }
+
     invariant every earlier in 0..at {
       if evidence.start_of(self, earlier) is some(start) {
         lowest_start is some(lowest) and lowest <= start
@@ -75,7 +81,7 @@ pub fn Bin.heavy_leftovers(self, limits: Limits) -> List<Bool> {
     }
 
     leftovers.push(may_be_in_bin)
-    if load.has_heavy_deposit(limits) { may_be_in_bin = true }
+    if load.has_heavy_deposit(limits) and not cleared.has(at) { may_be_in_bin = true }
   }
 
   leftovers

@@ -3,7 +3,7 @@
 
 import ./bins { Bin, Load, max_stray_loads, residue_grams }
 import ./findings { Finding }
-import ./limits { Limits }
+import ./limits { Limits, is_same_reading }
 import ./records { Deposit, Reading }
 
 // One jump, such as a new container or scraps left behind, isn't a creep. So no emptying counts for
@@ -211,18 +211,19 @@ fn is_convincing(climb: Climb, upsets: [Upset], limit: Int) -> Bool {
 fn unsettled_loads(bin: Bin, leans: Set<Size>, limits: Limits) -> List<Size> {
   claim result.is_sorted()
 
-  leftovers = bin.heavy_leftovers(limits)
+  cleared = cleared_loads(bin, leans, limits)
+  leftovers = bin.heavy_leftovers(limits, cleared)
   var unsettled = List<Size>()
   for at, load in bin.loads {
     invariant unsettled.is_sorted() and every earlier in unsettled { earlier < at }
 
     // While a leftover stays put, it shifts every empty weight alike.
-    if leftovers[at] and load.deposits.size > 0 and not has_stayed_put(bin, at, limits) {
+    if leftovers[at] and load.deposits.size > 0 and not has_stayed_put(bin, at, cleared, limits) {
       unsettled.push(at)
       continue
     }
 
-    if not load.has_heavy_deposit(limits) { continue }
+    if not load.has_heavy_deposit(limits) or has_left_with_load(bin, at, limits) { continue }
 
     kept = load.deposits.filter(deposit => not leans.has(deposit.row))
     gives_empty_weight = at > 0
@@ -239,10 +240,49 @@ fn unsettled_loads(bin: Bin, leans: Set<Size>, limits: Limits) -> List<Size> {
   unsettled
 }
 
+// Whether a load has heavy deposits, and the readings show that they left with it.
+fn has_left_with_load(bin: Bin, at: Size, limits: Limits) -> Bool {
+  [load, next, ..] = bin.loads[at..] else return false
+  first = load.deposits.first() else return false
+  following = next.deposits.first() else return false
+  if limits.is_heavy(first) or not load.has_heavy_deposit(limits) { return false }
+
+  var level = first.before, ordinary_grams = 0
+  for deposit in load.deposits {
+    if not is_same_reading(level, deposit.before) { return false }
+
+    // A heavy deposit may have caused a fall this large, or may keep it from passing for an
+    // emptying.
+    fall = -deposit.grams()
+    if fall > limits.tolerance_grams and fall * 2 > ordinary_grams { return false }
+    if not limits.is_heavy(deposit) { ordinary_grams += deposit.grams() }
+    level = deposit.after
+  }
+
+  (following.before - first.before).abs() * 2 < limits.heavy_grams
+}
+
+// Returns the loads whose heavy deposits can't be leftovers. A load that carries on from the last
+// isn't one, since it may begin as high as an emptied bin with a heavy deposit still in it.
+fn cleared_loads(bin: Bin, leans: Set<Size>, limits: Limits) -> Set<Size> {
+  var cleared = Set<Size>(), last_used: Size? = none
+  for at, load in bin.loads {
+    first = load.deposits.first() else continue
+    if has_left_with_load(bin, at, limits)
+        and not (last_used is some(last) and carries_on(bin.loads[last], first, leans, limits)) {
+      _ = cleared.add(at)
+    }
+
+    last_used = at
+  }
+
+  cleared
+}
+
 // Whether a load's leftover can't just have come, and doesn't go with it.
-fn has_stayed_put(bin: Bin, at: Size, limits: Limits) -> Bool {
+fn has_stayed_put(bin: Bin, at: Size, cleared: Set<Size>, limits: Limits) -> Bool {
   [previous, load, next, ..] = bin.loads[at - 1..] else return false
-  not previous.has_heavy_deposit(limits)
+  (cleared.has(at - 1) or not previous.has_heavy_deposit(limits))
     and previous.is_seen_emptied_before(load)
     and load.is_seen_emptied_before(next)
 }

@@ -1,5 +1,6 @@
 // Simulates some days at one bin twice over: as they were, and with one heavy deposit added.
 import random
+import ./bins
 import ./history { History }
 import ./records { Deposit, Emptying }
 
@@ -79,16 +80,31 @@ pub fn heavy_deposits(days: [Day], grams: Int = 30_000) -> List<Heavy> {
 
 // Whether the files are just those of a harmless deposit in a bin with another history. That
 // happens if it's left behind by an emptying that's logged at another time, and then either reads
-// as a lean, or opens a load with the true empty weight of a day that had no other deposit.
+// as a lean, or opens a load with the true empty weight of a day that had no other deposit,
+// or seems to have left with its load.
 pub fn is_disguised(days: [Day], heavy: Heavy) -> Bool {
   bags = days[heavy.day].bags
   if heavy.fate != :hauled_late or heavy.turn < bags.size { return false }
 
   both = records_of(days, heavy)
+  if seems_to_have_left(both, days[heavy.day], heavy) { return true }
+
   at = both.deposits.find_where(one => one.row == 0) else panic("the heavy deposit is row 0")
   [big, next, ..] = both.deposits[at..] else return false
   not both.emptyings.any(emptying => big.time <= emptying.time < next.time)
     and (bags.is_empty() or (next.before - big.before).abs() <= 500)
+}
+
+// The heavy deposit's load begins at the day's third bag, after so much has drained away that the
+// bin seems to have been emptied. The next begins about as high, with the heavy deposit in it.
+fn seems_to_have_left(both: History, day: Day, heavy: Heavy) -> Bool {
+  loads = bins.gather(both.deposits, both.emptyings)[0].loads
+  at = loads.find_where(load => load.deposits.any(one => one.row == 0)) else return false
+  first = loads[at].deposits[0]
+  following = loads.get(at + 1)?.deposits.first() else return false
+  first.row == heavy.day * 100 + 3
+    and day.drained * 10 > day.bags.first_items(2).sum()
+    and (following.before - first.before).abs() < 5000
 }
 
 // Days that come close to a bias or a creep, with loads of any size and some mistimed emptyings.

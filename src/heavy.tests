@@ -248,3 +248,44 @@ test "heavy deposits that leave with their own loads change no creep, however fa
 ) {
   expect creeps_with(loads, each(10_000, 30_000), jitter) == creeps_with(loads, 800, jitter)
 }
+
+// Checks a bin whose loads each pass through these readings, one deposit at a time.
+fn faults_from_readings(loads: [List<records.Reading>]) -> List<Reason> {
+  var steps = List<Step>()
+  for load in loads {
+    steps.push(:haul(none))
+    for at in 1..load.size { steps.push(:tap("a", load[at - 1], load[at])) }
+  }
+
+  both = history(steps)
+  audit.run(both.deposits, both.emptyings, Limits {}).bins[0].findings.map(one => one.reason())
+}
+
+// The empty weight rises by 600 g twice before this load, which begins at 1,200 g.
+fn creep_through(load: List<records.Reading>, next_start: records.Reading) -> List<Reason> {
+  faults_from_readings([[0, 3000], [600, 3600], load, [next_start, next_start + 3000]])
+}
+
+test "a heavy deposit has left with its load if the next begins less than 5 kg from it" {
+  expect creep_through([1200, 2200, 14_200], 6199) == [:creep]
+  expect creep_through([1200, 2200, 14_200], 6200) == []
+  expect creep_through([1200, 13_200, 14_200], 1800) == []
+}
+
+test "a heavy deposit doesn't make a creep by dwarfing a fall that would pass for an emptying" {
+  expect creep_through([1200, 2200, 1699], 1800) == []
+  expect creep_through([1200, 2200, 14_200, 13_699], 1800) == []
+  expect creep_through([1200, 2200, 14_200, 13_700], 1800) == [:creep]
+}
+
+test "a heavy deposit that's taken back out doesn't make a creep by hiding two clean loads" {
+  load: List<records.Reading> = each([0, 1000, 3000], [0, 1000, 13_000, 3000])
+  before: List<List<records.Reading>> = [[0, 3000], [200, 3200], [400, 3400]]
+  expect faults_from_readings(before + [load, [0, 3000], [400, 3400], [600, 3600]]) == []
+}
+
+test "a heavy deposit that's left behind doesn't pass for gone because its load began half full" {
+  before: List<List<records.Reading>> = [[0, 3000], [200, 3200], [400, 8000]]
+  expect faults_from_readings(before + [[8000, 9000], [400, 3400]]) == []
+  expect faults_from_readings(before + [[8000, 9000, 19_000], [10_400, 13_400]]) == []
+}

@@ -79,7 +79,7 @@ pub fn weigh(
   })
 
   // A stray or leftover deposit adds to the hauler's weight, so it can only make a load read low.
-  leftovers = bin.heavy_leftovers(limits)
+  leftovers = bin.heavy_leftovers(limits, cleared: Set())
   List.filled_by(alone.size, at => {
     if alone[at] is :compared(weights)
         and weights.disagreement(limits) == :low
