@@ -297,3 +297,127 @@ test "a heavy deposit that's hauled with its own load doesn't hide a large creep
     }
   })
 }
+
+test "a bias that a heavy deposit holds back is shown, and makes no suspect" with scenarios {
+  deposits = """
+    A,2026-12-01 08:00:00,p,0,3900
+    A,2026-12-01 09:00:00,q,3900,6500
+    A,2026-12-02 08:00:00,p,0,3900
+    A,2026-12-02 09:00:00,q,3900,6500
+    A,2026-12-03 08:00:00,p,0,3900
+    A,2026-12-03 09:00:00,q,3900,16900
+    A,2026-12-04 08:00:00,p,0,3900
+    A,2026-12-04 09:00:00,q,3900,6500
+    A,2026-12-05 08:00:00,p,0,3900
+    A,2026-12-05 09:00:00,q,3900,6500
+
+    """
+  emptyings = """
+    A,2026-12-01 05:00:00,
+    A,2026-12-02 05:00:00,5000
+    A,2026-12-03 05:00:00,5000
+    A,2026-12-04 05:00:00,13000
+    A,2026-12-05 05:00:00,5000
+    A,2026-12-06 05:00:00,5000
+
+    """
+  with_tool(() => {
+    expect check(deposits, emptyings) == CommandResult {
+      exit_code: 1,
+      stdout: """
+        Checked 10 deposits in 1 bin: 0 suspect bins, 1 charge to review.
+
+        Held back by a heavy deposit
+        Bin  From                 To                   Fault       Evidence
+        A    2026-12-01 08:00:00  2026-12-05 09:00:00  reads high  5 emptyings charged 42,900 g, hauled 33,000 g (+30%)
+
+        Charges to review
+        Row  Bin  Time                 Card    Weight  Why
+          7  A    2026-12-03 09:00:00  q     13,000 g  unusually heavy
+
+        """,
+    }
+
+    expect check(deposits, emptyings, "--csv") == CommandResult {
+      exit_code: 1,
+      stdout: "\u{feff}row,bin,time,card,before_g,after_g,charged_g,why\r\n"
+        + "7,A,2026-12-03 09:00:00,q,3900,16900,13000,unusually heavy\r\n",
+      stderr: """
+        Held back by a heavy deposit
+        Bin  From                 To                   Fault       Evidence
+        A    2026-12-01 08:00:00  2026-12-05 09:00:00  reads high  5 emptyings charged 42,900 g, hauled 33,000 g (+30%)
+
+        """,
+    }
+  })
+}
+
+test "what's held back comes after the suspects, and before what wasn't compared" with scenarios {
+  deposits = """
+    A,2026-12-01 08:00:00,p,0,1000
+    A,2026-12-01 09:00:00,q,1000,3000
+    A,2026-12-02 08:00:00,p,200,1300
+    A,2026-12-02 09:00:00,q,1300,3400
+    A,2026-12-03 08:00:00,p,400,3600
+    A,2026-12-03 09:00:00,q,3600,15600
+    A,2026-12-04 08:00:00,p,12400,13700
+    A,2026-12-04 09:00:00,q,13700,16000
+    B,2026-12-01 08:00:00,p,0,3000
+    B,2026-12-02 08:00:00,p,0,3600
+    B,2026-12-03 08:00:00,p,0,4500
+    B,2026-12-04 08:00:00,p,0,1700
+
+    """
+  emptyings = """
+    A,2026-12-01 05:00:00,
+    A,2026-12-02 05:00:00,3000
+    A,2026-12-03 05:00:00,3200
+    A,2026-12-04 05:00:00,3200
+    A,2026-12-05 05:00:00,15600
+    B,2026-12-01 05:00:00,
+    B,2026-12-02 05:00:00,2000
+    B,2026-12-03 05:00:00,2400
+    B,2026-12-04 05:00:00,3000
+    B,2026-12-05 05:00:00,
+
+    """
+  with_tool(() => {
+    expect check(deposits, emptyings) == CommandResult {
+      exit_code: 1,
+      stdout: """
+        Checked 12 deposits in 2 bins: 1 suspect bin, 4 charges to review.
+
+        Suspect bins and periods
+        Bin  From                 To                   Fault       Evidence
+        B    2026-12-01 08:00:00  2026-12-03 08:00:00  reads high  3 emptyings charged 11,100 g, hauled 7,400 g (+50%)
+
+        Held back by a heavy deposit
+        Bin  From                 To                   Fault                  Evidence
+        A    2026-12-01 08:00:00  2026-12-04 09:00:00  creeping empty weight  the empty bin went from 0 g to 12,400 g
+
+        Not compared with the hauler
+        Bin  Loads  Deposits  Why
+        B        1         1  the hauler gave no weight
+
+        Charges to review
+        Row  Bin  Time                 Card    Weight  Why
+          7  A    2026-12-03 09:00:00  q     12,000 g  unusually heavy
+         10  B    2026-12-01 08:00:00  p      3,000 g  reads high
+         11  B    2026-12-02 08:00:00  p      3,600 g  reads high
+         12  B    2026-12-03 08:00:00  p      4,500 g  reads high
+
+        """,
+    }
+
+    expect check(deposits, emptyings, "--csv").stderr == """
+      Held back by a heavy deposit
+      Bin  From                 To                   Fault                  Evidence
+      A    2026-12-01 08:00:00  2026-12-04 09:00:00  creeping empty weight  the empty bin went from 0 g to 12,400 g
+
+      Not compared with the hauler
+      Bin  Loads  Deposits  Why
+      B        1         1  the hauler gave no weight
+
+      """
+  })
+}
