@@ -2,9 +2,10 @@
 import ./audit
 import ./days { Day, Fate, Heavy, heavy_deposits, is_disguised, records_of, unruly_days }
 import ./findings { Reason }
-import ./history { Step, history }
+import ./history { History, Step, history }
 import ./limits { Limits }
 import ./records
+import ./report
 
 fn faults(days: [Day], heavy: Heavy? = none) -> List<Reason> {
   both = records_of(days, heavy)
@@ -288,4 +289,38 @@ test "a heavy deposit that's left behind doesn't pass for gone because its load 
   before: List<List<records.Reading>> = [[0, 3000], [200, 3200], [400, 8000]]
   expect faults_from_readings(before + [[8000, 9000], [400, 3400]]) == []
   expect faults_from_readings(before + [[8000, 9000, 19_000], [10_400, 13_400]]) == []
+}
+
+type Drift = Int where -400 <= it <= 400
+type Stay = Int where 0 <= it <= 3
+
+// Returns the report's lines about a bias or a creep, from any section, without their padding.
+fn shown_faults(both: History, limits: Limits) -> List<Text> {
+  report.as_text(audit.run(both.deposits, both.emptyings, limits))
+    .lines()
+    .filter(line => line.contains("emptyings charged") or line.contains("the empty bin went"))
+    .map(line => line.words().list().join(" "))
+    .sorted()
+}
+
+test "the report shows just once each bias and creep that it would if no deposit were too heavy" (
+  changes: [(Drift, Bool); 7],
+  stay: Stay,
+) {
+  error = each(1000, -1000)
+  var days = List<Day>()
+  for (drift, is_off) in changes {
+    days.push(Day {
+      empty_weight: (days.last()?.empty_weight else 0) + drift,
+      hauler_error: if is_off { error } else { 0 },
+    })
+  }
+
+  fate: Fate = if stay == 0 { :hauled } else { :hauled_late }
+  for day in 0..days.size {
+    for turn in 0..3 {
+      both = records_of(days, Heavy { day, turn, fate, grams: 10_000, days_late: stay })
+      expect shown_faults(both, Limits {}) == shown_faults(both, Limits { heavy_grams: 1_000_000 })
+    }
+  }
 }
