@@ -40,6 +40,7 @@
    direction.
 6. What couldn't be checked is never passed off as fine: a bad row stops the run, and the report
    says what it couldn't compare with the hauler.
+7. No bias or creep is held back in silence, and none is both reported and held back.
 
 ## Other rules that a user would notice
 - Times are Korean local time, with optional seconds. One with seconds and an offset, such as `Z`,

@@ -42,11 +42,15 @@ A deposit of 10 kg or more (`--heavy-grams`), or one whose reading fell, is list
 make its bin suspect. A fault has to stand without any one heavy deposit. For a bias, there must be
 three disagreeing loads in a row wholly before or after that deposit's load, and any light load that
 it may have been hauled with. For a creep, the same goes for the empty weights that it may have
-upset, and at any time after those, it has to move a fifth further. So a heavy deposit can make a
-real fault take more emptyings to show, and can hide a short one.
+upset, and at any time after those, it has to move a fifth further. A heavy deposit that the
+readings show leaving with its own load holds back no creep, apart from two cases in NOTES.md.
 
-The report also says which loads couldn't be compared with the hauler, and why. Read that part even
-when there's nothing to review. With `--csv`, it's printed to standard error.
+A bias or a creep that meets every other rule is shown under "Held back by a heavy deposit". It may
+be real, or be the deposit's doing, so it makes no bin suspect, lists no charge and doesn't change
+the exit code.
+
+The report also says which loads couldn't be compared with the hauler, and why. Read both parts
+before billing, even if no bin is suspect. With `--csv`, they're printed to standard error.
 
 ## How sure it is
 **Proved,** for any records and limits. The proofs start from the records as they were read, and end

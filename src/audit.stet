@@ -13,8 +13,15 @@ import ./review { Charge }
 import ./stuck
 import ./weighings
 
-// A bin is suspect if it has any findings, which are in order of time.
-pub data BinAudit { name: Text, deposit_count: Int, findings: List<Finding>, coverage: Coverage }
+// A bin is suspect if it has any findings, and those that a heavy deposit holds back don't count.
+// Both are in order of time.
+pub data BinAudit {
+  name: Text,
+  deposit_count: Int,
+  findings: List<Finding>,
+  held_back: List<Finding>,
+  coverage: Coverage,
+}
 
 pub data Audit { bins: List<BinAudit>, charges: List<Charge> }
 
@@ -79,9 +86,10 @@ fn audit_bin(bin: Bin, limits: Limits) -> BinAudit {
   creeping = creep.find(bin, stuck_rows.union(repeated_rows), limits)
   weighed = weighings.weigh(bin, repeated_rows, stuck_rows, limits)
   biased = bias.find(bin, weighed, limits)
-  spec biases = biased
+  spec biases = biased.reported
   spec miscounted = frozen + repeated
-  found = (frozen + repeated + creeping + biased).sorted_by(finding => finding.start())
+  found =
+    (frozen + repeated + creeping.reported + biased.reported).sorted_by(finding => finding.start())
 
   prove every finding in miscounted { found.has(finding) }
   prove weighings.are_rows_of(repeated_rows, stuck_rows, found)
@@ -91,6 +99,7 @@ fn audit_bin(bin: Bin, limits: Limits) -> BinAudit {
     name: bin.name,
     deposit_count: bin.deposit_count(),
     findings: found,
+    held_back: (creeping.held_back + biased.held_back).sorted_by(finding => finding.start()),
     coverage: coverage.measure(bin, weighed, limits),
   }
 }

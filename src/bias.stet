@@ -2,35 +2,39 @@
 
 import ./bins { Bin }
 import ./evidence
-import ./findings { Bias, Finding }
+import ./findings { Bias, Finding, Verdicts }
 import ./limits { Limits }
 import ./weighings { Direction, Weighing, is_beyond_tolerance }
 
 // The loads in start..end.
-data Run { start: Size, end: Size, direction: Direction }
+data Run { start: Size, end: Size, direction: Direction, is_held_back: Bool }
 
 // `weighings` has an item for each of the bin's loads.
-pub fn find(bin: Bin, weighings: [Weighing], limits: Limits) -> List<Finding> {
+pub fn find(bin: Bin, weighings: [Weighing], limits: Limits) -> Verdicts {
   require weighings.size == bin.loads.size
 
-  claim every finding in result {
+  claim every finding in result.reported {
     finding.fault is :bias(_) and bin.holds_all(finding.deposits)
   }
 
   claim every found: List<Finding> {
     if evidence.are_true_weighings(weighings, bin, found, limits) {
-      every finding in result { evidence.is_true_bias(finding, bin, found, limits) }
+      every finding in result.reported { evidence.is_true_bias(finding, bin, found, limits) }
     }
   }
 
   claim every found: List<Finding> {
     if evidence.are_true_weighings(weighings, bin, found, limits)
         and evidence.compares_plain_loads(weighings, bin, found, limits) {
-      evidence.misses_no_bias(result, bin, found, limits)
+      evidence.misses_no_bias(result.reported, bin, found, limits)
     }
   }
 
-  biased_runs(weighings, limits).map(run => finding_for(run, bin, weighings))
+  runs = biased_runs(weighings, limits)
+  Verdicts {
+    reported: runs.filter(run => not run.is_held_back).map(run => finding_for(run, bin, weighings)),
+    held_back: runs.filter(run => run.is_held_back).map(run => finding_for(run, bin, weighings)),
+  }
 }
 
 fn finding_for(run: Run, bin: Bin, weighings: [Weighing]) -> Finding {
@@ -64,9 +68,10 @@ fn biased_runs(weighings: [Weighing], limits: Limits) -> List<Run> {
       and all_disagree(weighings, run.start, run.end, run.direction, limits)
   }
 
-  // No heavy deposit condemns a scale: enough such emptyings come wholly before or after its load.
+  // No heavy deposit condemns a scale: a run is held back unless enough such emptyings come wholly
+  // before or after its load.
   claim every run in result {
-    every at in run.start..run.end {
+    run.is_held_back != every at in run.start..run.end {
       if is_heavy(weighings, at) {
         at - run.start >= limits.run_length or run.end - (at + 1) >= limits.run_length
       }
@@ -91,8 +96,9 @@ fn biased_runs(weighings: [Weighing], limits: Limits) -> List<Run> {
     end = end_of_run(weighings, start, limits)
 
     if weighings[start].disagreement(limits) is some(direction)
-        and is_convincing(weighings, start, end, limits) {
-      runs.push(Run { start, end, direction })
+        and end - start >= limits.run_length {
+      is_held_back = rests_on_heavy_deposit(weighings, start, end, limits)
+      runs.push(Run { start, end, direction, is_held_back })
     }
 
     start = end
@@ -118,14 +124,14 @@ fn end_of_run(weighings: [Weighing], start: Size, limits: Limits) -> Size {
   end
 }
 
-// Whether the run is long enough, and would still be if any one heavy deposit's load were cut out.
-fn is_convincing(weighings: [Weighing], start: Size, end: Size, limits: Limits) -> Bool {
+// Whether the run would be too short if one heavy deposit's load were cut out.
+fn rests_on_heavy_deposit(weighings: [Weighing], start: Size, end: Size, limits: Limits) -> Bool {
   for at in start..end {
     longest_side = max(at - start, end - (at + 1))
-    if weighings[at].has_heavy_deposit() and longest_side < limits.run_length { return false }
+    if weighings[at].has_heavy_deposit() and longest_side < limits.run_length { return true }
   }
 
-  end - start >= limits.run_length
+  false
 }
 
 spec fn disagrees(weighing: Weighing, direction: Direction, limits: Limits) -> Bool {
@@ -175,6 +181,6 @@ spec fn is_sound(run: Run, weighings: [Weighing], limits: Limits) -> Bool {
 
 spec fn covers(runs: [Run], start: Int, end: Int, direction: Direction) -> Bool {
   any run in runs {
-    run.start <= start and end <= run.end and run.direction == direction
+    run.start <= start and end <= run.end and run.direction == direction and not run.is_held_back
   }
 }

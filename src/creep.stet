@@ -2,7 +2,7 @@
 // before the first deposit that follows an emptying.
 
 import ./bins { Bin, Load, max_stray_loads, residue_grams }
-import ./findings { Finding }
+import ./findings { Finding, Verdicts }
 import ./limits { Limits, is_same_reading }
 import ./records { Deposit, Reading }
 
@@ -30,16 +30,16 @@ type Climb { base: Empty, first: Empty, last: Empty, rises: List<Rise> = [] }
 type Upset { start: Int, end: Int }
 
 // The readings of the deposits in `doubted_rows` aren't used.
-pub fn find(bin: Bin, doubted_rows: Set<Size>, limits: Limits) -> List<Finding> {
-  claim every finding in result {
+pub fn find(bin: Bin, doubted_rows: Set<Size>, limits: Limits) -> Verdicts {
+  claim every finding in result.reported {
     finding.fault is :creep(_, _) and bin.holds_all(finding.deposits)
   }
 
-  claim every finding in result { has_moved_enough(finding, limits) }
+  claim every finding in result.reported + result.held_back { has_moved_enough(finding, limits) }
 
   leans = Set.of(bin.loads.flat_map(load => leaning_rows(load, limits)))
   unsettled = unsettled_loads(bin, leans, limits)
-  var found = List<Finding>()
+  var reported = List<Finding>(), held_back = List<Finding>()
   for sign in [1, -1] {
     empties = empty_weights(bin, doubted_rows, leans, sign, limits)
     steady = without_blips(empties, limits.creep_grams / setbacks_in_limit)
@@ -53,15 +53,21 @@ pub fn find(bin: Bin, doubted_rows: Set<Size>, limits: Limits) -> List<Finding> 
     }
 
     for climb in climbs(steady, limits.creep_grams) {
-      if not is_convincing(climb, upsets, limits.creep_grams) { continue }
-      found.push(Finding {
+      if not is_convincing(climb, [], limits.creep_grams) { continue }
+      finding = Finding {
         fault: :creep(from: climb.base.weight, to: climb.last.weight),
         deposits: bin.loads[climb.first.load..climb.last.load + 1].flat_map(load => load.deposits),
-      })
+      }
+
+      if is_convincing(climb, upsets, limits.creep_grams) {
+        reported.push(finding)
+      } else {
+        held_back.push(finding)
+      }
     }
   }
 
-  found
+  Verdicts { reported, held_back }
 }
 
 // Returns the heavy deposits whose weight had gone by the next deposit, as when someone leans on

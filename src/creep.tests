@@ -5,11 +5,13 @@ type Wander = Int where -300 <= it <= 300
 type Gain = Int where 0 <= it <= 250
 type Jump = Int where -100_000 <= it <= 100_000
 
+const nothing = Verdicts { reported: [], held_back: [] }
+
 // Checks a bin with one deposit in each load, which starts from one of these empty weights.
 fn creeps(weights: [Int], stuck_rows: [Size] = []) -> List<Finding> {
   var steps = List<Step>()
   for weight in weights { steps += [:haul(none), :tap("a", weight, weight + 800)] }
-  find(bin_of(steps), Set.of(stuck_rows), Limits {})
+  find(bin_of(steps), Set.of(stuck_rows), Limits {}).reported
 }
 
 test "an empty weight that moves 500 g over three emptyings is creeping" {
@@ -46,7 +48,7 @@ test "a stuck reading and the first reading of the records aren't empty weights"
 
   var steps: List<Step> = [:tap("a", 30_000, 30_800)]
   for weight in [400, 200, 0] { steps += [:haul(none), :tap("a", weight, 900)] }
-  expect find(bin_of(steps), Set(), Limits {}) == []
+  expect find(bin_of(steps), Set(), Limits {}) == nothing
 }
 
 test "a bin that wasn't emptied when the log says gives no empty weight" {
@@ -54,7 +56,7 @@ test "a bin that wasn't emptied when the log says gives no empty weight" {
   never_emptied = [(0, 2000), (1950, 4100), (4100, 6000), (5900, 8000), (0, 2000)]
   steps = each(logged_early[..], never_emptied[..])
     .flat_map(((before, after)) => [Step.haul(none), :tap("a", before, after)])
-  expect find(bin_of(steps), Set(), Limits {}) == []
+  expect find(bin_of(steps), Set(), Limits {}) == nothing
 }
 
 test "one jump amid noise is never a creep, whether it stays or comes back" (
@@ -105,5 +107,5 @@ test "no log of emptyings, however wrong, makes a creep of a drift that's below 
     }
   }
 
-  expect find(bin_of(steps), Set(), Limits {}) == []
+  expect find(bin_of(steps), Set(), Limits {}) == nothing
 }

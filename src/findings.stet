@@ -11,6 +11,9 @@ pub data Bias { direction: Direction, emptyings: Int, charged: Int, hauled: Int 
 // A fault of one bin in one period. It puts these deposits in doubt, which are in order of time.
 pub data Finding { fault: Fault, deposits: List<Deposit> } where deposits.size > 0
 
+// The faults in `held_back` meet every rule, except that they don't stand without a heavy deposit.
+pub data Verdicts { reported: List<Finding>, held_back: List<Finding> }
+
 pub table Reason | label: Str {
   repeated       | "repeated deposit"
   stuck          | "stuck reading"

@@ -88,8 +88,8 @@ fn main() -> u8 {
   }
 
   if options.csv {
-    unchecked = report.unchecked(outcome)
-    if not unchecked.is_empty() { io.print_error(unchecked) }
+    caveats = report.caveats(outcome)
+    if not caveats.is_empty() { io.print_error(caveats) }
   }
 
   if outcome.charges.is_empty() { exit_all_clear } else { exit_needs_review }

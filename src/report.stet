@@ -3,15 +3,18 @@
 import csv
 import printf
 import unicode
-import ./audit { Audit }
+import ./audit { Audit, BinAudit }
 import ./findings { Bias, Finding }
 import ./local_time
 import ./review { Charge }
 
 pub fn as_text(audit: Audit) -> Text {
   var sections: List<Text> = [summary(audit)]
-  if audit.bins.any(bin => bin.findings.size > 0) { sections.push(suspects_section(audit)) }
-  if audit.bins.any(bin => bin.coverage.skipped.size > 0) { sections.push(skipped_section(audit)) }
+  if audit.bins.any(bin => bin.findings.size > 0) {
+    sections.push(faults_section("Suspect bins and periods", audit, bin => bin.findings))
+  }
+
+  sections += caveat_sections(audit)
   if audit.charges.size > 0 { sections.push(charges_section(audit.charges)) }
   sections.join("\n")
 }
@@ -38,11 +41,19 @@ pub fn as_csv(audit: Audit) -> Text {
   "\u{feff}{sheet.take_text()}"
 }
 
-// What couldn't be compared with the hauler, which a spreadsheet of charges has no place for.
-pub fn unchecked(audit: Audit) -> Text {
-  var sections: List<Text> = [bias_warning(audit)]
+// What was held back or couldn't be compared, which a spreadsheet of charges has no place for.
+pub fn caveats(audit: Audit) -> Text {
+  ([bias_warning(audit)] + caveat_sections(audit)).join("\n").trim()
+}
+
+fn caveat_sections(audit: Audit) -> List<Text> {
+  var sections = List<Text>()
+  if audit.bins.any(bin => bin.held_back.size > 0) {
+    sections.push(faults_section("Held back by a heavy deposit", audit, bin => bin.held_back))
+  }
+
   if audit.bins.any(bin => bin.coverage.skipped.size > 0) { sections.push(skipped_section(audit)) }
-  sections.join("\n").trim()
+  sections
 }
 
 fn summary(audit: Audit) -> Text {
@@ -61,10 +72,10 @@ fn bias_warning(audit: Audit) -> Text {
   "Too few emptyings in a row could be compared to look for a bias in: {names}\n"
 }
 
-fn suspects_section(audit: Audit) -> Text {
+fn faults_section(title: Str, audit: Audit, faults_of: fn(BinAudit) -> [Finding]) -> Text {
   var rows: List<List<Text>> = [["Bin", "From", "To", "Fault", "Evidence"]]
   for bin in audit.bins {
-    for finding in bin.findings {
+    for finding in faults_of(bin) {
       rows.push([
         bin.name,
         local_time.show(finding.start()),
@@ -75,7 +86,7 @@ fn suspects_section(audit: Audit) -> Text {
     }
   }
 
-  "Suspect bins and periods\n{unicode.format_table(rows, [])}"
+  "{title}\n{unicode.format_table(rows, [])}"
 }
 
 fn evidence(finding: Finding) -> Text {
