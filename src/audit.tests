@@ -114,3 +114,22 @@ test "emptyings that are logged early or late don't make a suspect of a healthy 
   for day, minutes in errors { both.emptyings[day + 1].time += 1m * minutes }
   expect run(both.deposits, both.emptyings, Limits {}).bins[0].findings == []
 }
+
+type Bag = Int where 100 <= it <= 2000
+type Lean = Int where 501 <= it <= 15_000
+
+test "just those who paid for weight that never stayed in the bin are listed" (
+  visits: [(Bag, Lean?); 8],
+) {
+  var steps = List<Step>(), reading = 0, overcharged = List<Int>()
+  for at, (bag, lean) in visits {
+    steps.push(:tap("card {at}", reading, reading + bag + (lean else 0)))
+    reading += bag
+    if lean is not none { overcharged.push(at + 1) }
+  }
+
+  outcome = audit_of(steps + [Step.tap("last", reading, reading + 300), :haul(reading + 300)])
+  expect outcome.charges.map(charge => Int(charge.deposit.row)) == overcharged
+  expect outcome.charges.all(charge => charge.reasons.last()?.label == "weight gone")
+  expect outcome.bins[0].findings == []
+}
