@@ -32,9 +32,9 @@
 
 ## Rules that must always hold
 1. Weights are whole grams. Nothing is rounded on the way to a verdict.
-2. No deposit is listed for review twice.
+2. Each deposit is listed for review at most once, and only for reasons that are true of it.
 3. No charge that a suspect scale puts in doubt is left off the list. No other is on it, unless it's
-   unusually heavy or its reading fell.
+   unusually heavy, its reading fell or its weight has gone.
 4. One unusually heavy deposit never condemns a scale.
 5. A bias is reported only when several consecutive emptyings disagree with the hauler in the same
    direction.

@@ -38,8 +38,15 @@ deposits concerned on the list:
 | Creeping empty weight | The first reading after each emptying moves 500 g in one direction. No emptying counts for more than a third of that, so one jump isn't a creep. | `--creep-grams` |
 | Reads high, or low | Three loads in a row are all heavier, or all lighter, than the hauler says, each by more than both 5% and 500 g. | `--run-length`, `--tolerance-percent`, `--tolerance-grams` |
 
-A deposit of 10 kg or more (`--heavy-grams`), or one whose reading fell, is listed too, but doesn't
-make its bin suspect. A fault has to stand without any one heavy deposit. For a bias, there must be
+These put a deposit on the list too, but don't make its bin suspect:
+
+| Reason | When | Options |
+|-|-|-|
+| Unusually heavy | It weighs 10 kg or more. | `--heavy-grams` |
+| Reading fell | It ends 20 g or more below where it started. | |
+| Weight gone | Its load's next deposit starts more than 500 g below where it ended, but not 20 g or more below where it started, as when someone leans on the bin. Neither of the two is repeated or stuck. It still counts in its load's total. | `--tolerance-grams` |
+
+A fault has to stand without any one heavy deposit. For a bias, there must be
 three disagreeing loads in a row wholly before or after that deposit's load, and any light load that
 it may have been hauled with. For a creep, the same goes for the empty weights that it may have
 upset, and at any time after those, it has to move a fifth further. A heavy deposit that the

@@ -6,6 +6,7 @@ import ./coverage { Coverage }
 import ./creep
 import ./evidence
 import ./findings { Finding, rows_in }
+import ./gone
 import ./limits { Limits }
 import ./records { Deposit, Emptying }
 import ./repeats
@@ -14,12 +15,13 @@ import ./stuck
 import ./weighings
 
 // A bin is suspect if it has any findings, and those that a heavy deposit holds back don't count.
-// Both are in order of time.
+// Both are in order of time. `gone` has the deposits whose weight had gone by the next one.
 pub data BinAudit {
   name: Text,
   deposit_count: Int,
   findings: List<Finding>,
   held_back: List<Finding>,
+  gone: List<Deposit>,
   coverage: Coverage,
 }
 
@@ -53,6 +55,10 @@ pub fn run(deposits: [Deposit], emptyings: [Emptying], limits: Limits) -> Audit 
       and (if deposit.grams() <= -20 { review.lists(result.charges, deposit, :fell) })
   }
 
+  claim every audit in result.bins {
+    every deposit in audit.gone { review.lists(result.charges, deposit, :gone) }
+  }
+
   // Nothing else does.
   claim every charge in result.charges { deposits.has(charge.deposit) and charge.reasons.size > 0 }
 
@@ -60,6 +66,7 @@ pub fn run(deposits: [Deposit], emptyings: [Emptying], limits: Limits) -> Audit 
     every reason in charge.reasons {
       review.is_odd(deposits, charge.deposit.row, reason, limits) or any audit in result.bins {
         review.is_doubted(audit.findings, charge.deposit.row, reason)
+          or review.is_gone(audit.gone, charge.deposit.row, reason)
       }
     }
   }
@@ -73,7 +80,8 @@ pub fn run(deposits: [Deposit], emptyings: [Emptying], limits: Limits) -> Audit 
     }
   }
 
-  Audit { bins: audits, charges: review.charges_to_review(deposits, found, limits) }
+  all_gone = audits.flat_map(bin => bin.gone)
+  Audit { bins: audits, charges: review.charges_to_review(deposits, found, all_gone, limits) }
 }
 
 fn audit_bin(bin: Bin, limits: Limits) -> BinAudit {
@@ -83,7 +91,8 @@ fn audit_bin(bin: Bin, limits: Limits) -> BinAudit {
   stuck_rows = rows_in(frozen)
   repeated = repeats.find(bin, stuck_rows, limits)
   repeated_rows = rows_in(repeated)
-  creeping = creep.find(bin, stuck_rows.union(repeated_rows), limits)
+  doubted_rows = stuck_rows.union(repeated_rows)
+  creeping = creep.find(bin, doubted_rows, limits)
   weighed = weighings.weigh(bin, repeated_rows, stuck_rows, limits)
   biased = bias.find(bin, weighed, limits)
   spec biases = biased.reported
@@ -100,6 +109,7 @@ fn audit_bin(bin: Bin, limits: Limits) -> BinAudit {
     deposit_count: bin.deposit_count(),
     findings: found,
     held_back: (creeping.held_back + biased.held_back).sorted_by(finding => finding.start()),
+    gone: gone.find(bin, doubted_rows, limits),
     coverage: coverage.measure(bin, weighed, limits),
   }
 }

@@ -98,7 +98,13 @@ test "a heavy deposit never makes a suspect of a bin that wasn't one, in any six
       for heavy in Heavy.all {
         outcome = audit_of(six_days(hauls, day, heavy))
         expect outcome.bins[0].findings == []
-        expect outcome.charges.map(charge => charge.reasons) == [[:heavy]]
+        reasons: List<findings.Reason> = if heavy == :leaned_on_the_bin {
+          [:heavy, :gone]
+        } else {
+          [:heavy]
+        }
+
+        expect outcome.charges.map(charge => charge.reasons) == [reasons]
       }
     }
   }

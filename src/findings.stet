@@ -22,6 +22,7 @@ pub table Reason | label: Str {
   reads_low      | "reads low"
   heavy          | "unusually heavy"
   fell           | "reading fell"
+  gone           | "weight gone"
 }
 
 pub fn Finding.reason(self) -> Reason {

@@ -181,8 +181,10 @@ test "--csv owns up to just what the text report couldn't check" with scenarios 
   }
 
   with_tool(() => {
-    // The scale is sound, so that's all that follows the report's first line.
-    unchecked = check(deposits, emptyings).stdout.cut('\n').1 else ""
+    // The scale is sound, so that's all that comes between the report's first line and its charges.
+    // A day's only bag is listed as gone if its emptying isn't logged.
+    report = check(deposits, emptyings).stdout
+    unchecked = report.cut_text("\nCharges to review").0.cut('\n').1 else ""
     expect check(deposits, emptyings, "--csv").stderr == unchecked.trim_start()
   })
 }

@@ -6,9 +6,14 @@ import ./records { Deposit }
 
 pub data Charge { deposit: Deposit, reasons: List<Reason> }
 
-// Lists the deposits that a finding puts in doubt, and those that are odd in themselves, by bin and
-// then by time.
-pub fn charges_to_review(deposits: [Deposit], findings: [Finding], limits: Limits) -> List<Charge> {
+// Lists the deposits that a finding puts in doubt, those that are odd in themselves and those whose
+// weight has `gone`, by bin and then by time.
+pub fn charges_to_review(
+  deposits: [Deposit],
+  findings: [Finding],
+  gone: [Deposit],
+  limits: Limits,
+) -> List<Charge> {
   // No deposit is listed twice.
   claim every i in 0..result.size {
     every j in 0..i { result[i].deposit.row != result[j].deposit.row }
@@ -27,18 +32,20 @@ pub fn charges_to_review(deposits: [Deposit], findings: [Finding], limits: Limit
     if deposit.before - deposit.after >= 20 { lists(result, deposit, :fell) }
   }
 
+  claim every deposit in gone { lists(result, deposit, :gone) }
+
   // Nothing else is listed, and no reason is made up or given twice.
-  claim every charge in result { is_deserved(charge, deposits, findings, limits) }
+  claim every charge in result { is_deserved(charge, deposits, findings, gone, limits) }
 
   var doubts = Doubts {}
   for at, finding in findings {
     invariant doubts.covers(findings[..at])
-    invariant doubts.are_deserved(deposits, findings, limits)
+    invariant doubts.are_deserved(deposits, findings, gone, limits)
 
     for done, deposit in finding.deposits {
       invariant doubts.covers(findings[..at])
       invariant every added in finding.deposits[..done] { doubts.has(added.row, finding.reason()) }
-      invariant doubts.are_deserved(deposits, findings, limits)
+      invariant doubts.are_deserved(deposits, findings, gone, limits)
 
       doubts.add(deposit, finding.reason())
     }
@@ -54,11 +61,13 @@ pub fn charges_to_review(deposits: [Deposit], findings: [Finding], limits: Limit
       if has_fallen(seen) { doubts.has(seen.row, :fell) }
     }
 
-    invariant doubts.are_deserved(deposits, findings, limits)
+    invariant doubts.are_deserved(deposits, findings, gone, limits)
 
     if limits.is_heavy(deposit) { doubts.add(deposit, :heavy) }
     if has_fallen(deposit) { doubts.add(deposit, :fell) }
   }
+
+  for deposit in gone { doubts.add(deposit, :gone) }
 
   doubts.charges()
 }
@@ -73,14 +82,18 @@ pub spec fn is_deserved(
   charge: Charge,
   deposits: [Deposit],
   findings: [Finding],
+  gone: [Deposit],
   limits: Limits,
 ) -> Bool {
-  (deposits.has(charge.deposit) or any finding in findings { finding.deposits.has(charge.deposit) })
+  (deposits.has(charge.deposit)
+      or gone.has(charge.deposit)
+      or any finding in findings { finding.deposits.has(charge.deposit) })
     and charge.reasons.size > 0
     and charge.reasons.all_distinct(reason => reason)
     and every reason in charge.reasons {
       is_odd(deposits, charge.deposit.row, reason, limits)
         or is_doubted(findings, charge.deposit.row, reason)
+        or is_gone(gone, charge.deposit.row, reason)
     }
 }
 
@@ -96,6 +109,10 @@ pub spec fn is_doubted(findings: [Finding], row: Size, reason: Reason) -> Bool {
   any finding in findings {
     finding.reason() == reason and any deposit in finding.deposits { deposit.row == row }
   }
+}
+
+pub spec fn is_gone(gone: [Deposit], row: Size, reason: Reason) -> Bool {
+  reason == :gone and any deposit in gone { deposit.row == row }
 }
 
 type Doubts { by_row: Map<Size, Charge> = Map() }
@@ -115,9 +132,10 @@ spec fn Doubts.are_deserved(
   self,
   deposits: [Deposit],
   findings: [Finding],
+  gone: [Deposit],
   limits: Limits,
 ) -> Bool {
-  every _, charge in @by_row { is_deserved(charge, deposits, findings, limits) }
+  every _, charge in @by_row { is_deserved(charge, deposits, findings, gone, limits) }
 }
 
 fn Doubts.add(edit self, deposit: Deposit, reason: Reason) {

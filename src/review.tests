@@ -2,8 +2,12 @@ fn deposit(row: Size, bin: Str, grams: records.Reading) -> Deposit {
   Deposit { row, bin, time: Moment.epoch() - 1m * row, card: "a", before: 0, after: grams }
 }
 
-fn listed(deposits: [Deposit], findings: [Finding]) -> List<(Size, List<Reason>)> {
-  charges_to_review(deposits, findings, Limits {})
+fn listed(
+  deposits: [Deposit],
+  findings: [Finding],
+  gone: [Deposit] = [],
+) -> List<(Size, List<Reason>)> {
+  charges_to_review(deposits, findings, gone, Limits {})
     .map(charge => (charge.deposit.row, charge.reasons))
 }
 
@@ -35,4 +39,10 @@ test "a finding lists its own deposits with its own reason, and no others" {
   deposits = [deposit(2, "A", 800), deposit(3, "A", 800), deposit(4, "A", -50)]
   expect listed(deposits, [Finding { fault, deposits: [deposits[1]] }])
     == [(4, [:fell]), (3, [reason])]
+}
+
+test "weight that has gone is a deposit's last reason" {
+  deposits = [deposit(2, "A", 12_000)]
+  finding = Finding { fault: :creep(from: 0, to: 600), deposits }
+  expect listed(deposits, [finding], gone: deposits) == [(2, [:creep, :heavy, :gone])]
 }
