@@ -498,3 +498,34 @@ test "weight has gone only within its limits, and not beside a repeat" with scen
     }
   })
 }
+
+test "a hauler's days off don't condemn a scale" with scenarios {
+  deposits = """
+    A,2026-12-01 08:00:00,p,0,2000
+    A,2026-12-02 08:00:00,p,2000,4100
+    A,2026-12-03 08:00:00,p,4100,6000
+    A,2026-12-04 08:00:00,p,6000,8200
+
+    """
+  emptyings = """
+    A,2026-12-01 05:00:00,
+    A,2026-12-02 05:00:00,0
+    A,2026-12-03 05:00:00,0
+    A,2026-12-04 05:00:00,0
+    A,2026-12-05 05:00:00,8200
+
+    """
+  with_tool(() => {
+    expect check(deposits, emptyings) == CommandResult {
+      stdout: """
+        Checked 4 deposits in 1 bin: 0 suspect bins, 0 charges to review.
+        Too few emptyings in a row could be compared to look for a bias in: A
+
+        Not compared with the hauler
+        Bin  Loads  Deposits  Why
+        A        3         3  the hauler gave no weight
+
+        """,
+    }
+  })
+}
