@@ -529,3 +529,15 @@ test "a hauler's days off don't condemn a scale" with scenarios {
     }
   })
 }
+
+test "the report is the same whether a hauler's weight is 0 or blank" with scenarios {
+  zero = each("0", "-00")
+  var deposits = "", zeros = "", blanks = ""
+  for day, is_weighed in [each(true, false), each(true, false), each(true, false), false] {
+    deposits.add("A,2027-01-0{day + 1} 07:30,c,0,2000\n")
+    zeros.add("A,2027-01-0{day + 1} 20:00,{if is_weighed { "1000" } else { zero }}\n")
+    blanks.add("A,2027-01-0{day + 1} 20:00,{if is_weighed { "1000" } else { "" }}\n")
+  }
+
+  with_tool(() => { expect check(deposits, zeros) == check(deposits, blanks) })
+}
