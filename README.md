@@ -23,6 +23,7 @@ Deposits have the scale's readings before and after each tap. The charge is the 
     101동,2026-12-01 08:10:05,101-302,0,2400
 
 Emptyings have the hauler's weight for the scraps alone, which is blank if they weren't weighed.
+A weight of 0 is the same as a blank.
 
     bin,time,hauler_g
     101동,2026-12-02 05:30,4100

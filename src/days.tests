@@ -2,7 +2,7 @@
 import random
 import ./bins
 import ./history { History }
-import ./records { Deposit, Emptying }
+import ./records { Deposit, Emptying, HauledGrams }
 
 // The bags come ten minutes apart, and the bin is emptied ten minutes after the last.
 pub data Day {
@@ -51,7 +51,7 @@ pub fn records_of(days: [Day], heavy: Heavy?) -> History {
       scraps += grams
     }
 
-    hauled = day.hauler_error.map(error => max(scraps + error, 0))
+    hauled = if day.hauler_error is some(error) { HauledGrams.of(scraps + error) } else { none }
     row = number + 1
     both.emptyings.push(Emptying { row, bin: "A", time: time + day.logged_late, hauled })
   }

@@ -1,10 +1,10 @@
 // Writes out a bin's history for a test. The first deposit is row 1.
 import ./bins { Bin }
 import ./findings { Fault, Finding }
-import ./records { Deposit, Emptying, Grams, Reading }
+import ./records { Deposit, Emptying, HauledGrams, Reading }
 
 // Each step comes ten minutes after the one before it, unless a `wait` says otherwise.
-pub type Step = tap(Text, Reading, Reading) | haul(Grams?) | wait(Duration)
+pub type Step = tap(Text, Reading, Reading) | haul(HauledGrams?) | wait(Duration)
 
 pub data History { deposits: List<Deposit> = [], emptyings: List<Emptying> = [] }
 

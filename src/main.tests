@@ -105,7 +105,8 @@ test "a bias is reported with its totals, and options move its limits" with scen
       "2027-01-01 07:30:00  2027-01-03 07:30:00  reads high  "
         + "3 emptyings charged 26,400 g, hauled 24,000 g (+10%)\n"
     )
-    expect check(deposits, emptyings.replace("8000", "0")).stdout.contains("hauled 0 g\n")
+    expect check(deposits, emptyings.replace("8000", "1")).stdout
+      .contains("hauled 3 g (+879900%)\n")
     expect check(deposits, emptyings, "--tolerance-percent 10").exit_code == 0
     expect check(deposits, emptyings, "--tolerance-grams 800").exit_code == 0
     expect check(deposits, emptyings, "--run-length 4").exit_code == 0

@@ -11,12 +11,15 @@ pub const max_grams = 1_000_000_000
 pub type Reading = Int where -max_grams <= it <= max_grams
 pub type Grams = Int where 0 <= it <= max_grams
 
+// A hauler who writes 0 weighed nothing, as on a day off.
+pub type HauledGrams = Int where 1 <= it <= max_grams
+
 // `row` is the number that a spreadsheet shows beside the record. It identifies a deposit, since
 // a repeated one may be the same in every other way.
 pub data Deposit { row: Size, bin: Text, time: Moment, card: Text, before: Reading, after: Reading }
 
 // `hauled` is none if the hauler didn't weigh the load.
-pub data Emptying { row: Size, bin: Text, time: Moment, hauled: Grams? }
+pub data Emptying { row: Size, bin: Text, time: Moment, hauled: HauledGrams? }
 
 pub data BadRow { row: Size, problem: Text }
 
@@ -108,9 +111,9 @@ fn reading_cell(reader: csv.Reader, column: Str) -> Reading {
   Reading.of(grams) else fail bad_row(reader, "{column} is beyond {max_grams.with_commas()} g")
 }
 
-fn hauled_cell(reader: csv.Reader) -> Grams? {
+fn hauled_cell(reader: csv.Reader) -> HauledGrams? {
   if cell(reader, "hauler_g").is_empty() { return none }
-  grams =
-    Grams.of(reading_cell(reader, "hauler_g")) else fail bad_row(reader, "hauler_g is below zero")
-  grams
+  grams = reading_cell(reader, "hauler_g")
+  if grams < 0 { fail bad_row(reader, "hauler_g is below zero") }
+  HauledGrams.of(grams)
 }

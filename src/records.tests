@@ -44,9 +44,11 @@ test "a bad deposit says where and why" {
   expect read_deposits(deposits_header + "A,2027-01-05 07:30,c,0") fails csv.ParseError { .. }
 }
 
-test "the hauler's weight may be blank, but not negative" {
-  emptyings = read_emptyings(emptyings_header + "A,2027-01-05 06:00,\nB,2027-01-05 06:00,0")
-  expect emptyings.map(emptying => emptying.hauled) == [none, 0]
+test "the hauler's weight may be blank, which 0 is too, but not negative" {
+  emptyings = read_emptyings(
+    emptyings_header + "A,2027-01-05 06:00,\nB,2027-01-05 06:00,0\nC,2027-01-05 06:00,1"
+  )
+  expect emptyings.map(emptying => emptying.hauled) == [none, none, 1]
   expect read_emptyings(emptyings_header + "A,2027-01-05 06:00,-1") fails BadRow { row: 2, .. }
 }
 

@@ -102,9 +102,8 @@ fn evidence(finding: Finding) -> Text {
 
 fn bias_evidence(bias: Bias) -> Text {
   totals = "{bias.emptyings} emptyings charged {grams(bias.charged)}, hauled {grams(bias.hauled)}"
-
-  // There's no percentage of a hauled weight of zero.
-  percent = (bias.charged - bias.hauled).mul_div(100, bias.hauled, :half_even) else return totals
+  percent = (bias.charged - bias.hauled).mul_div(100, bias.hauled, :half_even)
+    else panic("a hauler's weight is above zero")
   "{totals} ({if percent > 0 { "+" } else { "" }}{percent}%)"
 }
 
