@@ -81,6 +81,11 @@ pub fn run(deposits: [Deposit], emptyings: [Emptying], limits: Limits) -> Audit 
   }
 
   all_gone = audits.flat_map(bin => bin.gone)
+  prove every audit in audits {
+    every one in audit.gone { deposits.has(one) }
+  }
+
+  prove every one in all_gone { deposits.has(one) }
   Audit { bins: audits, charges: review.charges_to_review(deposits, found, all_gone, limits) }
 }
 
@@ -117,6 +122,8 @@ fn audit_bin(bin: Bin, limits: Limits) -> BinAudit {
 spec fn is_fair(audit: BinAudit, bin: Bin, limits: Limits) -> Bool {
   audit.name == bin.name
     and evidence.misses_no_bias(audit.findings, bin, audit.findings, limits)
+    and bin.holds_all(audit.gone)
+    and evidence.are_just_gone(audit.gone, bin, audit.findings, limits)
     and every finding in audit.findings {
       bin.holds_all(finding.deposits) and is_justified(finding, bin, audit.findings, limits)
     }

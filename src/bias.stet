@@ -31,10 +31,28 @@ pub fn find(bin: Bin, weighings: [Weighing], limits: Limits) -> Verdicts {
   }
 
   runs = biased_runs(weighings, limits)
-  Verdicts {
-    reported: runs.filter(run => not run.is_held_back).map(run => finding_for(run, bin, weighings)),
-    held_back: runs.filter(run => run.is_held_back).map(run => finding_for(run, bin, weighings)),
+  sound = runs.filter(run => not run.is_held_back)
+  reported = sound.map(run => finding_for(run, bin, weighings))
+  held_back = runs.filter(run => run.is_held_back).map(run => finding_for(run, bin, weighings))
+  prove every run in sound {
+    any finding in reported {
+      evidence.takes_in(finding, bin, run.start, run.end, run.direction)
+    }
   }
+
+  prove every run in runs {
+    if not run.is_held_back { sound.has(run) }
+  }
+
+  prove every first: Int, direction: Direction {
+    if is_plain_bias(weighings, first, direction, limits) {
+      any finding in reported {
+        evidence.takes_in(finding, bin, first, first + limits.run_length, direction)
+      }
+    }
+  }
+
+  Verdicts { reported, held_back }
 }
 
 fn finding_for(run: Run, bin: Bin, weighings: [Weighing]) -> Finding {

@@ -67,7 +67,13 @@ pub fn charges_to_review(
     if has_fallen(deposit) { doubts.add(deposit, :fell) }
   }
 
-  for deposit in gone { doubts.add(deposit, :gone) }
+  for at, deposit in gone {
+    invariant doubts.covers(findings)
+    invariant every seen in gone[..at] { doubts.has(seen.row, :gone) }
+    invariant doubts.are_deserved(deposits, findings, gone, limits)
+
+    doubts.add(deposit, :gone)
+  }
 
   doubts.charges()
 }
