@@ -101,19 +101,24 @@ fn audit_bin(bin: Bin, limits: Limits) -> BinAudit {
   weighed = weighings.weigh(bin, repeated_rows, stuck_rows, limits)
   biased = bias.find(bin, weighed, limits)
   spec biases = biased.reported
+  spec held_biases = biased.held_back
   spec miscounted = frozen + repeated
   found =
     (frozen + repeated + creeping.reported + biased.reported).sorted_by(finding => finding.start())
+  held_back = (creeping.held_back + biased.held_back).sorted_by(finding => finding.start())
 
   prove every finding in miscounted { found.has(finding) }
   prove weighings.are_rows_of(repeated_rows, stuck_rows, found)
   prove evidence.are_true_weighings(weighed, bin, found, limits)
   prove evidence.misses_no_bias(biases, bin, found, limits)
+  prove evidence.hides_no_bias(biases, held_biases, bin, found, limits)
+  prove every finding in biases { found.has(finding) }
+  prove every finding in held_biases { held_back.has(finding) }
   BinAudit {
     name: bin.name,
     deposit_count: bin.deposit_count(),
     findings: found,
-    held_back: (creeping.held_back + biased.held_back).sorted_by(finding => finding.start()),
+    held_back,
     gone: gone.find(bin, doubted_rows, limits),
     coverage: coverage.measure(bin, weighed, limits),
   }
@@ -122,6 +127,11 @@ fn audit_bin(bin: Bin, limits: Limits) -> BinAudit {
 spec fn is_fair(audit: BinAudit, bin: Bin, limits: Limits) -> Bool {
   audit.name == bin.name
     and evidence.misses_no_bias(audit.findings, bin, audit.findings, limits)
+    and evidence.hides_no_bias(audit.findings, audit.held_back, bin, audit.findings, limits)
+    and (every finding in audit.held_back {
+      creep.has_moved_enough(finding, limits)
+        or evidence.adds_up(finding, bin, audit.findings, limits)
+    })
     and bin.holds_all(audit.gone)
     and evidence.are_just_gone(audit.gone, bin, audit.findings, limits)
     and every finding in audit.findings {

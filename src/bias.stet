@@ -30,29 +30,69 @@ pub fn find(bin: Bin, weighings: [Weighing], limits: Limits) -> Verdicts {
     }
   }
 
-  runs = biased_runs(weighings, limits)
-  sound = runs.filter(run => not run.is_held_back)
-  reported = sound.map(run => finding_for(run, bin, weighings))
-  held_back = runs.filter(run => run.is_held_back).map(run => finding_for(run, bin, weighings))
-  prove every run in sound {
-    any finding in reported {
-      evidence.takes_in(finding, bin, run.start, run.end, run.direction)
+  claim every found: List<Finding> {
+    if evidence.are_true_weighings(weighings, bin, found, limits) {
+      every finding in result.held_back { evidence.adds_up(finding, bin, found, limits) }
     }
   }
 
-  prove every run in runs {
-    if not run.is_held_back { sound.has(run) }
+  claim every found: List<Finding> {
+    if evidence.are_true_weighings(weighings, bin, found, limits)
+        and evidence.compares_off_loads(weighings, bin, found, limits) {
+      evidence.hides_no_bias(result.reported, result.held_back, bin, found, limits)
+    }
+  }
+
+  runs = biased_runs(weighings, limits)
+  reported = findings_for(runs, bin, weighings, is_held_back: false)
+  held_back = findings_for(runs, bin, weighings, is_held_back: true)
+  prove every first: Int, direction: Direction {
+    if is_plain_bias(weighings, first, direction, limits) {
+      evidence.shows(reported, bin, first, first + limits.run_length, direction)
+    }
   }
 
   prove every first: Int, direction: Direction {
-    if is_plain_bias(weighings, first, direction, limits) {
-      any finding in reported {
-        evidence.takes_in(finding, bin, first, first + limits.run_length, direction)
-      }
+    if all_disagree(weighings, first, first + limits.run_length, direction, limits) {
+      evidence.shows(reported, bin, first, first + limits.run_length, direction)
+        or evidence.shows(held_back, bin, first, first + limits.run_length, direction)
     }
   }
 
+  prove every found: List<Finding> {
+    if evidence.are_true_weighings(weighings, bin, found, limits)
+        and evidence.compares_plain_loads(weighings, bin, found, limits) {
+      evidence.misses_no_bias(reported, bin, found, limits)
+    }
+  } by {
+    plain_biases_are_enough(reported, bin, weighings, found, limits)
+  }
+
+  prove every found: List<Finding> {
+    if evidence.are_true_weighings(weighings, bin, found, limits)
+        and evidence.compares_off_loads(weighings, bin, found, limits) {
+      evidence.hides_no_bias(reported, held_back, bin, found, limits)
+    }
+  } by {
+    disagreements_are_enough(reported, held_back, bin, weighings, found, limits)
+  }
+
   Verdicts { reported, held_back }
+}
+
+fn findings_for(runs: [Run], bin: Bin, weighings: [Weighing], is_held_back: Bool) -> List<Finding> {
+  claim every run in runs {
+    if run.is_held_back == is_held_back {
+      evidence.shows(result, bin, run.start, run.end, run.direction)
+    }
+  }
+
+  chosen = runs.filter(run => run.is_held_back == is_held_back)
+  prove every run in runs {
+    if run.is_held_back == is_held_back { chosen.has(run) }
+  }
+
+  chosen.map(run => finding_for(run, bin, weighings))
 }
 
 fn finding_for(run: Run, bin: Bin, weighings: [Weighing]) -> Finding {
@@ -62,6 +102,14 @@ fn finding_for(run: Run, bin: Bin, weighings: [Weighing]) -> Finding {
     if evidence.are_true_weighings(weighings, bin, found, limits)
         and is_sound(run, weighings, limits) {
       evidence.is_bias_over(result, bin, run.start, run.end, found, limits)
+    }
+  }
+
+  claim every found: List<Finding>, limits: Limits {
+    if evidence.are_true_weighings(weighings, bin, found, limits)
+        and run.end - run.start >= limits.run_length
+        and all_disagree(weighings, run.start, run.end, run.direction, limits) {
+      evidence.adds_up_over(result, bin, run.start, run.end, found, limits)
     }
   }
 
@@ -103,8 +151,27 @@ fn biased_runs(weighings: [Weighing], limits: Limits) -> List<Run> {
     }
   }
 
+  // With them, none is held back in silence, and none is both reported and held back.
+  claim every first: Int, direction: Direction {
+    if all_disagree(weighings, first, first + limits.run_length, direction, limits) {
+      any run in result { run.takes_in(first, first + limits.run_length, direction) }
+    }
+  }
+
+  claim every i in 0..result.size {
+    every j in 0..i { result[j].end <= result[i].start }
+  }
+
   var runs = List<Run>(), start = 0
   while start < weighings.size {
+    invariant every run in runs { run.end <= start }
+    invariant every first: Int, direction: Direction {
+      if first < start
+          and all_disagree(weighings, first, first + limits.run_length, direction, limits) {
+        any run in runs { run.takes_in(first, first + limits.run_length, direction) }
+      }
+    }
+
     invariant every first: Int, direction: Direction {
       if first < start and is_plain_bias(weighings, first, direction, limits) {
         covers(runs, first, first + limits.run_length, direction)
@@ -198,7 +265,47 @@ spec fn is_sound(run: Run, weighings: [Weighing], limits: Limits) -> Bool {
 }
 
 spec fn covers(runs: [Run], start: Int, end: Int, direction: Direction) -> Bool {
-  any run in runs {
-    run.start <= start and end <= run.end and run.direction == direction and not run.is_held_back
+  any run in runs { run.takes_in(start, end, direction) and not run.is_held_back }
+}
+
+spec fn Run.takes_in(self, start: Int, end: Int, direction: Direction) -> Bool {
+  @start <= start and end <= @end and @direction == direction
+}
+
+proof fn plain_biases_are_enough(
+  reported: [Finding],
+  bin: Bin,
+  weighings: [Weighing],
+  found: [Finding],
+  limits: Limits,
+) {
+  require evidence.are_true_weighings(weighings, bin, found, limits)
+  require evidence.compares_plain_loads(weighings, bin, found, limits)
+  require every first: Int, direction: Direction {
+    if is_plain_bias(weighings, first, direction, limits) {
+      evidence.shows(reported, bin, first, first + limits.run_length, direction)
+    }
   }
+
+  claim evidence.misses_no_bias(reported, bin, found, limits)
+}
+
+proof fn disagreements_are_enough(
+  reported: [Finding],
+  held_back: [Finding],
+  bin: Bin,
+  weighings: [Weighing],
+  found: [Finding],
+  limits: Limits,
+) {
+  require evidence.are_true_weighings(weighings, bin, found, limits)
+  require evidence.compares_off_loads(weighings, bin, found, limits)
+  require every first: Int, direction: Direction {
+    if all_disagree(weighings, first, first + limits.run_length, direction, limits) {
+      evidence.shows(reported, bin, first, first + limits.run_length, direction)
+        or evidence.shows(held_back, bin, first, first + limits.run_length, direction)
+    }
+  }
+
+  claim evidence.hides_no_bias(reported, held_back, bin, found, limits)
 }

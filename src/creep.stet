@@ -31,7 +31,7 @@ type Upset { start: Int, end: Int }
 
 // The readings of the deposits in `doubted_rows` aren't used.
 pub fn find(bin: Bin, doubted_rows: Set<Size>, limits: Limits) -> Verdicts {
-  claim every finding in result.reported {
+  claim every finding in result.reported + result.held_back {
     finding.fault is :creep(_, _) and bin.holds_all(finding.deposits)
   }
 

@@ -134,7 +134,7 @@ pub spec fn are_true_weighings(
 }
 
 // The finding is a bias over just the loads in start..end, whose figures bear it out.
-pub spec fn is_bias_over(
+pub spec fn adds_up_over(
   finding: Finding,
   bin: Bin,
   start: Int,
@@ -153,17 +153,51 @@ pub spec fn is_bias_over(
     and (if bias.direction == :low {
       every at in start..end { is_undercharged(bin.loads[at], limits) }
     })
-    and every at in start..end {
-      if may_owe_to_heavy(bin, at, bias.direction, found, limits) {
-        at - start >= limits.run_length or end - (at + 1) >= limits.run_length
-      }
+}
+
+// It also stands without any one load that a heavy deposit may explain.
+pub spec fn is_bias_over(
+  finding: Finding,
+  bin: Bin,
+  start: Int,
+  end: Int,
+  found: [Finding],
+  limits: Limits,
+) -> Bool {
+  :bias(bias) = finding.fault else return false
+  adds_up_over(finding, bin, start, end, found, limits) and every at in start..end {
+    if may_owe_to_heavy(bin, at, bias.direction, found, limits) {
+      at - start >= limits.run_length or end - (at + 1) >= limits.run_length
     }
+  }
 }
 
 pub spec fn is_true_bias(finding: Finding, bin: Bin, found: [Finding], limits: Limits) -> Bool {
   any start in 0..=bin.loads.size {
     any end in 0..=bin.loads.size { is_bias_over(finding, bin, start, end, found, limits) }
   }
+}
+
+pub spec fn adds_up(finding: Finding, bin: Bin, found: [Finding], limits: Limits) -> Bool {
+  any start in 0..=bin.loads.size {
+    any end in 0..=bin.loads.size { adds_up_over(finding, bin, start, end, found, limits) }
+  }
+}
+
+// The load is off, and nothing but a heavy deposit would explain it.
+pub spec fn is_comparably_off(
+  bin: Bin,
+  at: Int,
+  direction: Direction,
+  found: [Finding],
+  limits: Limits,
+) -> Bool {
+  load = bin.loads.get(at) else return false
+  load.deposits.size > 0
+    and is_off(load, direction, found, limits)
+    and never_falls(load, limits)
+    and (direction == :high
+      or (at > 0 and every one in load.deposits { not is_miscounted(found, one.row) }))
 }
 
 // The load is off, and nothing else would explain it.
@@ -210,6 +244,44 @@ pub spec fn compares_plain_loads(
       }
     }
   }
+}
+
+pub spec fn compares_off_loads(
+  weighings: [Weighing],
+  bin: Bin,
+  found: [Finding],
+  limits: Limits,
+) -> Bool {
+  every at, weighing in weighings {
+    every direction: Direction {
+      if is_comparably_off(bin, at, direction, found, limits) { weighing is :compared(_) }
+    }
+  }
+}
+
+// Wherever enough loads in a row are off, whatever heavy deposits they have, a bias in `reported`
+// or in `held_back` holds all of their deposits.
+pub spec fn hides_no_bias(
+  reported: [Finding],
+  held_back: [Finding],
+  bin: Bin,
+  found: [Finding],
+  limits: Limits,
+) -> Bool {
+  every first in 0..=bin.loads.size - limits.run_length {
+    every direction: Direction {
+      if every at in first..first + limits.run_length {
+        is_comparably_off(bin, at, direction, found, limits)
+      } {
+        shows(reported, bin, first, first + limits.run_length, direction)
+          or shows(held_back, bin, first, first + limits.run_length, direction)
+      }
+    }
+  }
+}
+
+pub spec fn shows(shown: [Finding], bin: Bin, start: Int, end: Int, direction: Direction) -> Bool {
+  any finding in shown { takes_in(finding, bin, start, end, direction) }
 }
 
 // Wherever enough loads in a row are plainly off, a bias in `reported` holds all of their deposits.

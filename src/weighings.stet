@@ -71,6 +71,12 @@ pub fn weigh(
     }
   }
 
+  claim every found: List<Finding> {
+    if are_rows_of(repeated_rows, stuck_rows, found) {
+      evidence.compares_off_loads(result, bin, found, limits)
+    }
+  }
+
   doubted_rows = repeated_rows.union(stuck_rows)
   alone = List.filled_by(bin.loads.size, at => {
     load = bin.loads[at]
