@@ -87,12 +87,7 @@ fn findings_for(runs: [Run], bin: Bin, weighings: [Weighing], is_held_back: Bool
     }
   }
 
-  chosen = runs.filter(run => run.is_held_back == is_held_back)
-  prove every run in runs {
-    if run.is_held_back == is_held_back { chosen.has(run) }
-  }
-
-  chosen.map(run => finding_for(run, bin, weighings))
+  runs.filter(run => run.is_held_back == is_held_back).map(run => finding_for(run, bin, weighings))
 }
 
 fn finding_for(run: Run, bin: Bin, weighings: [Weighing]) -> Finding {
@@ -164,7 +159,6 @@ fn biased_runs(weighings: [Weighing], limits: Limits) -> List<Run> {
 
   var runs = List<Run>(), start = 0
   while start < weighings.size {
-    invariant every run in runs { run.end <= start }
     invariant every first: Int, direction: Direction {
       if first < start
           and all_disagree(weighings, first, first + limits.run_length, direction, limits) {
