@@ -66,3 +66,15 @@ awk 'BEGIN {
 }'
 expect_summary "Nothing but heavy deposits" \
   "Checked 100,000 deposits in 1 bin: 1 suspect bin, 100,000 charges to review."
+
+# One load of 200,000 deposits, each of which is 100 g of scraps and a lean of 9 kg.
+echo "bin,time,hauler_g" > emptyings.csv
+awk 'BEGIN {
+  print "bin,time,card,before_g,after_g"
+  for (n = 0; n < 200000; n++) {
+    time = sprintf("%d-01-01 %02d:%d0", 2000 + int(n / 100), int(n % 100 / 5), n % 5)
+    printf "A,%s,1,%d,%d\n", time, n * 100, n * 100 + 9100
+  }
+}' > deposits.csv
+expect_summary "Nothing but leans" \
+  "Checked 200,000 deposits in 1 bin: 0 suspect bins, 199,999 charges to review."
