@@ -87,7 +87,8 @@ fn findings_for(runs: [Run], bin: Bin, weighings: [Weighing], is_held_back: Bool
     }
   }
 
-  runs.filter(run => run.is_held_back == is_held_back).map(run => finding_for(run, bin, weighings))
+  chosen = runs.filter(run => run.is_held_back == is_held_back)
+  chosen.map(run => finding_for(run, bin, weighings))
 }
 
 fn finding_for(run: Run, bin: Bin, weighings: [Weighing]) -> Finding {
