@@ -1,41 +1,18 @@
 # Notes
 
 ## Open questions about the spec
-- **What do the files look like?** The spec names no format. We take two CSV files, and assume that
-  a reading is the weight of all that's in the bin. A machine that zeroes itself before every
-  deposit would be reported as stuck.
-- **How many is "several", and how far apart is "disagree"?** We chose 3 emptyings, and a gap of
-  more than both 5% and 500 g. Like the other limits, they're guesses that no real data has tried.
-- **Does an emptying that can't be compared interrupt "consecutive"?** We say that it does, so a
-  hauler who weighs only every other load never shows a bias.
-- **Is a scale that reads low a suspect?** The spec looks for scales that read high, but defines a
-  bias by "the same direction". We report both directions, and say which.
-- **Do the charges of a creeping bin deserve review?** A shifted zero cancels out of after minus
-  before, but may be a sign of a failing scale. We list them, with that reason.
-- **How much may "one heavy deposit never condemns a scale" cost?** We put that rule first. Where a
-  heavy deposit may have strayed into another load or upset an empty weight, a short low bias or a
-  small creep isn't reported until it lasts longer, and the report doesn't say that it held back.
-  So five loads that read 30% high give no suspect if the middle one has a heavy deposit. And after
-  one upset, however long ago, a creep needs a fifth more than its limit, and so four steps. The
-  report could list such near misses. Two or more heavy deposits can still make a suspect together.
-- **Is that rule to hold where the files hide what happened?** It doesn't in the rare cases that
-  README.md names. To cover them, a heavy deposit that reads as harmless would have to hold back
-  faults too.
-- **How far can the log of emptyings be trusted?** Where the readings fit both a fault and a wrong
-  log, we trust the log, and report the fault. So with emptyings missing from it, a day's only bag
-  and a heavier one the next day are a repeat, and three days' only bags are stuck. A hauler's
-  weight of 0 is believed too, so three of them are a bias, and a day off has to be left blank. The
-  other choice is to list these as not checked, and miss the real faults that read the same.
-- **Should a charge be listed if its weight has gone by the next deposit?** That happens if someone
-  leans on the bin, but also if liquid drains or an emptying isn't logged. It's only listed if it's
-  heavy, so a lean of 9 kg is billed.
+- **Should a creep be shown as held back if one of its empty weights only counts with a heavy
+  deposit?** Say a load is 600 g and then 12 kg, and the next begins 600 g higher. Without the heavy
+  deposit, that reads as a bin that wasn't emptied, so it gives no empty weight. We take a creep that
+  needs that weight to have failed this rule, and don't show it. Nor would we with no heavy deposit.
 
 ## Rules that must always hold
 1. Weights are whole grams. Nothing is rounded on the way to a verdict.
 2. Each deposit is listed for review at most once, and only for reasons that are true of it.
 3. No charge that a suspect scale puts in doubt is left off the list. No other is on it, unless it's
    unusually heavy, its reading fell or its weight has gone.
-4. One unusually heavy deposit never condemns a scale.
+4. One unusually heavy deposit never condemns a scale. This comes before finding a fault, and may
+   only fail where the files hide what happened, as README.md says.
 5. A bias is reported only when several consecutive emptyings disagree with the hauler in the same
    direction.
 6. What couldn't be checked is never passed off as fine: a bad row stops the run, and the report
@@ -79,6 +56,7 @@
   opens the load, unless that has other deposits, follows a borne-out emptying and begins between
   its neighbors. A creep must then be complete before the last empty weight ahead of that load, or
   add a fifth more than its limit after the next three loads and two more empty weights.
+- Two or more heavy deposits can make a suspect together.
 - A load's total leaves out repeated and stuck deposits, and those whose reading fell.
 - A load that has stuck deposits, or comes before the bin's first emptying, may be missing weight.
   So it can read high, but not low. One with repeats reads low only if it would with them counted.

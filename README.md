@@ -17,7 +17,9 @@ Both are UTF-8 CSV (in Excel, "CSV UTF-8"). Rows and columns may come in any ord
 columns are ignored, though no two may share a name. Weights are whole grams. A bad row stops the
 run, and is named.
 
-Deposits have the scale's readings before and after each tap. The charge is the difference.
+Deposits have the scale's readings before and after each tap. The charge is the difference. A reading
+is the weight of all that's in the bin, so a machine that zeroes itself before each deposit isn't
+supported.
 
     bin,time,card,before_g,after_g
     101동,2026-12-01 08:10:05,101-302,0,2400
@@ -37,7 +39,7 @@ deposits concerned on the list:
 | Repeated deposit | One card is charged the same weight again within 60 seconds. Or, within a load, a deposit has both readings of an earlier one although the bin didn't come back to them, or is charged for the previous one's scraps too. | `--repeat-seconds` |
 | Stuck reading | Three visits in a row weigh nothing, or share their reading before or their reading after. | |
 | Creeping empty weight | The first reading after each emptying moves 500 g in one direction. No emptying counts for more than a third of that, so one jump isn't a creep. | `--creep-grams` |
-| Reads high, or low | Three loads in a row are all heavier, or all lighter, than the hauler says, each by more than both 5% and 500 g. | `--run-length`, `--tolerance-percent`, `--tolerance-grams` |
+| Reads high, or low | Three loads in a row are all heavier, or all lighter, than the hauler says, each by more than both 5% and 500 g. A load that can't be compared breaks the row. | `--run-length`, `--tolerance-percent`, `--tolerance-grams` |
 
 These put a deposit on the list too, but don't make its bin suspect:
 
@@ -47,11 +49,11 @@ These put a deposit on the list too, but don't make its bin suspect:
 | Reading fell | It ends 20 g or more below where it started. | |
 | Weight gone | Its load's next deposit starts more than 500 g below where it ended, but not 20 g or more below where it started, as when someone leans on the bin. Neither of the two is repeated or stuck. It still counts in its load's total. | `--tolerance-grams` |
 
-A fault has to stand without any one heavy deposit. For a bias, there must be
-three disagreeing loads in a row wholly before or after that deposit's load, and any light load that
-it may have been hauled with. For a creep, the same goes for the empty weights that it may have
-upset, and at any time after those, it has to move a fifth further. A heavy deposit that the
-readings show leaving with its own load holds back no creep, apart from two cases in NOTES.md.
+A fault has to stand without any one heavy deposit. For a bias, there must be three disagreeing
+loads in a row wholly before or after that deposit's load, and any light load that it may have been
+hauled with. For a creep, the same goes for the empty weights that it may have upset, and at any
+time after those, it has to move a fifth further. A heavy deposit that the readings show leaving
+with its own load holds back no creep, apart from two cases in NOTES.md where it could be the cause.
 
 A bias or a creep that meets every other rule is shown under "Held back by a heavy deposit". It may
 be real, or be the deposit's doing, so it makes no bin suspect, lists no charge and doesn't change
@@ -60,14 +62,18 @@ the exit code.
 The report also says which loads couldn't be compared with the hauler, and why. Read both parts
 before billing, even if no bin is suspect. With `--csv`, they're printed to standard error.
 
+**The log of emptyings is trusted** where the readings fit both a fault and a wrong log. So if
+emptyings are missing from it, a day's only bag can be listed as "weight gone", that bag and a
+heavier one the next day can be a repeat, and three days' only bags can be stuck.
+
 ## How sure it is
 **Proved,** for any records and limits. The proofs start from the records as they were read, and end
 at the findings and the review list, before they're printed. They cover the runs that finish.
 - **Loads.** Each deposit is in one load of its own bin, between the emptyings before and after it.
   A bin's deposits are in order of time.
 - **The review list.** No row is on it twice. It has every deposit of every bin's findings, every
-  heavy deposit and every one whose reading fell by 20 g or more, each with that reason. It has no
-  other deposit, and no other reason.
+  heavy deposit, every one whose reading fell by 20 g or more and every one whose weight has gone,
+  as the table above has it, each with that reason. It has no other deposit, and no other reason.
 - **A bias** covers at least three consecutive weighed loads, and holds just their deposits. In each
   load, the deposits add up to more, or in each to less, than the hauler's weight, beyond the
   tolerance and to the gram. That sum leaves out falls, and the deposits that are reported as
@@ -83,31 +89,38 @@ at the findings and the review list, before they're printed. They cover the runs
   heavy, and no fall of more than `--tolerance-grams`. A light one must also follow an emptying,
   have no repeated or stuck deposit, and be over three loads from any heavy one, and from any
   leftover before it.
+- **No bias is held back in silence.** Enough loads in a row that meet those conditions, but may have
+  heavy deposits or be near them, are in a bias that's reported or held back. One that's held back
+  has all that "A bias" says above. Given the loads' totals, no two biases share a load, so none is
+  both reported and held back.
 - **A stuck run** is deposits that came one straight after another. It has a frozen reading all
   through, and three in a row that would still be frozen with any one heavy deposit taken out.
 - **A repeat** has an earlier record with the same start, or with the same card and weight. Both are
   heavy, or neither is.
-- **A creep** gives two weights that are at least `--creep-grams` apart. Given the empty weights, no
-  step counts for more than a third of that. Given the stretches that a heavy deposit may have
-  upset, it reaches that limit wholly before or after each.
+- **A creep,** reported or held back, gives two weights that are at least `--creep-grams` apart. Given
+  the empty weights, no step counts for more than a third of that. Given the stretches that a heavy
+  deposit may have upset, a reported one reaches that limit wholly before or after each.
 - **Coverage.** Given which loads were compared, the deposits of the others are all counted, and a
   bin only passes for checked if enough loads in a row were compared.
 
 **Only tested:**
 - Reading the files, including that each deposit gets its own row number, and the options.
-- Which reason each kind of finding gives, printing, and the exit code.
+- Which reason each kind of finding gives, the order of reasons, printing, and the exit code.
 - That repeats, stuck readings and creeps aren't missed, their time limits, and their periods.
 - That a working scale has no repeats or creep where a bag is taken back out, or an emptying is
-  missing or mistimed, apart from the cases at the top of NOTES.md. The same goes for leaving out of
+  missing or mistimed, apart from where the log is trusted. The same goes for leaving out of
   a bias the loads that have an unlogged emptying, or that may be missing weight.
 - Picking out the empty weights, and the stretches of them that a heavy deposit may have upset.
+- That a heavy deposit that left with its load holds back no creep, and that a creep that one does
+  hold back is shown, and isn't also reported.
 - That adding one heavy deposit to a clean bin never makes it suspect. The tests try it at every
   place in simulated days, with drifting empty weights and mistimed emptyings, and have it hauled,
   left behind for any number of days, or be a false reading.
 
 That last rule can fail where the files hide what happened: if two emptyings are logged in the wrong
 order, if a heavy deposit is hauled more than three loads from where the readings show it, or if
-it's left behind by a mistimed emptying and happens to read just as a harmless one would.
+it's left behind by a mistimed emptying and happens to read just as a harmless one would, such as one
+that left with its load.
 
-The tests include simulated months with each fault, but no real bin's data. A million deposits take
-about a second and 350 MB.
+The tests include simulated months with each fault, but no real bin's data, so none has tried the
+default limits. A million deposits take about a second and 350 MB.
