@@ -91,8 +91,7 @@ at the findings and the review list, before they're printed. They cover the runs
   leftover before it.
 - **No bias is held back in silence.** Enough loads in a row that meet those conditions, but may have
   heavy deposits or be near them, are in a bias that's reported or held back. One that's held back
-  has all that "A bias" says above. Given the loads' totals, no two biases share a load, so none is
-  both reported and held back.
+  has all that "A bias" says above.
 - **A stuck run** is deposits that came one straight after another. It has a frozen reading all
   through, and three in a row that would still be frozen with any one heavy deposit taken out.
 - **A repeat** has an earlier record with the same start, or with the same card and weight. Both are
@@ -112,7 +111,7 @@ at the findings and the review list, before they're printed. They cover the runs
   a bias the loads that have an unlogged emptying, or that may be missing weight.
 - Picking out the empty weights, and the stretches of them that a heavy deposit may have upset.
 - That a heavy deposit that left with its load holds back no creep, and that a creep that one does
-  hold back is shown, and isn't also reported.
+  hold back is shown. That no bias or creep is both reported and held back.
 - That adding one heavy deposit to a clean bin never makes it suspect. The tests try it at every
   place in simulated days, with drifting empty weights and mistimed emptyings, and have it hauled,
   left behind for any number of days, or be a false reading.
