@@ -1,10 +1,7 @@
 # Notes
 
 ## Open questions about the spec
-- **Should a creep be shown as held back if one of its empty weights only counts with a heavy
-  deposit?** Say a load is 600 g and then 12 kg, and the next begins 600 g higher. Without the heavy
-  deposit, that reads as a bin that wasn't emptied, so it gives no empty weight. We take a creep that
-  needs that weight to have failed this rule, and don't show it. Nor would we with no heavy deposit.
+None.
 
 ## Rules that must always hold
 1. Weights are whole grams. Nothing is rounded on the way to a verdict.
@@ -18,6 +15,10 @@
 6. What couldn't be checked is never passed off as fine: a bad row stops the run, and the report
    says what it couldn't compare with the hauler.
 7. No bias or creep is held back in silence, and none is both reported and held back.
+8. No deposit is billed more than was recorded, or less than 0 g. One that isn't on the review list
+   is billed exactly as recorded.
+9. A shared load is billed exactly the hauler's weight, to the gram, even across two months.
+10. Each deposit is in just one card's bill for one month, and a statement adds up to that bill.
 
 ## Other rules that a user would notice
 - Times are Korean local time, with optional seconds. One with seconds and an offset, such as `Z`,
@@ -74,6 +75,10 @@
   neither it nor the next gives an empty weight.
 - Nor does a load give an empty weight if it *carries on*: it begins where the deposits before it
   ended, to within a tenth of what their load had put in, with or without its heavy deposits.
+  A creep that needs such a weight isn't shown, even as held back.
 - A period runs from its first doubted deposit to its last.
 - `--csv` begins with a byte-order mark, and puts a ' before a name that a spreadsheet would run or
   convert, such as 101-705.
+- Without `--month`, a card has one bill for all of the records, rounded down once.
+- `--card` matches a name as the files do, apart from the spaces around it.
+- In the bills, grams, won and the price have commas. Counts and rows don't, as in the other tables.
