@@ -1,7 +1,7 @@
 // Runs every check on every bin.
 
 import ./bias
-import ./bins { Bin }
+import ./bins { Bin, Load }
 import ./coverage { Coverage }
 import ./creep
 import ./evidence
@@ -19,6 +19,7 @@ import ./weighings
 pub data BinAudit {
   name: Text,
   deposit_count: Int,
+  loads: List<Load>,
   findings: List<Finding>,
   held_back: List<Finding>,
   gone: List<Deposit>,
@@ -72,7 +73,11 @@ pub fn run(deposits: [Deposit], emptyings: [Emptying], limits: Limits) -> Audit 
   }
 
   gathered = bins.gather(deposits, emptyings)
-  audits = gathered.map(bin => audit_bin(bin, limits))
+
+  // Each bin's loads are moved into its audit, where a `map` would copy them.
+  var audits = List<BinAudit>()
+  for bin in take gathered { audits.push(audit_bin(bin, limits)) }
+
   found = audits.flat_map(bin => bin.findings)
   prove every audit in audits {
     every finding in audit.findings {
@@ -89,7 +94,7 @@ pub fn run(deposits: [Deposit], emptyings: [Emptying], limits: Limits) -> Audit 
   Audit { bins: audits, charges: review.charges_to_review(deposits, found, all_gone, limits) }
 }
 
-fn audit_bin(bin: Bin, limits: Limits) -> BinAudit {
+fn audit_bin(take bin: Bin, limits: Limits) -> BinAudit {
   claim is_fair(result, bin, limits)
 
   frozen = stuck.find(bin, limits)
@@ -121,6 +126,7 @@ fn audit_bin(bin: Bin, limits: Limits) -> BinAudit {
     held_back,
     gone: gone.find(bin, doubted_rows, limits),
     coverage: coverage.measure(bin, weighed, limits),
+    loads: bin.loads,
   }
 }
 

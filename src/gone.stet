@@ -1,7 +1,7 @@
 // Finds deposits whose weight had gone by the next one, as when someone leans on the bin. That's no
 // fault of the scale's.
 
-import ./bins { Bin }
+import ./bins { Bin, Load }
 import ./evidence
 import ./findings { Finding }
 import ./limits { Limits, is_same_reading }
@@ -19,16 +19,22 @@ pub fn find(bin: Bin, doubted_rows: Set<Size>, limits: Limits) -> List<Deposit> 
   var gone = List<Deposit>()
   for load in bin.loads {
     for at, deposit in load.deposits {
-      if load.deposits.get(at + 1) is some(next)
-          and has_gone(deposit, next, limits)
-          and not doubted_rows.has(deposit.row)
-          and not doubted_rows.has(next.row) {
-        gone.push(deposit)
-      }
+      if what_stayed(load, at, doubted_rows, limits) is not none { gone.push(deposit) }
     }
   }
 
   gone
+}
+
+// Returns the grams that stayed of the deposit at `at`, or none if its weight hasn't gone.
+pub fn what_stayed(load: Load, at: Size, doubted_rows: Set<Size>, limits: Limits) -> Int? {
+  require at < load.deposits.size
+
+  deposit = load.deposits[at]
+  next = try load.deposits.get(at + 1)
+  if not has_gone(deposit, next, limits) { return none }
+  if doubted_rows.has(deposit.row) or doubted_rows.has(next.row) { return none }
+  max(next.before - deposit.before, 0)
 }
 
 // If the reading fell below where the deposit began, more than its weight went, as at an emptying.

@@ -26,6 +26,9 @@ pub data BadRow { row: Size, problem: Text }
 // The weight that the resident is charged for.
 pub fn Deposit.grams(self) -> Int { @after - @before }
 
+// A reading that fell earns no refund.
+pub fn Deposit.recorded(self) -> Int { max(@grams(), 0) }
+
 pub fn read_deposits(text: Str) -> List<Deposit> {
   var reader = open_table(text, ["bin", "time", "card", "before_g", "after_g"])
   var deposits = List<Deposit>()
