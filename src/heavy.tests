@@ -296,7 +296,7 @@ type Stay = Int where 0 <= it <= 3
 
 // Returns the report's lines about a bias or a creep, from any section, without their padding.
 fn shown_faults(both: History, limits: Limits) -> List<Text> {
-  report.as_text(audit.run(both.deposits, both.emptyings, limits))
+  report.as_text(audit.run(both.deposits, both.emptyings, limits), :charges)
     .lines()
     .filter(line => line.contains("emptyings charged") or line.contains("the empty bin went"))
     .map(line => line.words().list().join(" "))

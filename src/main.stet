@@ -3,9 +3,11 @@ import csv
 import io
 import system
 import ./audit
+import ./billing
+import ./bills { Price }
 import ./limits { CreepGrams, Limits, Percent, Several }
 import ./records { BadRow, Grams }
-import ./report
+import ./report { Listing }
 
 const defaults = Limits {}
 
@@ -13,7 +15,8 @@ const defaults = Limits {}
 data Options {
   deposits: cli.File,  // CSV with the columns bin, time, card, before_g, after_g
   emptyings: cli.File,  // CSV with the columns bin, time, hauler_g
-  csv: Bool,  // print only the charges to review, as CSV
+  csv: Bool,  // print only the charges to review or the bills, as CSV
+  bill: Price?,  // list each card's bill in place of the charges, at this many won a kg
   heavy_grams: Grams = defaults.heavy_grams,  // a deposit of this much is unusually heavy
   repeat_seconds: Seconds = defaults.repeat_window.seconds(),  // how soon a card's tap may repeat
   creep_grams: CreepGrams = defaults.creep_grams,  // how far an empty weight must creep
@@ -75,6 +78,11 @@ fn audit_files(options: Options) -> audit.Audit {
   audit.run(deposits, emptyings, options.limits())
 }
 
+fn listing_for(outcome: audit.Audit, options: Options) -> Listing {
+  price = options.bill else return :charges
+  :bills(bills.for_each_card(billing.itemize(outcome, options.limits()), price), price)
+}
+
 fn main() -> u8 {
   options = cli.read<Options>("scalecheck") catch e { return cli.report(e) }
   outcome = audit_files(options) catch e {
@@ -82,7 +90,13 @@ fn main() -> u8 {
     return io.report(exit_bad_input, "scalecheck: {message}")
   }
 
-  text = if options.csv { report.as_csv(outcome) } else { report.as_text(outcome) }
+  listing = listing_for(outcome, options)
+  text = if options.csv {
+    report.as_csv(outcome, listing)
+  } else {
+    report.as_text(outcome, listing)
+  }
+
   io.with_stdout(add => add(text)) catch e {
     return io.report(exit_output_lost, "scalecheck: the report is incomplete: {e}")
   }

@@ -4,26 +4,44 @@ import csv
 import printf
 import unicode
 import ./audit { Audit, BinAudit }
+import ./bills { Bill, Price }
 import ./findings { Bias, Finding }
 import ./local_time
 import ./review { Charge }
 
-pub fn as_text(audit: Audit) -> Text {
+// What a report ends with, and all that its CSV has.
+pub type Listing = charges | bills(List<Bill>, Price)
+
+pub fn as_text(audit: Audit, listing: Listing) -> Text {
   var sections: List<Text> = [summary(audit)]
   if audit.bins.any(bin => bin.findings.size > 0) {
     sections.push(faults_section("Suspect bins and periods", audit, bin => bin.findings))
   }
 
   sections += caveat_sections(audit)
-  if audit.charges.size > 0 { sections.push(charges_section(audit.charges)) }
+  match listing {
+    :charges => if audit.charges.size > 0 { sections.push(charges_section(audit.charges)) }
+    :bills(all, price) => sections.push(bills_section(all) + total_line(all, price))
+  }
+
   sections.join("\n")
 }
 
-// The charges to review, for a spreadsheet.
-pub fn as_csv(audit: Audit) -> Text {
+// The listing alone, for a spreadsheet.
+pub fn as_csv(audit: Audit, listing: Listing) -> Text {
+  sheet = match listing {
+    :charges => charges_sheet(audit.charges)
+    :bills(all, _) => bills_sheet(all)
+  }
+
+  // Without this mark, Excel garbles Korean names.
+  "\u{feff}{sheet}"
+}
+
+fn charges_sheet(charges: [Charge]) -> Text {
   var sheet = csv.Writer.for_people(',', [:general, :words, :general, :words])
   sheet.write_row(["row", "bin", "time", "card", "before_g", "after_g", "charged_g", "why"])
-  for charge in audit.charges {
+  for charge in charges {
     deposit = charge.deposit
     sheet.write_row([
       "{deposit.row}",
@@ -37,11 +55,28 @@ pub fn as_csv(audit: Audit) -> Text {
     ])
   }
 
-  // Without this mark, Excel garbles Korean names.
-  "\u{feff}{sheet.take_text()}"
+  sheet.take_text()
 }
 
-// What was held back or couldn't be compared, which a spreadsheet of charges has no place for.
+fn bills_sheet(all: [Bill]) -> Text {
+  var sheet = csv.Writer.for_people(',', [:words])
+  sheet.write_row(["card", "deposits", "to_review", "recorded_g", "taken_off_g", "billed_g", "won"])
+  for bill in all {
+    sheet.write_row([
+      bill.card,
+      "{bill.deposits}",
+      "{bill.to_review}",
+      "{bill.recorded}",
+      "{bill.taken_off()}",
+      "{bill.billed}",
+      "{bill.won}",
+    ])
+  }
+
+  sheet.take_text()
+}
+
+// What was held back or couldn't be compared, which a spreadsheet has no place for.
 pub fn caveats(audit: Audit) -> Text {
   ([bias_warning(audit)] + caveat_sections(audit)).join("\n").trim()
 }
@@ -133,6 +168,32 @@ fn charges_section(charges: [Charge]) -> Text {
   }
 
   "Charges to review\n{unicode.format_table(rows, [:right, :left, :left, :left, :right])}"
+}
+
+fn bills_section(all: [Bill]) -> Text {
+  var rows: List<List<Text>> = [
+    ["Card", "Deposits", "To review", "Recorded", "Taken off", "Billed", "Won"],
+  ]
+  for bill in all {
+    rows.push([
+      bill.card,
+      "{bill.deposits}",
+      "{bill.to_review}",
+      grams(bill.recorded),
+      grams(bill.taken_off()),
+      grams(bill.billed),
+      bill.won.with_commas(),
+    ])
+  }
+
+  "Bills\n{unicode.format_table(rows, [:left, :right, :right, :right, :right, :right, :right])}"
+}
+
+fn total_line(all: [Bill], price: Price) -> Text {
+  billed = grams(all.sum(bill => bill.billed))
+  recorded = grams(all.sum(bill => bill.recorded))
+  won = all.sum(bill => bill.won).with_commas()
+  "Total: {billed} billed of {recorded} recorded, {won} won at {price.with_commas()} won a kg.\n"
 }
 
 fn reasons(charge: Charge) -> Text { charge.reasons.map(reason => reason.label).join("; ") }

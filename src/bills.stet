@@ -1,0 +1,32 @@
+// Totals the billed deposits for each card, and prices them.
+
+import ./billing { Item }
+
+// Whole won for a kilogram.
+pub type Price = Int where 1 <= it <= 10_000
+
+// One card's bill, over all bins. `recorded` and `billed` are grams.
+pub data Bill { card: Text, deposits: Int, to_review: Int, recorded: Int, billed: Int, won: Int }
+
+pub fn Bill.taken_off(self) -> Int { @recorded - @billed }
+
+// Returns a bill for each card that has an item, in order of name.
+pub fn for_each_card(items: [Item], price: Price) -> List<Bill> {
+  by_card = items.group_by(item => item.deposit.card)
+  by_card.keys().sorted().map(card => bill_for(card, by_card[card], price))
+}
+
+fn bill_for(card: Str, items: [Item], price: Price) -> Bill {
+  billed = items.sum(item => item.billed)
+  Bill {
+    card,
+    deposits: items.size,
+    to_review: items.count(item => item.reasons.size > 0),
+    recorded: items.sum(item => item.deposit.recorded()),
+    billed,
+    won: won_for(billed, price),
+  }
+}
+
+// Rounds down once, to a multiple of 10 won. The grams times the price may not fit in an Int.
+fn won_for(grams: Int, price: Price) -> Int { Int(i128(grams) * price / 10_000) * 10 }
