@@ -1,6 +1,8 @@
 // Totals the billed deposits for each card, and prices them.
 
+import time { YearMonth }
 import ./billing { Item }
+import ./local_time
 
 // Whole won for a kilogram.
 pub type Price = Int where 1 <= it <= 10_000
@@ -9,6 +11,11 @@ pub type Price = Int where 1 <= it <= 10_000
 pub data Bill { card: Text, deposits: Int, to_review: Int, recorded: Int, billed: Int, won: Int }
 
 pub fn Bill.taken_off(self) -> Int { @recorded - @billed }
+
+// Keeps the items whose deposits were made in `month`, or all of them if it's none.
+pub fn in_month(take items: List<Item>, month: YearMonth?) -> List<Item> {
+  items.into_filtered(item => month is none or local_time.month_of(item.deposit.time) == month)
+}
 
 // Returns a bill for each card that has an item, in order of name.
 pub fn for_each_card(items: [Item], price: Price) -> List<Bill> {

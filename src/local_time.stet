@@ -23,3 +23,5 @@ pub fn show(moment: Moment) -> Text {
   parts = [Int(clock.hour), Int(clock.minute), Int(clock.second)].map(part => part.zero_pad(2))
   "{time.date(moment)} {parts.join(":")}"
 }
+
+pub fn month_of(moment: Moment) -> time.YearMonth { time.date(moment).year_month() }

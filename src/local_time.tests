@@ -14,3 +14,8 @@ test "a time with an offset becomes Korean time" {
 test "refuses what isn't a date and a time" {
   expect parse(each("", "2027-01-05", "2027-02-30 07:30", "2027-01-05 25:00", "07:30")) is none
 }
+
+test "a month ends at midnight in Korea" {
+  expect "{month_of(try parse(each("2026-12-31 23:59:59", "2026-12-31T14:59:59Z")))}" == "2026-12"
+  expect "{month_of(try parse(each("2027-01-01 00:00", "2026-12-31T15:00:00Z")))}" == "2027-01"
+}

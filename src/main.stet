@@ -2,6 +2,7 @@ import cli
 import csv
 import io
 import system
+import time { YearMonth }
 import ./audit
 import ./billing
 import ./bills { Price }
@@ -17,15 +18,18 @@ data Options {
   emptyings: cli.File,  // CSV with the columns bin, time, hauler_g
   csv: Bool,  // print only the charges to review or the bills, as CSV
   bill: Price?,  // list each card's bill in place of the charges, at this many won a kg
+  month: YearMonth?,  // bill only the deposits of this month, such as 2026-12
   heavy_grams: Grams = defaults.heavy_grams,  // a deposit of this much is unusually heavy
   repeat_seconds: Seconds = defaults.repeat_window.seconds(),  // how soon a card's tap may repeat
   creep_grams: CreepGrams = defaults.creep_grams,  // how far an empty weight must creep
   tolerance_percent: Percent = defaults.tolerance_percent,  // a load may be this % off the hauler
   tolerance_grams: Grams = defaults.tolerance_grams,  // or this many grams, if that's more
   run_length: Several = defaults.run_length,  // how many emptyings in a row make a bias
-}
+} where month is none or bill is not none, "--month needs --bill"
 
-Options is cli.Cli { deposits as "DEPOSITS", emptyings as "EMPTYINGS" }
+Options is cli.Cli {
+  deposits as "DEPOSITS", emptyings as "EMPTYINGS", bill as "--bill N", month as "--month YYYY-MM"
+}
 
 type Seconds = Int where it >= 0
 
@@ -78,9 +82,17 @@ fn audit_files(options: Options) -> audit.Audit {
   audit.run(deposits, emptyings, options.limits())
 }
 
+// These options, as the user gave them, leave no deposit to bill.
+type NothingToBill { options: Text }
+
 fn listing_for(outcome: audit.Audit, options: Options) -> Listing {
   price = options.bill else return :charges
-  :bills(bills.for_each_card(billing.itemize(outcome, options.limits()), price), price)
+  items = bills.in_month(billing.itemize(outcome, options.limits()), options.month)
+  if items.is_empty() and options.month is some(month) {
+    fail NothingToBill { options: "--month {month}" }
+  }
+
+  :bills(bills.for_each_card(items, price), price)
 }
 
 fn main() -> u8 {
@@ -90,7 +102,11 @@ fn main() -> u8 {
     return io.report(exit_bad_input, "scalecheck: {message}")
   }
 
-  listing = listing_for(outcome, options)
+  listing = listing_for(outcome, options) catch e {
+    message = system.unquoted_line("{e.options} leaves no deposit to bill")
+    return io.report(exit_bad_input, "scalecheck: {message}")
+  }
+
   text = if options.csv {
     report.as_csv(outcome, listing)
   } else {

@@ -737,3 +737,35 @@ test "a price is whole won from 1 to 10,000" with scenarios {
       .ends_with(" 8,000 won at 10,000 won a kg.\n")
   })
 }
+
+test "--month bills that month's part of a load that's shared across two" with scenarios {
+  with_tool(() => {
+    header = "\u{feff}card,deposits,to_review,recorded_g,taken_off_g,billed_g,won\r\n"
+    expect check(high_deposits, high_emptyings, "--bill 130 --month 2026-12 --csv")
+      == CommandResult {
+        exit_code: 1,
+        stdout: header
+          + "p,2,2,4900,3399,1501,190\r\nq,4,3,17700,6996,10704,1390\r\n"
+          + "r,2,2,4000,628,3372,430\r\ns,1,1,1000,0,1000,130\r\n",
+      }
+
+    // Card s has no deposit in November.
+    expect check(high_deposits, high_emptyings, "--bill 130 --month 2026-11 --csv").stdout
+      == header
+        + "p,2,2,5100,776,4324,560\r\nq,2,2,4300,661,3639,470\r\nr,1,1,2000,334,1666,210\r\n"
+  })
+}
+
+test "a month must be well formed, have deposits and come with --bill" with scenarios {
+  with_tool(() => {
+    for month in ["2026-13", "2026-00", "2026-1", "26-12", "2026-12-01", "202612", "December", ""] {
+      expect_refusal("--bill 130 --month {month}", "--month")
+    }
+
+    expect_refusal("--month 2026-12", "--month needs --bill")
+    for month in ["2026-11", "2025-12"] {
+      expect check(sound_deposits, sound_emptyings, "--bill 130 --month {month}")
+        == refusal("--month {month} leaves no deposit to bill")
+    }
+  })
+}
