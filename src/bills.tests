@@ -26,3 +26,18 @@ test "won are rounded down to a multiple of 10" {
 test "a million of the largest deposits can be billed at the highest price" {
   expect won_for(2_000_000_000_000_000, 10_000) == 20_000_000_000_000_000
 }
+
+test "a statement is in order of time and then row, whatever the bin" {
+  var items = List.filled(4, item("q", 500, 500)) + [item("p", 500, 500)]
+  for at, (bin, row, minutes) in [("A", 9, 1), ("A", 2, 2), ("B", 7, 0), ("B", 8, 1)] {
+    items[at].deposit = Deposit {
+      ..items[at].deposit,
+      bin,
+      row,
+      time: Moment.epoch() + 1m * minutes,
+    }
+  }
+
+  expect (try statement(items, "q", 130)).items.map(one => one.deposit.row) == [7, 8, 9, 2]
+  expect statement(items, "Q", 130) is none
+}

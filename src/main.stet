@@ -3,6 +3,7 @@ import csv
 import io
 import system
 import time { YearMonth }
+import unicode
 import ./audit
 import ./billing
 import ./bills { Price }
@@ -16,19 +17,26 @@ const defaults = Limits {}
 data Options {
   deposits: cli.File,  // CSV with the columns bin, time, card, before_g, after_g
   emptyings: cli.File,  // CSV with the columns bin, time, hauler_g
-  csv: Bool,  // print only the charges to review or the bills, as CSV
+  csv: Bool,  // print only the charges to review, the bills or the statement, as CSV
   bill: Price?,  // list each card's bill in place of the charges, at this many won a kg
   month: YearMonth?,  // bill only the deposits of this month, such as 2026-12
+  card: Text?,  // list this card's statement in place of the bills
   heavy_grams: Grams = defaults.heavy_grams,  // a deposit of this much is unusually heavy
   repeat_seconds: Seconds = defaults.repeat_window.seconds(),  // how soon a card's tap may repeat
   creep_grams: CreepGrams = defaults.creep_grams,  // how far an empty weight must creep
   tolerance_percent: Percent = defaults.tolerance_percent,  // a load may be this % off the hauler
   tolerance_grams: Grams = defaults.tolerance_grams,  // or this many grams, if that's more
   run_length: Several = defaults.run_length,  // how many emptyings in a row make a bias
-} where month is none or bill is not none, "--month needs --bill"
+}
+  where month is none or bill is not none, "--month needs --bill",
+    card is none or bill is not none, "--card needs --bill"
 
 Options is cli.Cli {
-  deposits as "DEPOSITS", emptyings as "EMPTYINGS", bill as "--bill N", month as "--month YYYY-MM"
+  deposits as "DEPOSITS",
+  emptyings as "EMPTYINGS",
+  bill as "--bill N",
+  month as "--month YYYY-MM",
+  card as "--card NAME"
 }
 
 type Seconds = Int where it >= 0
@@ -85,14 +93,20 @@ fn audit_files(options: Options) -> audit.Audit {
 // These options, as the user gave them, leave no deposit to bill.
 type NothingToBill { options: Text }
 
+fn nothing_to_bill(options: Options) -> NothingToBill {
+  var given = List<Text>()
+  if options.card is some(card) { given.push("--card {card}") }
+  if options.month is some(month) { given.push("--month {month}") }
+  NothingToBill { options: given.join(" with ") }
+}
+
 fn listing_for(outcome: audit.Audit, options: Options) -> Listing {
   price = options.bill else return :charges
   items = bills.in_month(billing.itemize(outcome, options.limits()), options.month)
-  if items.is_empty() and options.month is some(month) {
-    fail NothingToBill { options: "--month {month}" }
-  }
-
-  :bills(bills.for_each_card(items, price), price)
+  if items.is_empty() { fail nothing_to_bill(options) }
+  card = options.card else return :bills(bills.for_each_card(items, price), price)
+  statement = bills.statement(items, unicode.trim(card), price) else fail nothing_to_bill(options)
+  :statement(statement, price)
 }
 
 fn main() -> u8 {

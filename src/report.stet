@@ -4,13 +4,13 @@ import csv
 import printf
 import unicode
 import ./audit { Audit, BinAudit }
-import ./bills { Bill, Price }
-import ./findings { Bias, Finding }
+import ./bills { Bill, Price, Statement }
+import ./findings { Bias, Finding, Reason }
 import ./local_time
 import ./review { Charge }
 
 // What a report ends with, and all that its CSV has.
-pub type Listing = charges | bills(List<Bill>, Price)
+pub type Listing = charges | bills(List<Bill>, Price) | statement(Statement, Price)
 
 pub fn as_text(audit: Audit, listing: Listing) -> Text {
   var sections: List<Text> = [summary(audit)]
@@ -22,6 +22,7 @@ pub fn as_text(audit: Audit, listing: Listing) -> Text {
   match listing {
     :charges => if audit.charges.size > 0 { sections.push(charges_section(audit.charges)) }
     :bills(all, price) => sections.push(bills_section(all) + total_line(all, price))
+    :statement(one, price) => sections.push(statement_section(one) + total_line([one.bill], price))
   }
 
   sections.join("\n")
@@ -32,6 +33,7 @@ pub fn as_csv(audit: Audit, listing: Listing) -> Text {
   sheet = match listing {
     :charges => charges_sheet(audit.charges)
     :bills(all, _) => bills_sheet(all)
+    :statement(one, _) => statement_sheet(one)
   }
 
   // Without this mark, Excel garbles Korean names.
@@ -51,7 +53,7 @@ fn charges_sheet(charges: [Charge]) -> Text {
       "{deposit.before}",
       "{deposit.after}",
       "{deposit.grams()}",
-      reasons(charge),
+      why(charge.reasons),
     ])
   }
 
@@ -70,6 +72,24 @@ fn bills_sheet(all: [Bill]) -> Text {
       "{bill.taken_off()}",
       "{bill.billed}",
       "{bill.won}",
+    ])
+  }
+
+  sheet.take_text()
+}
+
+fn statement_sheet(statement: Statement) -> Text {
+  var sheet = csv.Writer.for_people(',', [:general, :words])
+  sheet.write_row(["row", "bin", "time", "recorded_g", "billed_g", "why"])
+  for item in statement.items {
+    deposit = item.deposit
+    sheet.write_row([
+      "{deposit.row}",
+      deposit.bin,
+      local_time.show(deposit.time),
+      "{deposit.recorded()}",
+      "{item.billed}",
+      why(item.reasons),
     ])
   }
 
@@ -163,7 +183,7 @@ fn charges_section(charges: [Charge]) -> Text {
       local_time.show(deposit.time),
       deposit.card,
       grams(deposit.grams()),
-      reasons(charge),
+      why(charge.reasons),
     ])
   }
 
@@ -189,6 +209,24 @@ fn bills_section(all: [Bill]) -> Text {
   "Bills\n{unicode.format_table(rows, [:left, :right, :right, :right, :right, :right, :right])}"
 }
 
+fn statement_section(statement: Statement) -> Text {
+  var rows: List<List<Text>> = [["Row", "Bin", "Time", "Recorded", "Billed", "Why"]]
+  for item in statement.items {
+    deposit = item.deposit
+    rows.push([
+      "{deposit.row}",
+      deposit.bin,
+      local_time.show(deposit.time),
+      grams(deposit.recorded()),
+      grams(item.billed),
+      why(item.reasons),
+    ])
+  }
+
+  card = printf.replace_control_chars(statement.bill.card)
+  "Statement for {card}\n{unicode.format_table(rows, [:right, :left, :left, :right, :right])}"
+}
+
 fn total_line(all: [Bill], price: Price) -> Text {
   billed = grams(all.sum(bill => bill.billed))
   recorded = grams(all.sum(bill => bill.recorded))
@@ -196,6 +234,6 @@ fn total_line(all: [Bill], price: Price) -> Text {
   "Total: {billed} billed of {recorded} recorded, {won} won at {price.with_commas()} won a kg.\n"
 }
 
-fn reasons(charge: Charge) -> Text { charge.reasons.map(reason => reason.label).join("; ") }
+fn why(reasons: [Reason]) -> Text { reasons.map(reason => reason.label).join("; ") }
 
 fn grams(weight: Int) -> Text { "{weight.with_commas()} g" }
