@@ -41,6 +41,8 @@ pub fn run(deposits: [Deposit], emptyings: [Emptying], limits: Limits) -> Audit 
     }
   }
 
+  claim result.lists_every_fault(limits)
+
   // No deposit is listed twice.
   claim result.charges.all_distinct(charge => charge.deposit.row)
 
@@ -91,6 +93,14 @@ pub fn run(deposits: [Deposit], emptyings: [Emptying], limits: Limits) -> Audit 
   }
 
   prove every one in all_gone { deposits.has(one) }
+  prove every audit in audits {
+    every load in audit.loads {
+      every at, one in load.deposits {
+        if evidence.has_gone(load, at, audit.findings, limits) { all_gone.has(one) }
+      }
+    }
+  }
+
   Audit { bins: audits, charges: review.charges_to_review(deposits, found, all_gone, limits) }
 }
 
@@ -130,8 +140,26 @@ fn audit_bin(take bin: Bin, limits: Limits) -> BinAudit {
   }
 }
 
+// What billing relies on: a deposit that a finding holds, or whose weight has gone, is on the
+// review list, and just once.
+pub spec fn Audit.lists_every_fault(self, limits: Limits) -> Bool {
+  @charges.all_distinct(charge => charge.deposit.row) and every audit in @bins {
+    (every finding in audit.findings {
+      every deposit in finding.deposits { review.lists(@charges, deposit, finding.reason()) }
+    })
+      and every load in audit.loads {
+        every at, deposit in load.deposits {
+          if evidence.has_gone(load, at, audit.findings, limits) {
+            review.lists(@charges, deposit, :gone)
+          }
+        }
+      }
+  }
+}
+
 spec fn is_fair(audit: BinAudit, bin: Bin, limits: Limits) -> Bool {
   audit.name == bin.name
+    and audit.loads == bin.loads
     and evidence.misses_no_bias(audit.findings, bin, audit.findings, limits)
     and evidence.hides_no_bias(audit.findings, audit.held_back, bin, audit.findings, limits)
     and (every finding in audit.held_back {

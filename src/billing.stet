@@ -2,29 +2,84 @@
 
 import ./audit { Audit, BinAudit }
 import ./bins { Load }
-import ./findings { Reason, rows_in }
+import ./evidence
+import ./findings { Finding, Reason, rows_in }
 import ./gone
 import ./limits { Limits }
 import ./records { Deposit, HauledGrams }
+import ./review
 
 // `reasons` are the review list's, so there are none if the deposit isn't on it.
 pub data Item { deposit: Deposit, billed: Int, reasons: List<Reason> }
 
 // Returns an item for each deposit, by bin and then by time. `limits` are those of the audit.
 pub fn itemize(audit: Audit, limits: Limits) -> List<Item> {
+  proved require audit.lists_every_fault(limits)
+
+  // Each deposit of each load has one item, and is billed by the rules.
+  claim result.map(item => item.deposit)
+    == audit.bins.flat_map(bin => bin.loads.flat_map(load => load.deposits))
+  claim every bin in audit.bins {
+    every load in bin.loads { evidence.bills_load(result, load, bin.findings, limits) }
+  }
+
+  // Nobody pays for more than the scale recorded, and nobody is paid.
+  claim every item in result {
+    0 <= item.billed <= max(item.deposit.after - item.deposit.before, 0)
+  }
+
+  // An item has just the review list's reasons, and nothing is taken off without one.
+  claim every item in result {
+    every reason: Reason {
+      item.reasons.has(reason) == review.lists(audit.charges, item.deposit, reason)
+    }
+  }
+
+  claim every item in result {
+    if item.reasons.is_empty() {
+      item.billed == max(item.deposit.after - item.deposit.before, 0)
+    }
+  }
+
   listed = Map.of(audit.charges, charge => (charge.deposit.row, charge.reasons))
   audit.bins.flat_map(bin => itemize_bin(bin, listed, limits))
 }
 
 fn itemize_bin(bin: BinAudit, listed: Map<Size, List<Reason>>, limits: Limits) -> List<Item> {
+  claim result.map(item => item.deposit) == bin.loads.flat_map(load => load.deposits)
+  claim every load in bin.loads { evidence.bills_load(result, load, bin.findings, limits) }
+  claim every item in result { 0 <= item.billed <= item.deposit.recorded() }
+  claim every item in result { item.reasons == (listed.get(item.deposit.row) else []) }
+  claim every item in result {
+    item.billed == item.deposit.recorded() or has_fault(bin, item.deposit, limits)
+  }
+
   miscounted_rows = rows_in(bin.findings.filter(finding => finding.fault is :repeated | :stuck))
   high_rows = rows_in(bin.findings.filter(finding => finding.reason() == :reads_high))
-  bin.loads.flat_map(load => {
-    billed = billed_weights(load, miscounted_rows, high_rows, limits)
-    List.filled_by(load.deposits.size, at => {
-      deposit = load.deposits[at]
-      Item { deposit, billed: billed[at], reasons: listed.get(deposit.row) else [] }
-    })
+  prove are_rows_of(miscounted_rows, high_rows, bin.findings)
+  bin.loads.flat_map(load => itemize_load(load, miscounted_rows, high_rows, listed, limits))
+}
+
+fn itemize_load(
+  load: Load,
+  miscounted_rows: Set<Size>,
+  high_rows: Set<Size>,
+  listed: Map<Size, List<Reason>>,
+  limits: Limits,
+) -> List<Item> {
+  claim result.map(item => item.deposit) == load.deposits
+  claim every item in result { 0 <= item.billed <= item.deposit.recorded() }
+  claim every item in result { item.reasons == (listed.get(item.deposit.row) else []) }
+  claim every found: List<Finding> {
+    if are_rows_of(miscounted_rows, high_rows, found) {
+      evidence.is_rightly_billed(load, result.map(item => item.billed), found, limits)
+    }
+  }
+
+  billed = billed_weights(load, miscounted_rows, high_rows, limits)
+  List.filled_by(load.deposits.size, at => {
+    deposit = load.deposits[at]
+    Item { deposit, billed: billed[at], reasons: listed.get(deposit.row) else [] }
   })
 }
 
@@ -36,6 +91,14 @@ fn billed_weights(
   high_rows: Set<Size>,
   limits: Limits,
 ) -> List<Int> {
+  claim result.size == load.deposits.size
+  claim every at, grams in result { 0 <= grams <= load.deposits[at].recorded() }
+  claim every found: List<Finding> {
+    if are_rows_of(miscounted_rows, high_rows, found) {
+      evidence.is_rightly_billed(load, result, found, limits)
+    }
+  }
+
   weights = corrected_weights(load, miscounted_rows, limits)
   if load.deposits.all(deposit => high_rows.has(deposit.row))
       and load.emptying?.hauled is some(hauled)
@@ -48,6 +111,16 @@ fn billed_weights(
 
 // Returns the weight of each of the load's deposits, less what was miscounted or has gone.
 fn corrected_weights(load: Load, miscounted_rows: Set<Size>, limits: Limits) -> List<Int> {
+  claim result.size == load.deposits.size
+  claim every at, grams in result { 0 <= grams <= load.deposits[at].recorded() }
+  claim every found: List<Finding> {
+    if every row: Size {
+      miscounted_rows.has(row) == evidence.is_miscounted(found, row)
+    } {
+      every at, grams in result { grams == evidence.corrected(load, at, found, limits) }
+    }
+  }
+
   List.filled_by(load.deposits.size, at => {
     deposit = load.deposits[at]
     if miscounted_rows.has(deposit.row) { return 0 }
@@ -60,7 +133,34 @@ type WholeGrams = Decimal(0)
 // Shares out the hauler's weight in proportion to `weights`. Each share is rounded down, and the
 // spare grams go to the largest remainders, or to the earlier of two that tie.
 fn share(hauled: HauledGrams, weights: [Int]) -> List<Int> {
+  claim result.size == weights.size and result.sum() == hauled
+  claim every at, grams in result {
+    evidence.is_in_proportion(grams, hauled, weights[at], weights.sum())
+  }
+
+  claim if weights.sum() > hauled {
+    every at, grams in result { 0 <= grams <= weights[at] }
+  }
+
   shares = WholeGrams.units(hauled).split_by_weights(weights)
     else panic("no weight is negative, and they total more than the hauler's")
   shares.map(grams => grams.units)
+}
+
+spec fn are_rows_of(miscounted_rows: Set<Size>, high_rows: Set<Size>, found: [Finding]) -> Bool {
+  (every row: Size {
+    miscounted_rows.has(row) == evidence.is_miscounted(found, row)
+  }) and every row: Size { high_rows.has(row) == evidence.reads_high(found, row) }
+}
+
+// Whether one of the bin's findings holds the deposit's row, or its weight has gone.
+spec fn has_fault(bin: BinAudit, deposit: Deposit, limits: Limits) -> Bool {
+  (any finding in bin.findings {
+    any one in finding.deposits { one.row == deposit.row }
+  })
+    or any load in bin.loads {
+      any at, one in load.deposits {
+        one == deposit and evidence.has_gone(load, at, bin.findings, limits)
+      }
+    }
 }

@@ -78,6 +78,8 @@ fn read_records<T: Owned>(
 }
 
 fn audit_files(options: Options) -> audit.Audit {
+  claim if succeeds { result.lists_every_fault(options.limits()) }
+
   deposits = read_records(options.deposits.path(), options.deposits.text(), records.read_deposits)
   emptyings =
     read_records(options.emptyings.path(), options.emptyings.text(), records.read_emptyings)
@@ -101,6 +103,8 @@ fn nothing_to_bill(options: Options) -> NothingToBill {
 }
 
 fn listing_for(outcome: audit.Audit, options: Options) -> Listing {
+  proved require outcome.lists_every_fault(options.limits())
+
   price = options.bill else return :charges
   items = bills.in_month(billing.itemize(outcome, options.limits()), options.month)
   if items.is_empty() { fail nothing_to_bill(options) }
