@@ -43,6 +43,12 @@ pub fn run(deposits: [Deposit], emptyings: [Emptying], limits: Limits) -> Audit 
 
   claim result.lists_every_fault(limits)
 
+  // The loads hold each deposit just once, so that's how often it's billed.
+  claim is_permutation(
+    result.bins.flat_map(audit => audit.loads.flat_map(load => load.deposits)),
+    deposits,
+  )
+
   // No deposit is listed twice.
   claim result.charges.all_distinct(charge => charge.deposit.row)
 
@@ -74,34 +80,86 @@ pub fn run(deposits: [Deposit], emptyings: [Emptying], limits: Limits) -> Audit 
     }
   }
 
-  gathered = bins.gather(deposits, emptyings)
-
-  // Each bin's loads are moved into its audit, where a `map` would copy them.
-  var audits = List<BinAudit>()
-  for bin in take gathered { audits.push(audit_bin(bin, limits)) }
-
-  found = audits.flat_map(bin => bin.findings)
+  audits = audit_bins(deposits, emptyings, limits)
   prove every audit in audits {
     every finding in audit.findings {
       every one in finding.deposits { deposits.has(one) }
     }
   }
 
-  all_gone = audits.flat_map(bin => bin.gone)
   prove every audit in audits {
     every one in audit.gone { deposits.has(one) }
   }
 
-  prove every one in all_gone { deposits.has(one) }
   prove every audit in audits {
     every load in audit.loads {
       every at, one in load.deposits {
-        if evidence.has_gone(load, at, audit.findings, limits) { all_gone.has(one) }
+        if evidence.has_gone(load, at, audit.findings, limits) { audit.gone.has(one) }
       }
     }
   }
 
-  Audit { bins: audits, charges: review.charges_to_review(deposits, found, all_gone, limits) }
+  charges = charges_for(audits, deposits, limits)
+  Audit { bins: audits, charges }
+}
+
+fn charges_for(audits: [BinAudit], deposits: [Deposit], limits: Limits) -> List<Charge> {
+  proved require every audit in audits {
+    (every one in audit.gone { deposits.has(one) }) and every finding in audit.findings {
+      every one in finding.deposits { deposits.has(one) }
+    }
+  }
+
+  claim every audit in audits {
+    every finding in audit.findings {
+      every one in finding.deposits { review.lists(result, one, finding.reason()) }
+    }
+  }
+
+  claim every audit in audits {
+    every one in audit.gone { review.lists(result, one, :gone) }
+  }
+
+  claim every charge in result { deposits.has(charge.deposit) and charge.reasons.size > 0 }
+  claim every charge in result {
+    every reason in charge.reasons {
+      review.is_odd(deposits, charge.deposit.row, reason, limits) or any audit in audits {
+        review.is_doubted(audit.findings, charge.deposit.row, reason)
+          or review.is_gone(audit.gone, charge.deposit.row, reason)
+      }
+    }
+  }
+
+  found = audits.flat_map(bin => bin.findings)
+  all_gone = audits.flat_map(bin => bin.gone)
+  review.charges_to_review(deposits, found, all_gone, limits)
+}
+
+fn audit_bins(deposits: [Deposit], emptyings: [Emptying], limits: Limits) -> List<BinAudit> {
+  claim result.all_distinct(audit => audit.name)
+  claim every deposit in deposits {
+    any audit in result { audit.name == deposit.bin }
+  }
+
+  claim every audit in result {
+    any bin: Bin {
+      bins.is_sorted_from(bin, deposits, emptyings) and is_fair(audit, bin, limits)
+    }
+  }
+
+  claim is_permutation(
+    result.flat_map(audit => audit.loads.flat_map(load => load.deposits)),
+    deposits,
+  )
+
+  gathered = bins.gather(deposits, emptyings)
+
+  // Each bin's loads are moved into its audit, where a `map` would copy them.
+  var audits = List<BinAudit>()
+  for bin in take gathered { audits.push(audit_bin(bin, limits)) }
+
+  proof loads_hold_named_bins(audits, deposits)
+  audits
 }
 
 fn audit_bin(take bin: Bin, limits: Limits) -> BinAudit {
@@ -182,4 +240,21 @@ spec fn is_justified(finding: Finding, bin: Bin, found: [Finding], limits: Limit
     :creep(_, _) => creep.has_moved_enough(finding, limits)
     :bias(_) => evidence.is_true_bias(finding, bin, found, limits)
   }
+}
+
+proof fn loads_hold_named_bins(audits: [BinAudit], deposits: [Deposit]) {
+  require audits.all_distinct(audit => audit.name)
+  require every audit in audits {
+    is_permutation(
+      audit.loads.flat_map(load => load.deposits),
+      deposits.filter(one => one.bin == audit.name),
+    )
+  }
+
+  claim is_permutation(
+    audits.flat_map(audit => audit.loads.flat_map(load => load.deposits)),
+    deposits.filter(one => audits.any(audit => audit.name == one.bin)),
+  )
+
+  if audits.size > 0 { loads_hold_named_bins(audits[..audits.size - 1], deposits) }
 }
