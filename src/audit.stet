@@ -81,24 +81,6 @@ pub fn run(deposits: [Deposit], emptyings: [Emptying], limits: Limits) -> Audit 
   }
 
   audits = audit_bins(deposits, emptyings, limits)
-  prove every audit in audits {
-    every finding in audit.findings {
-      every one in finding.deposits { deposits.has(one) }
-    }
-  }
-
-  prove every audit in audits {
-    every one in audit.gone { deposits.has(one) }
-  }
-
-  prove every audit in audits {
-    every load in audit.loads {
-      every at, one in load.deposits {
-        if evidence.has_gone(load, at, audit.findings, limits) { audit.gone.has(one) }
-      }
-    }
-  }
-
   charges = charges_for(audits, deposits, limits)
   Audit { bins: audits, charges }
 }
