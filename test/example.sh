@@ -20,5 +20,8 @@ expect_exit 1 --csv > review.csv
 [ "$(wc -l < review.csv)" -eq 14 ]
 [ "$(cut -d, -f1 review.csv | sort -u | wc -l)" -eq 14 ]
 
+expect_exit 1 --bill 130 --month 2026-12 > bills.txt
+diff "$examples/bills.txt" bills.txt
+
 # A report that couldn't be written doesn't pass for a finished one.
 [ ! -c /dev/full ] || expect_exit 3 > /dev/full

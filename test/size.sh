@@ -13,6 +13,19 @@ expect_summary() {
   echo "$2" | diff - summary
 }
 
+# Bills the two files with the options after the first two arguments, and checks the last line.
+expect_total() {
+  name=$1
+  expected=$2
+  shift 2
+  start=$(date +%s)
+  code=0
+  "$PROGRAM" deposits.csv emptyings.csv "$@" > report || code=$?
+  echo "$name took $(( $(date +%s) - start )) s"
+  [ "$code" = 1 ]
+  tail -n 1 report | grep -F "$expected"
+}
+
 # 60 bins, 336 days and 50 deposits a day. The first bin reads 10% high.
 awk 'BEGIN {
   print "bin,time,card,before_g,after_g" > "deposits.csv"
@@ -31,6 +44,11 @@ awk 'BEGIN {
 }'
 expect_summary "A year" \
   "Checked 1,008,000 deposits in 60 bins: 1 suspect bin, 16,800 charges to review."
+
+# A sound scale's loads weigh what the hauler says, and the first bin's are billed that weight.
+hauled=$(awk -F, 'NR > 1 { sum += $3 } END { printf "%.0f", sum }' emptyings.csv |
+  sed -e :a -e 's/\(.*[0-9]\)\([0-9]\{3\}\)/\1,\2/;ta')
+expect_total "Billing a year" "Total: $hauled g billed of " --bill 130
 
 echo "bin,time,hauler_g" > emptyings.csv
 awk 'BEGIN {
@@ -52,6 +70,8 @@ awk 'BEGIN {
 }'
 expect_summary "One long bias" \
   "Checked 100,000 deposits in 1 bin: 1 suspect bin, 100,000 charges to review."
+expect_total "Its statement" "200,000,000 g billed of 300,000,000 g recorded, 26,000,000 won" \
+  --bill 130 --card 1
 
 # 100,000 loads of one heavy deposit each, which all read low. The empty weight rises three times
 # and drops back, over and over, so every rise has to be set against the heavy deposits around it.
@@ -78,3 +98,19 @@ awk 'BEGIN {
 }' > deposits.csv
 expect_summary "Nothing but leans" \
   "Checked 200,000 deposits in 1 bin: 0 suspect bins, 199,999 charges to review."
+expect_total "Billing them" "20,009,000 g billed of 1,820,000,000 g recorded, 2,601,170 won" \
+  --bill 130
+
+# Three loads of 100,000 deposits, each by a card of its own. All read high, and all remainders tie.
+awk 'BEGIN {
+  print "bin,time,card,before_g,after_g" > "deposits.csv"
+  print "bin,time,hauler_g" > "emptyings.csv"
+  for (day = 1; day <= 3; day++) {
+    for (n = 0; n < 100000; n++) {
+      printf "A,2026-01-0%d 07:00,%d-%d,%d,%d\n", day, day, n, n * 9000, (n + 1) * 9000 > "deposits.csv"
+    }
+    printf "A,2026-01-0%d 20:00,800050000\n", day > "emptyings.csv"
+  }
+}'
+expect_total "Sharing huge loads" \
+  "2,400,150,000 g billed of 2,700,000,000 g recorded, 24,001,500,000 won" --bill 10000 --month 2026-01
