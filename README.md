@@ -2,7 +2,8 @@
 
 Finds food waste bins whose scales have drifted, stuck or double-counted, before residents are
 billed by weight. It reports the suspect bins and periods, and lists the charges that deserve
-review. It only reads the two files that you name.
+review, or each household's bill with the faults taken off. It only reads the two files that you
+name.
 
     stet build
     tmp/main examples/deposits.csv examples/emptyings.csv
@@ -66,9 +67,57 @@ before billing, even if no bin is suspect. With `--csv`, they're printed to stan
 emptyings are missing from it, a day's only bag can be listed as "weight gone", that bag and a
 heavier one the next day can be a repeat, and three days' only bags can be stuck.
 
+## Billing a month
+Export the month with some days on each side, since runs of loads cross the ends of months. Then
+give the price, in whole won a kilogram from 1 to 10,000:
+
+    tmp/main examples/deposits.csv examples/emptyings.csv --bill 130 --month 2026-12
+
+In [that report](examples/bills.txt), "Bills" takes the place of the charges. Each card has one line
+over all bins, and some are left out here:
+
+    Bills
+    Card      Deposits  To review  Recorded  Taken off    Billed    Won
+    101-302          2          0   3,480 g        0 g   3,480 g    450
+    102-203          2          2   8,280 g    1,080 g   7,200 g    930
+    103-101          3          2   2,700 g    1,350 g   1,350 g    170
+    ...
+    Total: 55,500 g billed of 59,010 g recorded, 7,160 won at 130 won a kg.
+
+A card's won are rounded down once, to a multiple of 10, and the total is the sum of the cards'.
+`--month` bills only the deposits made in that month, by Korean time, and without it all are billed.
+The checks, the sharing below, the rest of the report and the exit code still cover both whole files.
+
+If a resident disputes a bill, add `--card 102-203` for their statement:
+
+    Statement for 102-203
+    Row  Bin    Time                 Recorded   Billed  Why
+      8  102동  2026-12-01 09:01:44   3,450 g  3,000 g  reads high
+     11  102동  2026-12-03 19:48:17   4,830 g  4,200 g  reads high
+    Total: 7,200 g billed of 8,280 g recorded, 930 won at 130 won a kg.
+
+With `--csv`, only the bills or the statement are printed, with no totals. `--month` and `--card`
+need `--bill`, and are refused if they leave no deposit to bill.
+
+A deposit's *recorded* weight is its reading after less its reading before, or 0 if that's negative.
+1. One that's listed as repeated or stuck is billed 0 g.
+2. One that's listed as "weight gone" is billed what stayed: the next deposit's reading before, less
+   its own, but at least 0 g.
+3. Any other is billed as recorded, including heavy deposits, creeps and scales that read low.
+4. If a load of a reported "reads high" still totals more than the hauler's weight, that weight is
+   shared in proportion. Shares are rounded down, and the spare grams go to the largest remainders,
+   or in a tie to the first in the load.
+
+**A fault that isn't reported is billed as recorded.** That includes a bias that's held back, is too
+short or is in loads that couldn't be compared, so read those parts of the report before you bill.
+A bias at the end of a month can be reported from one export and not from another that has fewer of
+its loads. The two months' bills for a load only add up to the hauler's weight if both exports hold
+all of that load, and both report the bias.
+
 ## How sure it is
 **Proved,** for any records and limits. The proofs start from the records as they were read, and end
-at the findings and the review list, before they're printed. They cover the runs that finish.
+at the findings, the review list and the bills, before they're printed. They cover the runs that
+finish.
 - **Loads.** Each deposit is in one load of its own bin, between the emptyings before and after it.
   A bin's deposits are in order of time.
 - **The review list.** No row is on it twice. It has every deposit of every bin's findings, every
@@ -101,10 +150,21 @@ at the findings and the review list, before they're printed. They cover the runs
   deposit may have upset, a reported one reaches that limit wholly before or after each.
 - **Coverage.** Given which loads were compared, the deposits of the others are all counted, and a
   bin only passes for checked if enough loads in a row were compared.
+- **What a deposit is billed.** Each is billed once, from 0 g to what was recorded, and exactly as
+  recorded if it isn't on the review list. It's billed as steps 1 to 3 say, unless step 4 shares its
+  load. That load is then billed exactly the hauler's weight, and each share is less than a gram
+  from its exact proportion.
+- **The bills.** A month keeps just the deposits that are dated in it, with their grams unchanged.
+  Each card that has any gets one bill, in order of name, with the counts and totals of just its own
+  deposits. Its won are its billed grams at the price, rounded down to a multiple of 10.
+- **A statement** has just that card's deposits, in order of time and then row, with the review
+  list's reasons. They add up to its totals, which are the same as that card's bill.
 
 **Only tested:**
 - Reading the files, including that each deposit gets its own row number, and the options.
 - Which reason each kind of finding gives, the order of reasons, printing, and the exit code.
+- Which deposits of a shared load get the spare grams. Converting times to Korean time, applying the
+  price, month and card that were given, the grams taken off, and the line of totals.
 - That repeats, stuck readings and creeps aren't missed, their time limits, and their periods.
 - That a working scale has no repeats or creep where a bag is taken back out, or an emptying is
   missing or mistimed, apart from where the log is trusted. The same goes for leaving out of
@@ -122,4 +182,4 @@ it's left behind by a mistimed emptying and happens to read just as a harmless o
 that left with its load.
 
 The tests include simulated months with each fault, but no real bin's data, so none has tried the
-default limits. A million deposits take about a second and 350 MB.
+default limits. A million deposits take about a second and 350 MB, or 460 MB to bill them all.
