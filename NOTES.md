@@ -1,7 +1,11 @@
 # Notes
 
 ## Open questions about the spec
-None.
+- **Should a waiver raise the neighbors' bills where a scale reads high?** The ticket doesn't say
+  what a waiver does to a shared load. Rule 9 has to hold, so the waived deposit is taken out first,
+  as a repeat is, and the others share the hauler's weight. Their shares can go up, though never
+  above what they'd be billed with no sharing. To leave them alone, rule 9 would have to go, and the
+  complex would pay for the waived share.
 
 ## Rules that must always hold
 1. Weights are whole grams. Nothing is rounded on the way to a verdict.
@@ -19,6 +23,9 @@ None.
    is billed exactly as recorded.
 9. A shared load is billed exactly the hauler's weight, to the gram, even across two months.
 10. Each deposit is in just one card's bill for one month, and a statement adds up to that bill.
+11. A waived deposit costs its household nothing, and their statement says so. Only one that's on the
+    review list can be waived.
+12. Waiving never changes which bins are suspect or which charges are listed.
 
 ## Other rules that a user would notice
 - Times are Korean local time, with optional seconds. One with seconds and an offset, such as `Z`,
@@ -82,3 +89,6 @@ None.
 - Without `--month`, a card has one bill for all of the records, rounded down once.
 - `--card` matches a name as the files do, apart from the spaces around it.
 - In the bills, grams, won and the price have commas. Counts and rows don't, as in the other tables.
+- A waiver is taken off before a load is shared. If the rest of the load then totals no more than the
+  hauler's weight, it isn't shared.
+- If several waived rows aren't on the review list, the first that was given is named.
