@@ -1,4 +1,5 @@
-// Works out the grams that each deposit is billed, with the reported faults taken off.
+// Works out the grams that each deposit is billed, with the reported faults and the waivers taken
+// off.
 
 import ./audit { Audit, BinAudit }
 import ./bins { Load }
@@ -10,17 +11,20 @@ import ./records { Deposit, HauledGrams }
 import ./review
 
 // `reasons` are the review list's, so there are none if the deposit isn't on it.
-pub data Item { deposit: Deposit, billed: Int, reasons: List<Reason> }
+pub data Item { deposit: Deposit, billed: Int, reasons: List<Reason>, is_waived: Bool }
 
 // Returns an item for each deposit, by bin and then by time. `limits` are those of the audit.
-pub fn itemize(audit: Audit, limits: Limits) -> List<Item> {
+pub fn itemize(audit: Audit, waived_rows: Set<Size>, limits: Limits) -> List<Item> {
   proved require audit.lists_every_fault(limits)
+  proved require every row in waived_rows { review.has_row(audit.charges, row) }
 
   // Each deposit of each load has one item, and is billed by the rules.
   claim result.map(item => item.deposit)
     == audit.bins.flat_map(bin => bin.loads.flat_map(load => load.deposits))
   claim every bin in audit.bins {
-    every load in bin.loads { evidence.bills_load(result, load, bin.findings, limits) }
+    every load in bin.loads {
+      evidence.bills_load(result, load, bin.findings, waived_rows, limits)
+    }
   }
 
   // Nobody pays for more than the scale recorded, and nobody is paid.
@@ -42,28 +46,41 @@ pub fn itemize(audit: Audit, limits: Limits) -> List<Item> {
   }
 
   listed = Map.of(audit.charges, charge => (charge.deposit.row, charge.reasons))
-  audit.bins.flat_map(bin => itemize_bin(bin, listed, limits))
+  audit.bins.flat_map(bin => itemize_bin(bin, waived_rows, listed, limits))
 }
 
-fn itemize_bin(bin: BinAudit, listed: Map<Size, List<Reason>>, limits: Limits) -> List<Item> {
+fn itemize_bin(
+  bin: BinAudit,
+  waived_rows: Set<Size>,
+  listed: Map<Size, List<Reason>>,
+  limits: Limits,
+) -> List<Item> {
   claim result.map(item => item.deposit) == bin.loads.flat_map(load => load.deposits)
-  claim every load in bin.loads { evidence.bills_load(result, load, bin.findings, limits) }
+  claim every load in bin.loads {
+    evidence.bills_load(result, load, bin.findings, waived_rows, limits)
+  }
+
   claim every item in result { 0 <= item.billed <= item.deposit.recorded() }
   claim every item in result { item.reasons == (listed.get(item.deposit.row) else []) }
   claim every item in result {
-    item.billed == item.deposit.recorded() or has_fault(bin, item.deposit, limits)
+    item.billed == item.deposit.recorded()
+      or waived_rows.has(item.deposit.row)
+      or has_fault(bin, item.deposit, limits)
   }
 
   miscounted_rows = rows_in(bin.findings.filter(finding => finding.fault is :repeated | :stuck))
   high_rows = rows_in(bin.findings.filter(finding => finding.reason() == :reads_high))
   prove are_rows_of(miscounted_rows, high_rows, bin.findings)
-  bin.loads.flat_map(load => itemize_load(load, miscounted_rows, high_rows, listed, limits))
+  bin.loads.flat_map(
+    load => itemize_load(load, miscounted_rows, high_rows, waived_rows, listed, limits)
+  )
 }
 
 fn itemize_load(
   load: Load,
   miscounted_rows: Set<Size>,
   high_rows: Set<Size>,
+  waived_rows: Set<Size>,
   listed: Map<Size, List<Reason>>,
   limits: Limits,
 ) -> List<Item> {
@@ -72,14 +89,19 @@ fn itemize_load(
   claim every item in result { item.reasons == (listed.get(item.deposit.row) else []) }
   claim every found: List<Finding> {
     if are_rows_of(miscounted_rows, high_rows, found) {
-      evidence.is_rightly_billed(load, result.map(item => item.billed), found, limits)
+      evidence.is_rightly_billed(load, result.map(item => item.billed), found, waived_rows, limits)
     }
   }
 
-  billed = billed_weights(load, miscounted_rows, high_rows, limits)
+  billed = billed_weights(load, miscounted_rows, high_rows, waived_rows, limits)
   List.filled_by(load.deposits.size, at => {
     deposit = load.deposits[at]
-    Item { deposit, billed: billed[at], reasons: listed.get(deposit.row) else [] }
+    Item {
+      deposit,
+      billed: billed[at],
+      reasons: listed.get(deposit.row) else [],
+      is_waived: waived_rows.has(deposit.row),
+    }
   })
 }
 
@@ -89,17 +111,18 @@ fn billed_weights(
   load: Load,
   miscounted_rows: Set<Size>,
   high_rows: Set<Size>,
+  waived_rows: Set<Size>,
   limits: Limits,
 ) -> List<Int> {
   claim result.size == load.deposits.size
   claim every at, grams in result { 0 <= grams <= load.deposits[at].recorded() }
   claim every found: List<Finding> {
     if are_rows_of(miscounted_rows, high_rows, found) {
-      evidence.is_rightly_billed(load, result, found, limits)
+      evidence.is_rightly_billed(load, result, found, waived_rows, limits)
     }
   }
 
-  weights = corrected_weights(load, miscounted_rows, limits)
+  weights = corrected_weights(load, miscounted_rows, waived_rows, limits)
   if load.deposits.all(deposit => high_rows.has(deposit.row))
       and load.emptying?.hauled is some(hauled)
       and weights.sum() > hauled {
@@ -109,21 +132,29 @@ fn billed_weights(
   weights
 }
 
-// Returns the weight of each of the load's deposits, less what was miscounted or has gone.
-fn corrected_weights(load: Load, miscounted_rows: Set<Size>, limits: Limits) -> List<Int> {
+// Returns the weight of each of the load's deposits, less what was miscounted, is waived or has
+// gone.
+fn corrected_weights(
+  load: Load,
+  miscounted_rows: Set<Size>,
+  waived_rows: Set<Size>,
+  limits: Limits,
+) -> List<Int> {
   claim result.size == load.deposits.size
   claim every at, grams in result { 0 <= grams <= load.deposits[at].recorded() }
   claim every found: List<Finding> {
     if every row: Size {
       miscounted_rows.has(row) == evidence.is_miscounted(found, row)
     } {
-      every at, grams in result { grams == evidence.corrected(load, at, found, limits) }
+      every at, grams in result {
+        grams == evidence.corrected(load, at, found, waived_rows, limits)
+      }
     }
   }
 
   List.filled_by(load.deposits.size, at => {
     deposit = load.deposits[at]
-    if miscounted_rows.has(deposit.row) { return 0 }
+    if miscounted_rows.has(deposit.row) or waived_rows.has(deposit.row) { return 0 }
     gone.what_stayed(load, at, miscounted_rows, limits) else deposit.recorded()
   })
 }

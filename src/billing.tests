@@ -2,12 +2,14 @@ import random
 import ./history { History, Step, history }
 import ./month { Trouble, month }
 
-fn items_of(steps: [Step], limits: Limits = Limits {}) -> List<Item> {
+fn items_of(steps: [Step], waived: [Size] = [], limits: Limits = Limits {}) -> List<Item> {
   both = history(steps)
-  itemize(audit.run(both.deposits, both.emptyings, limits), limits)
+  itemize(audit.run(both.deposits, both.emptyings, limits), Set.of(waived), limits)
 }
 
-fn billed(steps: [Step]) -> List<Int> { items_of(steps).map(item => item.billed) }
+fn billed(steps: [Step], waived: [Size] = []) -> List<Int> {
+  items_of(steps, waived).map(item => item.billed)
+}
 
 test "a deposit is billed as recorded, even if it's heavy, and a fall earns no refund" {
   steps: List<Step> = [:tap("a", 0, 800), :tap("b", 800, 12_800), :tap("c", 12_800, 12_500)]
@@ -62,6 +64,34 @@ test "a load isn't topped up to the hauler's weight after its lean is taken off"
   expect billed(high_load + high_load + leaned_on + [Step.haul(4500)])[4..] == [3000, 500, 500]
 }
 
+test "a waived deposit is billed nothing, and keeps its reasons" {
+  steps: List<Step> = [:tap("a", 0, 800), :tap("b", 800, 12_800), :tap("c", 12_800, 12_500)]
+  expect billed(steps, waived: [2, 3]) == [800, 0, 0]
+  expect items_of(steps, waived: [2]).map(item => (item.reasons, item.is_waived))
+    == [([], false), ([:heavy], true), ([:fell], false)]
+}
+
+test "a waived deposit's reading still shows what stayed of the one before it" {
+  steps: List<Step> = [:tap("a", 2000, 6000), :tap("b", 2700, 14_700)]
+  expect billed(steps, waived: [2]) == [700, 0]
+  expect billed(steps, waived: [1]) == [0, 12_000]
+}
+
+test "the rest of a shared load share the hauler's weight, but aren't topped up to it" {
+  steps = high_load
+    + high_load
+    + [:tap("a", 0, 1000), :tap("b", 1000, 3000), :tap("c", 3000, 6000), :haul(4500)]
+  expect billed(steps)[4..] == [750, 1500, 2250]
+  expect billed(steps, waived: [5]) == [1500, 3000, 1500, 3000, 0, 1800, 2700]
+  expect billed(steps, waived: [6])[4..] == [1000, 0, 3000]
+  expect billed(steps, waived: [5, 6, 7])[4..] == [0, 0, 0]
+}
+
+test "waiving a heavy deposit doesn't release the bias that it holds back" {
+  heavy_load: List<Step> = [:tap("a", 0, 12_000), :haul(9000)]
+  expect billed(high_load + heavy_load + high_load, waived: [3]) == [2000, 4000, 0, 2000, 4000]
+}
+
 // What may go wrong with a deposit.
 type Mishap = repeated | frozen | leaned_on | heavy | fell
 
@@ -91,8 +121,9 @@ fn troubled_days(seed: u32) -> History {
 }
 
 // The rules for one load, as they're worded for the manager: from the review list's reasons.
-fn plainly_billed(load: [Deposit], reasons: [[Reason]], hauled: Int?) -> List<Int> {
+fn plainly_billed(load: [Deposit], reasons: [[Reason]], waived: [Size], hauled: Int?) -> List<Int> {
   weights = List.filled_by(load.size, at => {
+    if waived.has(load[at].row) { return 0 }
     if reasons[at].has(:repeated) or reasons[at].has(:stuck) { return 0 }
     end = if reasons[at].has(:gone) { load[at + 1].before } else { load[at].after }
     max(end - load[at].before, 0)
@@ -120,19 +151,24 @@ fn plainly_billed(load: [Deposit], reasons: [[Reason]], hauled: Int?) -> List<In
 test "troubled days are billed as a plain reading of the rules has it" (seed: u32) {
   both = troubled_days(seed)
   outcome = audit.run(both.deposits, both.emptyings, Limits {})
+  var rng = random.new(u64(seed))
+  percent_waived = each(0, 15, 100)
+  waived =
+    outcome.charges.map(charge => charge.deposit.row).filter(_ => rng.below(100) < percent_waived)
   var expected = List<Item>(), start = Moment.epoch()
   for emptying in both.emptyings {
     load = both.deposits.filter(deposit => start < deposit.time <= emptying.time)
     reasons =
       load.map(one => outcome.charges.first_where(charge => charge.deposit == one)?.reasons else [])
-    for at, grams in plainly_billed(load, reasons, emptying.hauled) {
-      expected.push(Item { deposit: load[at], billed: grams, reasons: reasons[at] })
+    for at, grams in plainly_billed(load, reasons, waived, emptying.hauled) {
+      is_waived = waived.has(load[at].row)
+      expected.push(Item { deposit: load[at], billed: grams, reasons: reasons[at], is_waived })
     }
 
     start = emptying.time
   }
 
-  expect itemize(outcome, Limits {}) == expected
+  expect itemize(outcome, Set.of(waived), Limits {}) == expected
 }
 
 test "a month on a scale that reads 10% high is billed what was hauled" (seed: u32) {

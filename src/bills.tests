@@ -5,6 +5,7 @@ fn item(card: Str, recorded: Int, billed: Int) -> Item {
     deposit: Deposit { row: 2, bin: "A", time: Moment.epoch(), card, before: 0, after: recorded },
     billed,
     reasons: if billed < recorded { [:gone] } else { [] },
+    is_waived: false,
   }
 }
 

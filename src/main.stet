@@ -106,7 +106,7 @@ fn listing_for(outcome: audit.Audit, options: Options) -> Listing {
   proved require outcome.lists_every_fault(options.limits())
 
   price = options.bill else return :charges
-  items = bills.in_month(billing.itemize(outcome, options.limits()), options.month)
+  items = bills.in_month(billing.itemize(outcome, Set(), options.limits()), options.month)
   if items.is_empty() { fail nothing_to_bill(options) }
   card = options.card else return :bills(bills.for_each_card(items, price), price)
   statement = bills.statement(items, unicode.trim(card), price) else fail nothing_to_bill(options)

@@ -78,6 +78,10 @@ pub fn charges_to_review(
   doubts.charges()
 }
 
+pub spec fn has_row(charges: [Charge], row: Int) -> Bool {
+  any charge in charges { charge.deposit.row == row }
+}
+
 pub spec fn lists(charges: [Charge], deposit: Deposit, reason: Reason) -> Bool {
   any charge in charges {
     charge.deposit.row == deposit.row and charge.reasons.has(reason)
