@@ -91,4 +91,5 @@
 - In the bills, grams, won and the price have commas. Counts and rows don't, as in the other tables.
 - A waiver is taken off before a load is shared. If the rest of the load then totals no more than the
   hauler's weight, it isn't shared.
-- If several waived rows aren't on the review list, the first that was given is named.
+- If several waived rows aren't on the review list, the first that was given is named. A number that
+  doesn't fit in 64 bits is refused as out of range, by the option's name, as for the other options.

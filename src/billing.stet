@@ -14,7 +14,7 @@ import ./review
 pub data Item { deposit: Deposit, billed: Int, reasons: List<Reason>, is_waived: Bool }
 
 // Returns an item for each deposit, by bin and then by time. `limits` are those of the audit.
-pub fn itemize(audit: Audit, waived_rows: Set<Size>, limits: Limits) -> List<Item> {
+pub fn itemize(audit: Audit, waived_rows: Set<Int>, limits: Limits) -> List<Item> {
   proved require audit.lists_every_fault(limits)
   proved require every row in waived_rows { review.has_row(audit.charges, row) }
 
@@ -51,7 +51,7 @@ pub fn itemize(audit: Audit, waived_rows: Set<Size>, limits: Limits) -> List<Ite
 
 fn itemize_bin(
   bin: BinAudit,
-  waived_rows: Set<Size>,
+  waived_rows: Set<Int>,
   listed: Map<Size, List<Reason>>,
   limits: Limits,
 ) -> List<Item> {
@@ -80,7 +80,7 @@ fn itemize_load(
   load: Load,
   miscounted_rows: Set<Size>,
   high_rows: Set<Size>,
-  waived_rows: Set<Size>,
+  waived_rows: Set<Int>,
   listed: Map<Size, List<Reason>>,
   limits: Limits,
 ) -> List<Item> {
@@ -111,7 +111,7 @@ fn billed_weights(
   load: Load,
   miscounted_rows: Set<Size>,
   high_rows: Set<Size>,
-  waived_rows: Set<Size>,
+  waived_rows: Set<Int>,
   limits: Limits,
 ) -> List<Int> {
   claim result.size == load.deposits.size
@@ -137,7 +137,7 @@ fn billed_weights(
 fn corrected_weights(
   load: Load,
   miscounted_rows: Set<Size>,
-  waived_rows: Set<Size>,
+  waived_rows: Set<Int>,
   limits: Limits,
 ) -> List<Int> {
   claim result.size == load.deposits.size

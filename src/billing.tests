@@ -2,12 +2,12 @@ import random
 import ./history { History, Step, history }
 import ./month { Trouble, month }
 
-fn items_of(steps: [Step], waived: [Size] = [], limits: Limits = Limits {}) -> List<Item> {
+fn items_of(steps: [Step], waived: [Int] = [], limits: Limits = Limits {}) -> List<Item> {
   both = history(steps)
   itemize(audit.run(both.deposits, both.emptyings, limits), Set.of(waived), limits)
 }
 
-fn billed(steps: [Step], waived: [Size] = []) -> List<Int> {
+fn billed(steps: [Step], waived: [Int] = []) -> List<Int> {
   items_of(steps, waived).map(item => item.billed)
 }
 
@@ -121,7 +121,7 @@ fn troubled_days(seed: u32) -> History {
 }
 
 // The rules for one load, as they're worded for the manager: from the review list's reasons.
-fn plainly_billed(load: [Deposit], reasons: [[Reason]], waived: [Size], hauled: Int?) -> List<Int> {
+fn plainly_billed(load: [Deposit], reasons: [[Reason]], waived: [Int], hauled: Int?) -> List<Int> {
   weights = List.filled_by(load.size, at => {
     if waived.has(load[at].row) { return 0 }
     if reasons[at].has(:repeated) or reasons[at].has(:stuck) { return 0 }
@@ -153,8 +153,9 @@ test "troubled days are billed as a plain reading of the rules has it" (seed: u3
   outcome = audit.run(both.deposits, both.emptyings, Limits {})
   var rng = random.new(u64(seed))
   percent_waived = each(0, 15, 100)
-  waived =
-    outcome.charges.map(charge => charge.deposit.row).filter(_ => rng.below(100) < percent_waived)
+  waived = outcome.charges
+    .map(charge => Int(charge.deposit.row))
+    .filter(_ => rng.below(100) < percent_waived)
   var expected = List<Item>(), start = Moment.epoch()
   for emptying in both.emptyings {
     load = both.deposits.filter(deposit => start < deposit.time <= emptying.time)

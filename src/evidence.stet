@@ -348,7 +348,7 @@ pub spec fn corrected(
   load: Load,
   at: Int,
   found: [Finding],
-  waived: Set<Size>,
+  waived: Set<Int>,
   limits: Limits,
 ) -> Int {
   one = load.deposits.get(at) else return 0
@@ -357,12 +357,7 @@ pub spec fn corrected(
   max(one.after - one.before, 0)
 }
 
-pub spec fn corrected_total(
-  load: Load,
-  found: [Finding],
-  waived: Set<Size>,
-  limits: Limits,
-) -> Int {
+pub spec fn corrected_total(load: Load, found: [Finding], waived: Set<Int>, limits: Limits) -> Int {
   range_list(0, load.deposits.size).sum(at => corrected(load, at, found, waived, limits))
 }
 
@@ -375,7 +370,7 @@ pub spec fn reads_high(found: [Finding], row: Size) -> Bool {
   }
 }
 
-pub spec fn is_shared(load: Load, found: [Finding], waived: Set<Size>, limits: Limits) -> Bool {
+pub spec fn is_shared(load: Load, found: [Finding], waived: Set<Int>, limits: Limits) -> Bool {
   (every one in load.deposits { reads_high(found, one.row) })
     and is_weighed(load)
     and corrected_total(load, found, waived, limits) > hauled(load)
@@ -391,7 +386,7 @@ pub spec fn is_rightly_billed(
   load: Load,
   billed: [Int],
   found: [Finding],
-  waived: Set<Size>,
+  waived: Set<Int>,
   limits: Limits,
 ) -> Bool {
   total = corrected_total(load, found, waived, limits)
@@ -410,7 +405,7 @@ pub spec fn bills_load(
   items: [Item],
   load: Load,
   found: [Finding],
-  waived: Set<Size>,
+  waived: Set<Int>,
   limits: Limits,
 ) -> Bool {
   any billed: List<Int> {

@@ -10,6 +10,7 @@ import ./bills { Price }
 import ./limits { CreepGrams, Limits, Percent, Several }
 import ./records { BadRow, Grams }
 import ./report { Listing }
+import ./review
 
 const defaults = Limits {}
 
@@ -21,6 +22,7 @@ data Options {
   bill: Price?,  // list each card's bill in place of the charges, at this many won a kg
   month: YearMonth?,  // bill only the deposits of this month, such as 2026-12
   card: Text?,  // list this card's statement in place of the bills
+  waive: List<Int>,  // bill nothing for the charge in this row of the review list
   heavy_grams: Grams = defaults.heavy_grams,  // a deposit of this much is unusually heavy
   repeat_seconds: Seconds = defaults.repeat_window.seconds(),  // how soon a card's tap may repeat
   creep_grams: CreepGrams = defaults.creep_grams,  // how far an empty weight must creep
@@ -29,14 +31,16 @@ data Options {
   run_length: Several = defaults.run_length,  // how many emptyings in a row make a bias
 }
   where month is none or bill is not none, "--month needs --bill",
-    card is none or bill is not none, "--card needs --bill"
+    card is none or bill is not none, "--card needs --bill",
+    waive.is_empty() or bill is not none, "--waive needs --bill"
 
 Options is cli.Cli {
   deposits as "DEPOSITS",
   emptyings as "EMPTYINGS",
   bill as "--bill N",
   month as "--month YYYY-MM",
-  card as "--card NAME"
+  card as "--card NAME",
+  waive as "--waive ROW"
 }
 
 type Seconds = Int where it >= 0
@@ -102,11 +106,16 @@ fn nothing_to_bill(options: Options) -> NothingToBill {
   NothingToBill { options: given.join(" with ") }
 }
 
+// Only a charge that's on the review list can be waived.
+type NotListed { row: Int }
+
 fn listing_for(outcome: audit.Audit, options: Options) -> Listing {
   proved require outcome.lists_every_fault(options.limits())
 
   price = options.bill else return :charges
-  items = bills.in_month(billing.itemize(outcome, Set(), options.limits()), options.month)
+  if review.first_unlisted(outcome.charges, options.waive) is some(row) { fail NotListed { row } }
+  items =
+    bills.in_month(billing.itemize(outcome, Set.of(options.waive), options.limits()), options.month)
   if items.is_empty() { fail nothing_to_bill(options) }
   card = options.card else return :bills(bills.for_each_card(items, price), price)
   statement = bills.statement(items, unicode.trim(card), price) else fail nothing_to_bill(options)
@@ -121,8 +130,12 @@ fn main() -> u8 {
   }
 
   listing = listing_for(outcome, options) catch e {
-    message = system.unquoted_line("{e.options} leaves no deposit to bill")
-    return io.report(exit_bad_input, "scalecheck: {message}")
+    message = match e {
+      NothingToBill(nothing) => "{nothing.options} leaves no deposit to bill"
+      NotListed(unlisted) => "--waive: row {unlisted.row} isn't on the review list"
+    }
+
+    return io.report(exit_bad_input, "scalecheck: {system.unquoted_line(message)}")
   }
 
   text = if options.csv {

@@ -4,6 +4,7 @@ import csv
 import printf
 import unicode
 import ./audit { Audit, BinAudit }
+import ./billing { Item }
 import ./bills { Bill, Price, Statement }
 import ./findings { Bias, Finding, Reason }
 import ./local_time
@@ -89,7 +90,7 @@ fn statement_sheet(statement: Statement) -> Text {
       local_time.show(deposit.time),
       "{deposit.recorded()}",
       "{item.billed}",
-      why(item.reasons),
+      why_billed(item),
     ])
   }
 
@@ -219,7 +220,7 @@ fn statement_section(statement: Statement) -> Text {
       local_time.show(deposit.time),
       grams(deposit.recorded()),
       grams(item.billed),
-      why(item.reasons),
+      why_billed(item),
     ])
   }
 
@@ -235,5 +236,10 @@ fn total_line(all: [Bill], price: Price) -> Text {
 }
 
 fn why(reasons: [Reason]) -> Text { reasons.map(reason => reason.label).join("; ") }
+
+// A waived deposit is on the review list, so it has a reason for "waived" to follow.
+fn why_billed(item: Item) -> Text {
+  if item.is_waived { "{why(item.reasons)}; waived" } else { why(item.reasons) }
+}
 
 fn grams(weight: Int) -> Text { "{weight.with_commas()} g" }

@@ -78,6 +78,16 @@ pub fn charges_to_review(
   doubts.charges()
 }
 
+// Returns the first of `rows` that isn't on the list.
+pub fn first_unlisted(charges: [Charge], rows: [Int]) -> Int? {
+  claim (result is none) == every row in rows { has_row(charges, row) }
+  claim if result is some(row) { rows.has(row) and not has_row(charges, row) }
+
+  if rows.is_empty() { return none }
+  listed_rows = Set.of(charges.map(charge => Int(charge.deposit.row)))
+  rows.first_where(row => not listed_rows.has(row))
+}
+
 pub spec fn has_row(charges: [Charge], row: Int) -> Bool {
   any charge in charges { charge.deposit.row == row }
 }
