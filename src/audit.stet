@@ -181,20 +181,22 @@ fn audit_bin(take bin: Bin, limits: Limits) -> BinAudit {
 }
 
 // What billing relies on: a deposit that a finding holds, or whose weight has gone, is on the
-// review list, and just once.
+// review list, and just once. Nothing is on it without a reason.
 pub spec fn Audit.lists_every_fault(self, limits: Limits) -> Bool {
-  @charges.all_distinct(charge => charge.deposit.row) and every audit in @bins {
-    (every finding in audit.findings {
-      every deposit in finding.deposits { review.lists(@charges, deposit, finding.reason()) }
-    })
-      and every load in audit.loads {
-        every at, deposit in load.deposits {
-          if evidence.has_gone(load, at, audit.findings, limits) {
-            review.lists(@charges, deposit, :gone)
+  @charges.all_distinct(charge => charge.deposit.row)
+    and (every charge in @charges { charge.reasons.size > 0 })
+    and every audit in @bins {
+      (every finding in audit.findings {
+        every deposit in finding.deposits { review.lists(@charges, deposit, finding.reason()) }
+      })
+        and every load in audit.loads {
+          every at, deposit in load.deposits {
+            if evidence.has_gone(load, at, audit.findings, limits) {
+              review.lists(@charges, deposit, :gone)
+            }
           }
         }
-      }
-  }
+    }
 }
 
 spec fn is_fair(audit: BinAudit, bin: Bin, limits: Limits) -> Bool {

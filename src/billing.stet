@@ -32,6 +32,9 @@ pub fn itemize(audit: Audit, waived_rows: Set<Int>, limits: Limits) -> List<Item
     0 <= item.billed <= max(item.deposit.after - item.deposit.before, 0)
   }
 
+  // Just the deposits that the manager named are waived. They cost nothing.
+  claim every item in result { item.honors(waived_rows) }
+
   // An item has just the review list's reasons, and nothing is taken off without one.
   claim every item in result {
     every reason: Reason {
@@ -62,6 +65,7 @@ fn itemize_bin(
 
   claim every item in result { 0 <= item.billed <= item.deposit.recorded() }
   claim every item in result { item.reasons == (listed.get(item.deposit.row) else []) }
+  claim every item in result { item.honors(waived_rows) }
   claim every item in result {
     item.billed == item.deposit.recorded()
       or waived_rows.has(item.deposit.row)
@@ -71,9 +75,18 @@ fn itemize_bin(
   miscounted_rows = rows_in(bin.findings.filter(finding => finding.fault is :repeated | :stuck))
   high_rows = rows_in(bin.findings.filter(finding => finding.reason() == :reads_high))
   prove are_rows_of(miscounted_rows, high_rows, bin.findings)
-  bin.loads.flat_map(
+  items = bin.loads.flat_map(
     load => itemize_load(load, miscounted_rows, high_rows, waived_rows, listed, limits)
   )
+
+  prove every load in bin.loads {
+    evidence.bills_load(items, load, bin.findings, waived_rows, limits)
+  } by {
+    spec own = itemize_load(load, miscounted_rows, high_rows, waived_rows, listed, limits)
+    own_items_bill_load(items, own, load, bin.findings, waived_rows, limits)
+  }
+
+  items
 }
 
 fn itemize_load(
@@ -87,6 +100,7 @@ fn itemize_load(
   claim result.map(item => item.deposit) == load.deposits
   claim every item in result { 0 <= item.billed <= item.deposit.recorded() }
   claim every item in result { item.reasons == (listed.get(item.deposit.row) else []) }
+  claim every item in result { item.honors(waived_rows) }
   claim every found: List<Finding> {
     if are_rows_of(miscounted_rows, high_rows, found) {
       evidence.is_rightly_billed(load, result.map(item => item.billed), found, waived_rows, limits)
@@ -178,6 +192,11 @@ fn share(hauled: HauledGrams, weights: [Int]) -> List<Int> {
   shares.map(grams => grams.units)
 }
 
+// The item is marked as waived just if its row is, and then it's billed nothing.
+pub spec fn Item.honors(self, waived_rows: Set<Int>) -> Bool {
+  @is_waived == waived_rows.has(@deposit.row) and if @is_waived { @billed == 0 }
+}
+
 spec fn are_rows_of(miscounted_rows: Set<Size>, high_rows: Set<Size>, found: [Finding]) -> Bool {
   (every row: Size {
     miscounted_rows.has(row) == evidence.is_miscounted(found, row)
@@ -194,4 +213,22 @@ spec fn has_fault(bin: BinAudit, deposit: Deposit, limits: Limits) -> Bool {
         one == deposit and evidence.has_gone(load, at, bin.findings, limits)
       }
     }
+}
+
+// Names the grams that `bills_load` says exist: those of the load's `own` items.
+proof fn own_items_bill_load(
+  items: [Item],
+  own: [Item],
+  load: Load,
+  found: [Finding],
+  waived_rows: Set<Int>,
+  limits: Limits,
+) {
+  require every item in own { items.has(item) }
+  require own.map(item => item.deposit) == load.deposits
+  require evidence.is_rightly_billed(load, own.map(item => item.billed), found, waived_rows, limits)
+
+  claim evidence.bills_load(items, load, found, waived_rows, limits)
+
+  prove evidence.has_items_for(items, load, own.map(item => item.billed))
 }

@@ -112,6 +112,16 @@ type NotListed { row: Int }
 fn listing_for(outcome: audit.Audit, options: Options) -> Listing {
   proved require outcome.lists_every_fault(options.limits())
 
+  // A waiver is refused just if its row isn't on the review list.
+  claim if options.bill is not none {
+    (fails NotListed) == any row in options.waive { not review.has_row(outcome.charges, row) }
+  }
+
+  // A statement marks just the waived deposits, and charges nothing for them.
+  claim if succeeds and result is :statement(shown, _) {
+    every item in shown.items { item.honors(Set.of(options.waive)) }
+  }
+
   price = options.bill else return :charges
   if review.first_unlisted(outcome.charges, options.waive) is some(row) { fail NotListed { row } }
   items =
