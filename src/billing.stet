@@ -229,6 +229,4 @@ proof fn own_items_bill_load(
   require evidence.is_rightly_billed(load, own.map(item => item.billed), found, waived_rows, limits)
 
   claim evidence.bills_load(items, load, found, waived_rows, limits)
-
-  prove evidence.has_items_for(items, load, own.map(item => item.billed))
 }
