@@ -23,5 +23,8 @@ expect_exit 1 --csv > review.csv
 expect_exit 1 --bill 130 --month 2026-12 > bills.txt
 diff "$examples/bills.txt" bills.txt
 
+expect_exit 1 --bill 130 --month 2026-12 --waive 4 --card 101-705 > statement.txt
+grep -F "18,500 g     0 g  unusually heavy; waived" statement.txt
+
 # A report that couldn't be written doesn't pass for a finished one.
 [ ! -c /dev/full ] || expect_exit 3 > /dev/full

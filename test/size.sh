@@ -26,6 +26,8 @@ expect_total() {
   tail -n 1 report | grep -F "$expected"
 }
 
+with_commas() { sed -e :a -e 's/\(.*[0-9]\)\([0-9]\{3\}\)/\1,\2/;ta'; }
+
 # 60 bins, 336 days and 50 deposits a day. The first bin reads 10% high.
 awk 'BEGIN {
   print "bin,time,card,before_g,after_g" > "deposits.csv"
@@ -46,9 +48,14 @@ expect_summary "A year" \
   "Checked 1,008,000 deposits in 60 bins: 1 suspect bin, 16,800 charges to review."
 
 # A sound scale's loads weigh what the hauler says, and the first bin's are billed that weight.
-hauled=$(awk -F, 'NR > 1 { sum += $3 } END { printf "%.0f", sum }' emptyings.csv |
-  sed -e :a -e 's/\(.*[0-9]\)\([0-9]\{3\}\)/\1,\2/;ta')
+hauled=$(awk -F, 'NR > 1 { sum += $3 } END { printf "%.0f", sum }' emptyings.csv | with_commas)
 expect_total "Billing a year" "Total: $hauled g billed of " --bill 130
+
+# Waiving all 16,800 of the first bin's charges leaves just the other bins' loads to bill.
+waivers=$(awk -F, '$1 == "B0" { print "--waive", NR }' deposits.csv)
+hauled=$(awk -F, 'NR > 1 && $1 != "B0" { sum += $3 } END { printf "%.0f", sum }' emptyings.csv |
+  with_commas)
+expect_total "Waiving a bin's year" "Total: $hauled g billed of " --bill 130 $waivers
 
 echo "bin,time,hauler_g" > emptyings.csv
 awk 'BEGIN {
@@ -114,3 +121,8 @@ awk 'BEGIN {
 }'
 expect_total "Sharing huge loads" \
   "2,400,150,000 g billed of 2,700,000,000 g recorded, 24,001,500,000 won" --bill 10000 --month 2026-01
+
+# With a tenth of each load waived, the rest still read high, and share the same weight.
+waivers=$(awk 'NR > 1 && NR % 10 == 0 { print "--waive", NR }' deposits.csv)
+expect_total "Sharing them with 30,000 waivers" \
+  "2,400,150,000 g billed of 2,700,000,000 g recorded, 24,001,500,000 won" --bill 10000 $waivers
