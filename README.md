@@ -96,11 +96,28 @@ If a resident disputes a bill, add `--card 102-203` for their statement:
      11  102동  2026-12-03 19:48:17   4,830 g  4,200 g  reads high
     Total: 7,200 g billed of 8,280 g recorded, 930 won at 130 won a kg.
 
-With `--csv`, only the bills or the statement are printed, with no totals. `--month` and `--card`
-need `--bill`, and are refused if they leave no deposit to bill.
+If you review a charge and find that it's false, waive it by its row on the review list:
+
+    tmp/main examples/deposits.csv examples/emptyings.csv --bill 130 --month 2026-12 --waive 4
+
+Its 18,500 g are taken off 101-705's bill, and with `--card 101-705` their statement says so:
+
+    Statement for 101-705
+    Row  Bin    Time                 Recorded  Billed  Why
+      4  101동  2026-12-02 10:15:48  18,500 g     0 g  unusually heavy; waived
+    Total: 0 g billed of 18,500 g recorded, 0 won at 130 won a kg.
+
+Give `--waive` once for each false charge. A row that isn't on the review list is refused. A waived
+deposit still counts under "Deposits" and "To review", and the checks still use its readings, so the
+rest of the report and the exit code don't change. **Give the same waivers for the bills and for
+every statement,** even those of another month or card, since a waiver can raise the others' shares
+in step 4 below. Rows belong to one export, so look them up again if you export again.
+
+With `--csv`, only the bills or the statement are printed, with no totals. `--month`, `--card` and
+`--waive` need `--bill`. The first two are refused if they leave no deposit to bill.
 
 A deposit's *recorded* weight is its reading after less its reading before, or 0 if that's negative.
-1. One that's listed as repeated or stuck is billed 0 g.
+1. One that's waived, or is listed as repeated or stuck, is billed 0 g.
 2. One that's listed as "weight gone" is billed what stayed: the next deposit's reading before, less
    its own, but at least 0 g.
 3. Any other is billed as recorded, including heavy deposits, creeps and scales that read low.
@@ -112,7 +129,7 @@ A deposit's *recorded* weight is its reading after less its reading before, or 0
 short or is in loads that couldn't be compared, so read those parts of the report before you bill.
 A bias at the end of a month can be reported from one export and not from another that has fewer of
 its loads. The two months' bills for a load only add up to the hauler's weight if both exports hold
-all of that load, and both report the bias.
+all of that load, both report the bias, and the same deposits of it are waived in both.
 
 ## How sure it is
 **Proved,** for any records and limits. The proofs start from the records as they were read, and end
@@ -154,6 +171,9 @@ finish.
   recorded if it isn't on the review list. It's billed as steps 1 to 3 say, unless step 4 shares its
   load. That load is then billed exactly the hauler's weight, and each share is less than a gram
   from its exact proportion.
+- **Waivers.** Just the deposits in the given rows are marked as waived, in a statement too, and each
+  is billed 0 g, even in a shared load. They keep the review list's reasons. A waiver is refused as
+  unlisted if its row isn't on the review list, and only then.
 - **The bills.** A month keeps just the deposits that are dated in it, with their grams unchanged.
   Each card that has any gets one bill, in order of name, with the counts and totals of just its own
   deposits. Its won are its billed grams at the price, rounded down to a multiple of 10.
@@ -165,6 +185,8 @@ finish.
 - Which reason each kind of finding gives, the order of reasons, printing, and the exit code.
 - Which deposits of a shared load get the spare grams. Converting times to Korean time, applying the
   price, month and card that were given, the grams taken off, and the line of totals.
+- That a statement prints "waived", and that waivers change neither the rest of the report nor the
+  exit code.
 - That repeats, stuck readings and creeps aren't missed, their time limits, and their periods.
 - That a working scale has no repeats or creep where a bag is taken back out, or an emptying is
   missing or mistimed, apart from where the log is trusted. The same goes for leaving out of
@@ -182,4 +204,4 @@ it's left behind by a mistimed emptying and happens to read just as a harmless o
 that left with its load.
 
 The tests include simulated months with each fault, but no real bin's data, so none has tried the
-default limits. A million deposits take about a second and 350 MB, or 460 MB to bill them all.
+default limits. A million deposits take about a second and 350 MB, or 470 MB to bill them all.
