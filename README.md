@@ -135,36 +135,40 @@ all of that load, both report the bias, and the same deposits of it are waived i
 **Proved,** for any records and limits. The proofs start from the records as they were read, and end
 at the findings, the review list and the bills, before they're printed. They cover the runs that
 finish.
+
+Finding repeats, stuck readings and creeps is mostly only tested, and the other proofs take those
+findings as given. So a bill follows the steps above, but it's wrong if such a fault was missed or
+was pinned on the wrong deposit. [REVIEWS.md](REVIEWS.md) has cases of that.
+
 - **Loads.** Each deposit is in one load of its own bin, between the emptyings before and after it.
   A bin's deposits are in order of time.
-- **The review list.** No row is on it twice. It has every deposit of every bin's findings, every
-  heavy deposit, every one whose reading fell by 20 g or more and every one whose weight has gone,
-  as the table above has it, each with that reason. It has no other deposit, and no other reason.
-- **A bias** covers at least three consecutive weighed loads, and holds just their deposits. In each
-  load, the deposits add up to more, or in each to less, than the hauler's weight, beyond the
-  tolerance and to the gram. That sum leaves out falls, and the deposits that are reported as
-  repeated or stuck. The totals that the finding gives are those sums. A light load is still light
-  with the repeated and stuck deposits counted.
-- **No bias rests on one load with a heavy deposit,** or on one light load that may have been hauled
-  with a heavy deposit from up to three loads away. "May" means that the deposit's own load wasn't
-  weighed or reads high, or that the readings don't show the emptying on that side of it. Nor does
-  one rest on a light load that has a *leftover*, or is up to three loads after one. The loads after
-  a heavy deposit's have one, until a load begins less than half of `--heavy-grams` above the lowest
-  start so far.
-- **No plain bias is missed.** That's enough such loads in a row that have deposits, none of them
-  heavy, and no fall of more than `--tolerance-grams`. A light one must also follow an emptying,
-  have no repeated or stuck deposit, and be over three loads from any heavy one, and from any
-  leftover before it.
-- **No bias is held back in silence.** Enough loads in a row that meet those conditions, but may have
-  heavy deposits or be near them, are in a bias that's reported or held back. One that's held back
-  has all that "A bias" says above.
-- **A stuck run** is deposits that came one straight after another. It has a frozen reading all
-  through, and three in a row that would still be frozen with any one heavy deposit taken out.
+- **The review list.** No row is on it twice. It has every deposit of a reported fault, and every one
+  that's heavy, whose reading fell or whose weight has gone, as the tables above have it, each with
+  that reason. It has no other deposit, and no other reason.
+- **A bias,** reported or held back, covers at least three weighed loads in a row, and holds just
+  their deposits. The loads are all heavier, or all lighter, than the hauler says, beyond the
+  tolerance. Their totals are exact to the gram, and leave out falls, repeats and stuck deposits.
+  A light load is still light with its repeats and stuck deposits counted.
+- **No reported bias rests on one load that a heavy deposit may explain.** There are three kinds:
+  - A load that has a heavy deposit.
+  - A light load within three loads of a heavy deposit that may have strayed. It may have if its own
+    load wasn't weighed or reads high, or if the readings don't show the emptying on that side.
+  - A light load that has a *leftover*, or is up to three loads after one. The loads after a heavy
+    deposit's have one, until a load begins less than half of `--heavy-grams` above the lowest start
+    so far.
+- **No plain bias is missed or held back in silence.** A plain bias is `--run-length` loads in a row
+  that are off in the same direction, beyond the tolerance. Each has deposits, and no fall of more
+  than `--tolerance-grams`, even after a lean. A light one also follows an emptying, and has no
+  repeated or stuck deposit. Such a bias is always reported or shown as held back. It's reported if
+  its loads have no heavy deposit and, where they're light, are over three loads from any heavy
+  deposit and from any earlier leftover.
+- **A stuck run** is deposits that came one straight after another. Each shares a reading with the
+  next, or both weigh nothing. Three in a row would still do so with any one heavy deposit taken out.
 - **A repeat** has an earlier record with the same start, or with the same card and weight. Both are
-  heavy, or neither is.
-- **A creep,** reported or held back, gives two weights that are at least `--creep-grams` apart. Given
-  the empty weights, no step counts for more than a third of that. Given the stretches that a heavy
-  deposit may have upset, a reported one reaches that limit wholly before or after each.
+  heavy, or neither is. The rest of the rule for a repeat is only tested.
+- **A creep,** reported or held back, gives two weights that are at least `--creep-grams` apart. The
+  sums that limit each step to a third of that, and that set aside a heavy deposit's stretch, are
+  proved by themselves. That they get the right weights, and decide the verdict, is only tested.
 - **Coverage.** Given which loads were compared, the deposits of the others are all counted, and a
   bin only passes for checked if enough loads in a row were compared.
 - **What a deposit is billed.** Each is billed once, from 0 g to what was recorded, and exactly as
@@ -178,20 +182,24 @@ finish.
   Each card that has any gets one bill, in order of name, with the counts and totals of just its own
   deposits. Its won are its billed grams at the price, rounded down to a multiple of 10.
 - **A statement** has just that card's deposits, in order of time and then row, with the review
-  list's reasons. They add up to its totals, which are the same as that card's bill.
+  list's reasons. They add up to its totals, which are the same as that card's bill if the price,
+  month, limits and waivers are the same.
 
 **Only tested:**
 - Reading the files, including that each deposit gets its own row number, and the options.
+- The order of deposits that share a time. They're put in order of their readings, which can be wrong
+  after a lean or a fall, so export the times with seconds.
 - Which reason each kind of finding gives, the order of reasons, printing, and the exit code.
-- Which deposits of a shared load get the spare grams. Converting times to Korean time, applying the
-  price, month and card that were given, the grams taken off, and the line of totals.
+- That the price, month and card that you gave are the ones applied, and that the list of bills gets
+  your waivers, as a statement does.
+- Converting times to Korean time, which deposits of a shared load get the spare grams, the grams
+  taken off, and the line of totals.
 - That a statement prints "waived", and that waivers change neither the rest of the report nor the
   exit code.
 - That repeats, stuck readings and creeps aren't missed, their time limits, and their periods.
 - That a working scale has no repeats or creep where a bag is taken back out, or an emptying is
-  missing or mistimed, apart from where the log is trusted. The same goes for leaving out of
-  a bias the loads that have an unlogged emptying, or that may be missing weight.
-- Picking out the empty weights, and the stretches of them that a heavy deposit may have upset.
+  missing or mistimed, apart from where the log is trusted.
+- That a bias leaves out the loads that have an unlogged emptying, or that may be missing weight.
 - That a heavy deposit that left with its load holds back no creep, and that a creep that one does
   hold back is shown. That no bias or creep is both reported and held back.
 - That adding one heavy deposit to a clean bin never makes it suspect. The tests try it at every
@@ -201,7 +209,8 @@ finish.
 That last rule can fail where the files hide what happened: if two emptyings are logged in the wrong
 order, if a heavy deposit is hauled more than three loads from where the readings show it, or if
 it's left behind by a mistimed emptying and happens to read just as a harmless one would, such as one
-that left with its load.
+that left with its load. A review also found that it fails if less than half of `--heavy-grams` stays
+in the bin, and goes over several emptyings. That's a bug, and is in REVIEWS.md.
 
 The tests include simulated months with each fault, but no real bin's data, so none has tried the
 default limits. A million deposits take about a second and 350 MB, or 470 MB to bill them all.
