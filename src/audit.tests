@@ -139,3 +139,39 @@ test "just those who paid for weight that never stayed in the bin are listed" (
   expect outcome.charges.all(charge => charge.reasons.last()?.label == "weight gone")
   expect outcome.bins[0].findings == []
 }
+
+type Flicker = Int where 0 <= it <= 19
+type Visit = Int where 0 <= it <= 3
+type FrozenVisits = Int where 3 <= it <= 6
+
+// Each resident tips in a bag. The scale shows the true weight, except that the readings in
+// `frozen` flicker just above `stuck_at`. A load's readings are numbered from 0, two to a visit.
+fn stuck_load(visits: [(Bag, Flicker, Flicker)], frozen: [Int], stuck_at: Int) -> List<Step> {
+  var steps = List<Step>(), in_bin = 0
+  for at, (bag, flicker_before, flicker_after) in visits {
+    before = if frozen.has(at * 2) { stuck_at + flicker_before } else { in_bin }
+    in_bin += bag
+    after = if frozen.has(at * 2 + 1) { stuck_at + flicker_after } else { in_bin }
+    steps.push(:tap("card {at}", before, after))
+  }
+
+  steps + [Step.haul(in_bin)]
+}
+
+fn rows_listed_as(reason: findings.Reason, steps: [Step]) -> List<Int> {
+  listed = audit_of(steps).charges.filter(charge => charge.reasons.has(reason))
+  listed.map(charge => Int(charge.deposit.row))
+}
+
+test "just those who got a frozen reading are listed as stuck, whenever the scale comes free" (
+  visits: [(Bag, Flicker, Flicker); 9],
+  first: Visit,
+  count: FrozenVisits,
+) {
+  // It comes free between two visits, or as the next bag lands.
+  frozen = List.filled_by(count * 2 + each(0, 1), at => first * 2 + at)
+  steps = stuck_load(visits, frozen, visits[..first].sum(visit => Int(visit.0)))
+  var affected = frozen.map(reading => reading / 2 + 1).filter(row => row <= visits.size)
+  affected.dedup()
+  expect rows_listed_as(:stuck, steps) == affected
+}
