@@ -6,6 +6,10 @@
   as a repeat is, and the others share the hauler's weight. Their shares can go up, though never
   above what they'd be billed with no sharing. To leave them alone, rule 9 would have to go, and the
   complex would pay for the waived share.
+- **May the deposit at which a stuck scale came free ever count toward another run?** The ticket
+  says never, but also that no charge in doubt is left off the list. They clash if just two more
+  visits share a reading with it, and don't have its very start, which would make them repeats. It
+  then counts, so that they're listed, and it's in both periods.
 
 ## Rules that must always hold
 1. Weights are whole grams. Nothing is rounded on the way to a verdict.
@@ -48,6 +52,8 @@
 - In a stuck run, one card's taps within the repeat window are one visit, and one heavy deposit
   isn't counted. The count starts again after a heavy deposit that's all that links its neighbors.
   A run of deposits that weigh nothing carries on through an emptying.
+- The deposit at which a stuck scale comes free is in the run's period and evidence, even if it's
+  heavy or its reading fell. It isn't one of the three visits.
 - A creep may go up or down, and is measured from its farthest weight. It survives setbacks of up to
   a fifth of its limit. A lone odd reading is left out, even if it's the creep's first or last.
   Loads that are steady before and after it aren't in its period.

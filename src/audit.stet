@@ -218,9 +218,8 @@ spec fn is_fair(audit: BinAudit, bin: Bin, limits: Limits) -> Bool {
 spec fn is_justified(finding: Finding, bin: Bin, found: [Finding], limits: Limits) -> Bool {
   match finding.fault {
     :repeated => repeats.holds_repeats(finding, bin, limits)
-    :stuck => bin.holds_in_a_row(finding.deposits)
-      and stuck.is_frozen_run(finding.deposits)
-      and stuck.stands_without_any_heavy(finding.deposits, limits)
+    :stuck =>
+      bin.holds_in_a_row(finding.deposits) and stuck.is_stuck_period(finding.deposits, limits)
     :creep(_, _) => creep.has_moved_enough(finding, limits)
     :bias(_) => evidence.is_true_bias(finding, bin, found, limits)
   }

@@ -175,3 +175,14 @@ test "just those who got a frozen reading are listed as stuck, whenever the scal
   affected.dedup()
   expect rows_listed_as(:stuck, steps) == affected
 }
+
+test "nobody pays unlisted for a neighbor's bag if a scale comes only half free" (
+  visits: [(Bag, Flicker, Flicker); 9],
+) {
+  // Three visits weigh nothing, and then only the reading before stays frozen.
+  count = each(3..=6)
+  frozen = List.filled_by(6, at => at) + List.filled_by(count, at => 6 + at * 2)
+  steps = stuck_load(visits.map(visit => (visit.0, Flicker(0), visit.2)), frozen, 0)
+  expect audit_of(steps).charges.map(charge => Int(charge.deposit.row))
+    == List.filled_by(3 + count, at => at + 1)
+}

@@ -2,23 +2,22 @@
 
 import ./bins { Bin }
 import ./findings { Finding }
-import ./limits { Limits, has_fallen, has_risen }
+import ./limits { Limits, has_fallen, has_risen, is_same_reading }
 import ./records { Deposit }
 
 // People do tap and walk away, so one or two visits that weigh nothing aren't a fault.
 const min_visits = 3
 
 pub fn find(bin: Bin, limits: Limits) -> List<Finding> {
-  // The reading is frozen all through, and no heavy deposit is needed to show it.
+  // The reading is frozen until it comes free, and no heavy deposit is needed to show it.
   claim every finding in result {
     finding.fault == :stuck
       and bin.holds_all(finding.deposits)
       and bin.holds_in_a_row(finding.deposits)
-      and is_frozen_run(finding.deposits)
-      and stands_without_any_heavy(finding.deposits, limits)
+      and is_stuck_period(finding.deposits, limits)
   }
 
-  var found = List<Finding>(), run = List<Deposit>()
+  var found = List<Finding>(), run = List<Deposit>(), opens_with_freed = false
   spec all = bin.loads.flat_map(load => load.deposits)
   spec var start = 0
   for number, load in bin.loads {
@@ -31,7 +30,13 @@ pub fn find(bin: Bin, limits: Limits) -> List<Finding> {
       invariant 0 <= start and start + run.size == earlier.size + at
 
       if run.last() is some(last) and not is_frozen(last, deposit, was_emptied: at == 0) {
-        if is_stuck(run, limits) { found.push(Finding { fault: :stuck, deposits: run }) }
+        frozen = stuck_part(run, opens_with_freed, limits)
+        opens_with_freed = frozen.size > 0 and at > 0 and comes_free(last, deposit)
+        if frozen.size > 0 {
+          deposits = if opens_with_freed { frozen + [deposit] } else { copy frozen }
+          found.push(Finding { fault: :stuck, deposits })
+        }
+
         spec start = earlier.size + at
         run = []
       }
@@ -40,8 +45,27 @@ pub fn find(bin: Bin, limits: Limits) -> List<Finding> {
     }
   }
 
-  if run.size > 0 and is_stuck(run, limits) { found.push(Finding { fault: :stuck, deposits: run }) }
+  frozen = stuck_part(run, opens_with_freed, limits)
+  if frozen.size > 0 { found.push(Finding { fault: :stuck, deposits: frozen }) }
   found
+}
+
+// Whether `next` starts from the frozen reading, and so is charged for all that the scale missed.
+fn comes_free(last: Deposit, next: Deposit) -> Bool {
+  is_still(last) and is_same_reading(last.after, next.before)
+}
+
+// Returns the deposits of a frozen run that are stuck, if any. A deposit at which the scale came
+// free belongs to the run before. It only counts again where that's all that would list the others:
+// they're too few by themselves, and aren't ordinary deposits from its very start, which are
+// repeats.
+fn stuck_part(run: [Deposit], opens_with_freed: Bool, limits: Limits) -> [Deposit] {
+  if opens_with_freed {
+    if is_stuck(run[1..], limits) { return run[1..] }
+    if run.all(one => one.before == run[0].before and not limits.is_heavy(one)) { return [] }
+  }
+
+  if is_stuck(run, limits) { run } else { [] }
 }
 
 // Whether two deposits in a row both weigh nothing, or share a reading that should have moved on.
@@ -92,17 +116,31 @@ fn is_only_link(run: [Deposit], at: Size) -> Bool {
   0 < at < run.size - 1 and not is_frozen(run[at - 1], run[at + 1], was_emptied: false)
 }
 
+// A frozen run, and perhaps one more deposit that starts where its last, which weighs nothing,
+// ended.
+pub spec fn is_stuck_period(deposits: [Deposit], limits: Limits) -> Bool {
+  if is_frozen_run(deposits) and stands_without_any_heavy(deposits, limits) { return true }
+  if deposits.size < 2 { return false }
+
+  run = deposits[..deposits.size - 1]
+  last = run[run.size - 1]
+  is_frozen_run(run)
+    and stands_without_any_heavy(run, limits)
+    and -20 < last.after - last.before < 20
+    and -20 < deposits[run.size].before - last.after < 20
+}
+
 spec fn are_frozen(first: Deposit, second: Deposit) -> Bool {
   first.before == second.before
     or first.after == second.after
     or (-20 < first.after - first.before < 20 and -20 < second.after - second.before < 20)
 }
 
-pub spec fn is_frozen_run(run: [Deposit]) -> Bool {
+spec fn is_frozen_run(run: [Deposit]) -> Bool {
   every at in 1..run.size { are_frozen(run[at - 1], run[at]) }
 }
 
-pub spec fn stands_without_any_heavy(run: [Deposit], limits: Limits) -> Bool {
+spec fn stands_without_any_heavy(run: [Deposit], limits: Limits) -> Bool {
   any start in 0..run.size {
     any end in 0..=run.size { is_enough(run, start, end, limits) }
   }

@@ -8,7 +8,7 @@ fn taps(readings: [(records.Reading, records.Reading)]) -> List<Step> {
 }
 
 test "three visits in a row that weigh nothing are stuck, and two aren't" {
-  expect stuck(taps([(0, 500), (500, 500), (500, 519), (505, 500), (500, 900)])) == [[2, 3, 4]]
+  expect stuck(taps([(0, 500), (500, 500), (500, 519), (505, 500), (500, 900)])) == [[2, 3, 4, 5]]
   expect stuck(taps([(0, 500), (500, 500), (500, 500), (500, 900), (900, 900)])) == []
 }
 
@@ -45,4 +45,27 @@ test "a heavy deposit doesn't join two short runs into one" {
   expect stuck(taps([(0, 700), (0, 30_000), (29_000, 30_000), (29_500, 30_000)])) == []
   expect stuck(taps([(0, 700), (0, 900), (0, 30_000), (29_000, 30_000)])) == []
   expect stuck(taps([(0, 700), (0, 30_000), (0, 900), (0, 1500)])) == [[1, 2, 3, 4]]
+}
+
+const still: List<(records.Reading, records.Reading)> = [(500, 500), (500, 500), (500, 500)]
+
+test "the one deposit that starts from a frozen reading is stuck too, whatever it weighs" {
+  after = each(0, 900, 30_000)
+  expect stuck(taps(still + [(each(481, 519), after), (after, 31_000)])) == [[1, 2, 3, 4]]
+  expect stuck(taps(still + [(each(480, 520), after)])) == [[1, 2, 3]]
+  expect stuck(taps(still) + [Step.haul(none), :tap("a", 500, after)]) == [[1, 2, 3]]
+}
+
+test "the deposit after a run that weighs something isn't stuck" {
+  expect stuck(taps([(100, 500), (100, 900), (100, 1600), (1600, 2000)])) == [[1, 2, 3]]
+}
+
+test "a freed deposit doesn't count toward the next run, unless charges would go unlisted" {
+  freed = still + [(500, 9000)]
+  expect stuck(taps(freed + [(2000, 9000), (4000, 9000), (6000, 9000)]))
+    == [[1, 2, 3, 4], [5, 6, 7]]
+  expect stuck(taps(freed + [(2000, 9000), (4000, 9000)])) == [[1, 2, 3, 4], [4, 5, 6]]
+
+  // The last two are repeats.
+  expect stuck(taps(freed + [(500, 9500), (500, 9900)])) == [[1, 2, 3, 4]]
 }
