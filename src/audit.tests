@@ -186,3 +186,35 @@ test "nobody pays unlisted for a neighbor's bag if a scale comes only half free"
   expect audit_of(steps).charges.map(charge => Int(charge.deposit.row))
     == List.filled_by(3 + count, at => at + 1)
 }
+
+type Pause = Int where 1 <= it <= 120
+
+// Which of a visit's two records is wrong, where both start from the true reading.
+type Slip = first_leans(Lean) | second_is_short(Bag)
+
+test "of a visit's two records, the one whose weight isn't in the bin is listed" (
+  visits: [(Bag, Slip?, Pause); 6],
+) {
+  var steps = List<Step>(), reading = 0, row = 0, expected = List<(Int, findings.Reason)>()
+  for at, (bag, slip, pause) in visits {
+    grams = bag + 2020
+    real = Step.tap("card {at}", reading, reading + grams)
+    match slip {
+      some(:first_leans(lean)) => {
+        steps += [:tap("card {at}", reading, reading + grams + lean), :wait(1s * pause), real]
+        expected.push((row + 1, :gone))
+      }
+      some(:second_is_short(short)) => {
+        steps += [real, :wait(500ms * pause), :tap("card {at}", reading, reading + grams - short)]
+        expected.push((row + 2, :repeated))
+      }
+      none => steps.push(real)
+    }
+
+    row += if slip is none { 1 } else { 2 }
+    reading += grams
+  }
+
+  charges = audit_of(steps + [Step.tap("last", reading, reading + 300)]).charges
+  expect charges.map(one => (Int(one.deposit.row), one.reasons[one.reasons.size - 1])) == expected
+}
