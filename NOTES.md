@@ -10,6 +10,11 @@
   says never, but also that no charge in doubt is left off the list. They clash if just two more
   visits share a reading with it, and don't have its very start, which would make them repeats. It
   then counts, so that they're listed, and it's in both periods.
+- **May a heavy deposit alone show that a scale was settling?** By the ticket, a card's much lighter
+  second record is a repeat if the load's next deposit starts where the first ended. If that one is
+  heavy, it would condemn the scale, against rule 4. So it only counts if the load's deposit after
+  it starts less than 20 g from where it or the first record ended. Otherwise the first record is
+  "weight gone".
 
 ## Rules that must always hold
 1. Weights are whole grams. Nothing is rounded on the way to a verdict.
@@ -46,7 +51,8 @@
   A heavy neighbor's false reading doesn't count against it, and a heavy copy is always a repeat.
   So is a copy that the reading falls to, if another copy or no deposit follows it.
 - A deposit that starts where the previous one started isn't a repeat if it's 20 g or more lighter,
-  unless both are one card's within the repeat window.
+  unless both are one card's within the repeat window, and the scale was *settling*, as README.md
+  has it.
 - A heavy deposit that's recorded twice is a repeat. One that only shares its starting reading with
   its neighbor isn't, since someone may have leaned on the bin.
 - In a stuck run, one card's taps within the repeat window are one visit, and one heavy deposit

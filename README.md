@@ -50,6 +50,12 @@ These put a deposit on the list too, but don't make its bin suspect:
 | Reading fell | It ends 20 g or more below where it started. | |
 | Weight gone | Its load's next deposit starts more than 500 g below where it ended, but not 20 g or more below where it started, as when someone leans on the bin. Neither of the two is repeated or stuck. It still counts in its load's total. | `--tolerance-grams` |
 
+A card may record twice from the same start within 60 seconds, and be lighter the second time. That's
+a repeat, from a scale that's settling, if it's lighter by no more than `--tolerance-grams`, or if
+the load's next deposit starts less than 20 g from where the first record ended. A heavy deposit only
+shows that if the one after it agrees. Otherwise it's a second try after a lean, and is judged as if
+it had come later.
+
 A fault has to stand without any one heavy deposit. For a bias, there must be three disagreeing
 loads in a row wholly before or after that deposit's load, and any light load that it may have been
 hauled with. For a creep, the same goes for the empty weights that it may have upset, and at any

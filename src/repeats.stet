@@ -41,7 +41,8 @@ pub fn find(bin: Bin, stuck_rows: Set<Size>, limits: Limits) -> List<Finding> {
       is_next_a_copy = next is some(later) and readings_seen.has((later.before, later.after))
       has_same_readings =
         is_copy and not fits_in(deposit, level, if is_next_a_copy { none } else { next }, limits)
-      has_same_start = previous is some(last) and includes(deposit, last, limits)
+      has_same_start =
+        previous is some(last) and includes(deposit, last, load.deposits[at + 1..], limits)
       has_same_weight = last_charged.get((deposit.card, deposit.grams())) is some(earlier)
         and deposit.time - earlier <= limits.repeat_window
       is_repeat = has_same_readings or has_same_start or has_same_weight
@@ -78,14 +79,29 @@ fn fits_in(deposit: Deposit, level: Reading, next: read Deposit?, limits: Limits
 // Whether a deposit started from the same reading as the one before, and so is charged for both.
 // It can't be if it's lighter, except where one visit is recorded again as the scale settles.
 // A heavy deposit doesn't count, since the reading also goes back when someone leans on the bin.
-fn includes(deposit: Deposit, previous: Deposit, limits: Limits) -> Bool {
+// `later` has the rest of the load.
+fn includes(deposit: Deposit, previous: Deposit, later: [Deposit], limits: Limits) -> Bool {
   deposit.before == previous.before
     and has_risen(previous)
     and (deposit.after > previous.after
       or is_same_reading(deposit.after, previous.after)
-      or limits.is_same_visit(previous, deposit))
+      or (limits.is_same_visit(previous, deposit)
+        and is_settling(previous, deposit, later, limits)))
     and not limits.is_heavy(deposit)
     and not limits.is_heavy(previous)
+}
+
+// Whether a visit's lighter second record is the scale settling, and not a second try after a lean.
+// It is if it's only a little lighter, or if the first one's weight is still there afterward.
+fn is_settling(first: Deposit, second: Deposit, later: [Deposit], limits: Limits) -> Bool {
+  if first.after - second.after <= limits.tolerance_grams { return true }
+  next = later.first() else return false
+  if not is_same_reading(next.before, first.after) { return false }
+  if not limits.is_heavy(next) { return true }
+
+  // A heavy deposit can't make a repeat by itself, so the one after it has to bear it out.
+  following = later.get(1) else return false
+  is_same_reading(following.before, next.after) or is_same_reading(following.before, first.after)
 }
 
 pub spec fn holds_repeats(finding: Finding, bin: Bin, limits: Limits) -> Bool {

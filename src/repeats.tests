@@ -78,6 +78,22 @@ test "a visit that settles lower is a repeat" {
   expect repeated([:tap("a", 0, 600), :wait(2s), :tap("a", 0, 500)]) == [[2]]
 }
 
+const tried_twice: List<Step> = [:tap("a", 0, 3000), :wait(30s), :tap("a", 0, 1000)]
+
+test "a visit that settles far lower is a repeat if its load carries on from the first record" {
+  expect repeated(tried_twice + [Step.tap("b", each(2981, 3019), 4000)]) == [[2]]
+  expect repeated(tried_twice + [Step.tap("b", each(1000, 2980, 3020), 4000)]) == []
+  expect repeated(tried_twice + [Step.haul(none), :tap("b", 3000, 4000)]) == []
+  expect rows(find(bin_of(tried_twice), Set(), Limits { tolerance_grams: 2000 })) == [[2]]
+}
+
+test "a heavy deposit makes a repeat of a second try only if the next deposit bears it out" {
+  steps = tried_twice + [Step.tap("b", 3000, 33_000)]
+  expect repeated(steps) == []
+  expect repeated(steps + [Step.tap("c", 1000, 2000)]) == []
+  expect repeated(steps + [Step.tap("c", each(3000, 33_000), 34_000)]) == [[2]]
+}
+
 test "a false heavy reading doesn't make a repeat of a day that begins like the last" {
   taps: List<Step> = [
     :tap("a", 0, 800),
