@@ -1256,3 +1256,70 @@ test "a lighter second record is a repeat within the tolerance, or if the first 
       """
   })
 }
+
+test "records that are sent again are repeats, although one of them is a fall" with scenarios {
+  deposits = """
+    A,2026-12-01 08:00:00,a,0,3000
+    A,2026-12-01 09:00:00,b,3000,2980
+    A,2026-12-01 10:00:00,c,2980,7000
+    A,2026-12-01 11:00:00,d,7000,9500
+    A,2026-12-01 12:00:00,a,0,3000
+    A,2026-12-01 13:00:00,b,3000,2980
+    A,2026-12-01 14:00:00,c,2980,7000
+    A,2026-12-01 15:00:00,d,7000,9500
+    A,2026-12-01 18:00:00,e,9500,10500
+
+    """
+  emptyings = "A,2026-12-02 05:30:00,10500\n"
+  with_tool(() => {
+    expect sheet_of_bills(deposits, emptyings) == """
+      a,2,1,6000,3000,3000,390
+      b,2,2,0,0,0,0
+      c,2,1,8040,4020,4020,520
+      d,2,1,5000,2500,2500,320
+      e,1,0,1000,0,1000,130
+
+      """
+  })
+}
+
+test "copies that follow a copied fall are repeats, and a bag that goes in and out twice isn't"
+    with scenarios {
+  deposits = """
+    A,2026-12-01 08:00:00,A.a,0,3000
+    A,2026-12-01 09:00:00,A.b,3000,2980
+    A,2026-12-01 10:00:00,A.c,2980,7000
+    A,2026-12-01 11:00:00,A.d,7000,9500
+    A,2026-12-01 12:00:00,A.b,3000,2980
+    A,2026-12-01 13:00:00,A.c,2980,7000
+    A,2026-12-01 14:00:00,A.d,7000,9500
+    A,2026-12-01 15:00:00,A.e,9500,10500
+    B,2026-12-01 08:00:00,B.a,0,3000
+    B,2026-12-01 09:00:00,B.b,3000,5000
+    B,2026-12-01 10:00:00,B.b,5000,3000
+    B,2026-12-01 11:00:00,B.b,3000,5000
+    B,2026-12-01 12:00:00,B.b,5000,3000
+    B,2026-12-01 13:00:00,B.c,3000,5000
+    B,2026-12-01 14:00:00,B.d,5000,6000
+
+    """
+  emptyings = """
+    A,2026-12-02 05:00:00,10500
+    B,2026-12-02 05:00:00,6000
+
+    """
+  with_tool(() => {
+    expect sheet_of_bills(deposits, emptyings) == """
+      A.a,1,0,3000,0,3000,390
+      A.b,2,2,0,0,0,0
+      A.c,2,1,8040,4020,4020,520
+      A.d,2,1,5000,2500,2500,320
+      A.e,1,0,1000,0,1000,130
+      B.a,1,0,3000,0,3000,390
+      B.b,4,2,4000,0,4000,520
+      B.c,1,0,2000,0,2000,260
+      B.d,1,0,1000,0,1000,130
+
+      """
+  })
+}
