@@ -140,3 +140,60 @@ test "a working scale has no repeats, whichever emptyings are missing or mistime
 
   expect repeated(steps) == []
 }
+
+// No two of a load's readings are alike, unless only empty taps came between them.
+type Change = bag(Kilograms) | fall(Spill) | empty_tap
+type Kilograms = Int where 1 <= it <= 9
+type Spill = Int where 20 <= it <= 120
+type Place = Int where 0 <= it <= 8
+
+fn taps_through(levels: [Int]) -> List<Step> {
+  List.filled_by(levels.size - 1, at => Step.tap("a", levels[at], levels[at + 1]))
+}
+
+// The rows that charge something, where these taps are the rows after `offset`.
+fn charging_rows(taps: [Step], offset: Int) -> List<Size> {
+  List
+    .filled_by(taps.size, at => Size(offset + at + 1))
+    .filter(row => taps[row - offset - 1] is :tap(_, before, after) and after > before)
+}
+
+test "whichever records are sent again, just the copies that charge something are repeats" (
+  changes: [Change; 8],
+  places: [Place; 3],
+) {
+  var levels: List<Int> = [0]
+  for at, change in changes {
+    levels.push(
+      levels[at] + match change {
+        :bag(kilograms) => kilograms * 1000
+        :fall(grams) => -grams
+        :empty_tap => 0
+      }
+    )
+  }
+
+  taps = taps_through(levels)
+  [start, end, at] = places.sorted() else panic("there are three places")
+  found = repeated(taps[..at] + taps[start..end] + taps[at..])
+  expect found.flat_map(load => load) == charging_rows(taps[start..end], at)
+}
+
+// With so few weights in the bin, the same bags often go in and come out again.
+type Bags = Int where 0 <= it <= 3
+
+test "bags that go in and out make no repeat, and hide no record that's doubled" (
+  counts: [Bags; 9],
+) {
+  taps = taps_through(counts.map(count => count * 2000)[..])
+  expect repeated(taps) == []
+
+  doubled = taps.flat_map(tap => [tap, tap])
+  expect repeated(doubled).flat_map(load => load) == charging_rows(taps, 0).map(row => row * 2)
+}
+
+test "a bag that went in, out and in again is only charged again if that's all sent again" {
+  taps = taps_through([0, 3000, 5000, 3000, 5000])
+  expect repeated(taps + taps) == [[5, 6, 8]]
+  expect repeated(taps + taps[2..]) == []
+}
