@@ -50,6 +50,9 @@
   the deposit starts where the reading stood, or if the next one is new and carries on from it.
   A heavy neighbor's false reading doesn't count against it, and a heavy copy is always a repeat.
   So is a copy that the reading falls to, if another copy or no deposit follows it.
+- A copy of a fall is listed as "reading fell", and is never a repeat. It only brings the bin back to
+  earlier readings if it starts where the reading stood, and doesn't carry on from a record that was
+  sent again.
 - A deposit that starts where the previous one started isn't a repeat if it's 20 g or more lighter,
   unless both are one card's within the repeat window, and the scale was *settling*, as README.md
   has it.

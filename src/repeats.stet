@@ -17,6 +17,9 @@ pub fn find(bin: Bin, stuck_rows: Set<Size>, limits: Limits) -> List<Finding> {
     var repeats = List<Deposit>(), readings_seen = Set<(Reading, Reading)>()
     var previous: Deposit? = none
 
+    // Whether `previous` is an old record that was sent again, and not just one that's doubled.
+    var is_resent = false
+
     // Where the reading stands, leaving out heavy deposits and records that only copy another.
     var level = load.deposits.first()?.before else continue
     for at, deposit in load.deposits {
@@ -28,29 +31,34 @@ pub fn find(bin: Bin, stuck_rows: Set<Size>, limits: Limits) -> List<Finding> {
       }
 
       is_copy = not readings_seen.add((deposit.before, deposit.after))
-      if has_fallen(deposit) {
-        previous = deposit
-        level = deposit.after
-      }
-
-      if not has_risen(deposit) { continue }
+      if not has_risen(deposit) and not has_fallen(deposit) { continue }
 
       // A bin passes through the same readings again if a bag is taken back out, or an emptying
       // isn't logged. The deposits around them show that, unless they're copies too.
       next = deposit_after(bin, number, at)
       is_next_a_copy = next is some(later) and readings_seen.has((later.before, later.after))
-      has_same_readings =
-        is_copy and not fits_in(deposit, level, if is_next_a_copy { none } else { next }, limits)
-      has_same_start =
-        previous is some(last) and includes(deposit, last, load.deposits[at + 1..], limits)
-      has_same_weight = last_charged.get((deposit.card, deposit.grams())) is some(earlier)
-        and deposit.time - earlier <= limits.repeat_window
-      is_repeat = has_same_readings or has_same_start or has_same_weight
-      if is_repeat and not stuck_rows.has(deposit.row) { repeats.push(deposit) }
+      is_stale = is_copy
+        and not if has_fallen(deposit) {
+          fell_again(deposit, level, previous, is_resent)
+        } else {
+          fits_in(deposit, level, if is_next_a_copy { none } else { next }, limits)
+        }
 
-      if not has_same_readings and not limits.is_heavy(deposit) { level = deposit.after }
+      if has_risen(deposit) {
+        has_same_start =
+          previous is some(last) and includes(deposit, last, load.deposits[at + 1..], limits)
+        has_same_weight = last_charged.get((deposit.card, deposit.grams())) is some(earlier)
+          and deposit.time - earlier <= limits.repeat_window
+        is_repeat = is_stale or has_same_start or has_same_weight
+        if is_repeat and not stuck_rows.has(deposit.row) { repeats.push(deposit) }
+        last_charged[(deposit.card, deposit.grams())] = deposit.time
+      }
+
+      is_doubled =
+        previous is some(last) and last.before == deposit.before and last.after == deposit.after
+      if not is_doubled { is_resent = is_stale }
+      if not is_stale and not limits.is_heavy(deposit) { level = deposit.after }
       previous = deposit
-      last_charged[(deposit.card, deposit.grams())] = deposit.time
     }
 
     if repeats.size > 0 { found.push(Finding { fault: :repeated, deposits: repeats }) }
@@ -74,6 +82,13 @@ fn fits_in(deposit: Deposit, level: Reading, next: read Deposit?, limits: Limits
   // A heavy deposit's reading may be false, so it only counts against this one if it's at `level`.
   is_same_reading(later.before, deposit.after)
     or (limits.is_heavy(later) and not is_same_reading(later.before, level))
+}
+
+// Whether a fall that has an earlier one's readings really happened. It did if it starts from
+// `level`, but one that carries on from the `previous` record is as real as that is.
+fn fell_again(fall: Deposit, level: Reading, previous: Deposit?, is_resent: Bool) -> Bool {
+  if previous is some(last) and is_same_reading(last.after, fall.before) { return not is_resent }
+  is_same_reading(level, fall.before)
 }
 
 // Whether a deposit started from the same reading as the one before, and so is charged for both.
