@@ -1323,3 +1323,69 @@ test "copies that follow a copied fall are repeats, and a bag that goes in and o
       """
   })
 }
+
+test "a stuck reading that flickers is still stuck" with scenarios {
+  deposits = """
+    A,2026-12-01 08:00:00,a,0,2000
+    A,2026-12-01 09:00:00,b,10,4000
+    A,2026-12-01 10:00:00,c,0,6000
+    A,2026-12-01 11:00:00,d,10,8000
+    A,2026-12-01 12:00:00,e,0,9500
+
+    """
+  emptyings = "A,2026-12-02 05:30:00,9500\n"
+  with_tool(() => {
+    expect check(deposits, emptyings) == CommandResult {
+      exit_code: 1,
+      stdout: """
+        Checked 5 deposits in 1 bin: 1 suspect bin, 5 charges to review.
+        Too few emptyings in a row could be compared to look for a bias in: A
+
+        Suspect bins and periods
+        Bin  From                 To                   Fault          Evidence
+        A    2026-12-01 08:00:00  2026-12-01 12:00:00  stuck reading  5 deposits in a row on a frozen reading, charged 29,480 g
+
+        Not compared with the hauler
+        Bin  Loads  Deposits  Why
+        A        1         5  lighter than the hauler's, but some weights are stuck, repeated or before the records
+
+        Charges to review
+        Row  Bin  Time                 Card   Weight  Why
+          2  A    2026-12-01 08:00:00  a     2,000 g  stuck reading
+          3  A    2026-12-01 09:00:00  b     3,990 g  stuck reading
+          4  A    2026-12-01 10:00:00  c     6,000 g  stuck reading
+          5  A    2026-12-01 11:00:00  d     7,990 g  stuck reading
+          6  A    2026-12-01 12:00:00  e     9,500 g  stuck reading
+
+        """,
+    }
+  })
+}
+
+test "two deposits share a reading if theirs are less than 20 g apart" with scenarios {
+  deposits = """
+    E,2026-12-01 08:00:00,E.a,1000,9000
+    E,2026-12-01 09:00:00,E.b,3000,9019
+    E,2026-12-01 10:00:00,E.c,6000,9000
+    F,2026-12-01 08:00:00,F.a,0,20
+    F,2026-12-01 09:00:00,F.b,20,40
+    F,2026-12-01 10:00:00,F.c,40,60
+
+    """
+  emptyings = """
+    E,2026-12-02 05:00:00,9000
+    F,2026-12-02 05:00:00,60
+
+    """
+  with_tool(() => {
+    expect sheet_of_bills(deposits, emptyings) == """
+      E.a,1,1,8000,8000,0,0
+      E.b,1,1,6019,6019,0,0
+      E.c,1,1,3000,3000,0,0
+      F.a,1,0,20,0,20,0
+      F.b,1,0,20,0,20,0
+      F.c,1,0,20,0,20,0
+
+      """
+  })
+}
