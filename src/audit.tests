@@ -176,14 +176,24 @@ test "just those who got a frozen reading are listed as stuck, whenever the scal
   expect rows_listed_as(:stuck, steps) == affected
 }
 
+test "a frozen reading before or after lists just its own visits, however it flickers" (
+  visits: [(Bag, Flicker, Flicker); 9],
+  first: Visit,
+  count: FrozenVisits,
+) {
+  (side, bags_shown) = each((0, first), (1, first + count))
+  frozen = List.filled_by(count, at => (first + at) * 2 + side)
+  steps = stuck_load(visits, frozen, visits[..bags_shown].sum(visit => Int(visit.0)))
+  expect rows_listed_as(:stuck, steps) == List.filled_by(count, at => first + at + 1)
+}
+
 test "nobody pays unlisted for a neighbor's bag if a scale comes only half free" (
   visits: [(Bag, Flicker, Flicker); 9],
 ) {
   // Three visits weigh nothing, and then only the reading before stays frozen.
   count = each(3..=6)
   frozen = List.filled_by(6, at => at) + List.filled_by(count, at => 6 + at * 2)
-  steps = stuck_load(visits.map(visit => (visit.0, Flicker(0), visit.2)), frozen, 0)
-  expect audit_of(steps).charges.map(charge => Int(charge.deposit.row))
+  expect audit_of(stuck_load(visits, frozen, 0)).charges.map(charge => Int(charge.deposit.row))
     == List.filled_by(3 + count, at => at + 1)
 }
 
