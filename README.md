@@ -38,7 +38,7 @@ deposits concerned on the list:
 | Fault | When | Options |
 |-|-|-|
 | Repeated deposit | One card is charged the same weight again within 60 seconds. Or, within a load, a deposit has both readings of an earlier one although the bin didn't come back to them, or is charged for the previous one's scraps too. | `--repeat-seconds` |
-| Stuck reading | Three visits in a row weigh nothing, or share their reading before or their reading after. If they weigh nothing, their load's next deposit is stuck too if it starts less than 20 g from where they ended, since it holds what the scale missed. | |
+| Stuck reading | Three visits in a row weigh nothing, or share their reading before or their reading after, with less than 20 g between one and the next. If they weigh nothing, their load's next deposit is stuck too if it starts less than 20 g from where they ended, since it holds what the scale missed. | |
 | Creeping empty weight | The first reading after each emptying moves 500 g in one direction. No emptying counts for more than a third of that, so one jump isn't a creep. | `--creep-grams` |
 | Reads high, or low | Three loads in a row are all heavier, or all lighter, than the hauler says, each by more than both 5% and 500 g. A load that can't be compared breaks the row. | `--run-length`, `--tolerance-percent`, `--tolerance-grams` |
 
@@ -168,10 +168,10 @@ was pinned on the wrong deposit. [REVIEWS.md](REVIEWS.md) has cases of that.
   repeated or stuck deposit. Such a bias is always reported or shown as held back. It's reported if
   its loads have no heavy deposit and, where they're light, are over three loads from any heavy
   deposit and from any earlier leftover.
-- **A stuck run** is deposits that came one straight after another. Each shares a reading with the
-  next, or both weigh nothing. Three in a row would still do so with any one heavy deposit taken out.
-  If the last weighs nothing, one more may follow that starts less than 20 g from where it ended.
-  That this one is in the same load is only tested.
+- **A stuck run** is deposits that came one straight after another. Each has a reading before or
+  after that's less than 20 g from the next one's, or both weigh nothing. Three in a row would still
+  do so with any one heavy deposit taken out. If the last weighs nothing, one more may follow that
+  starts less than 20 g from where it ended. That this one is in the same load is only tested.
 - **A repeat** has an earlier record with the same start, or with the same card and weight. Both are
   heavy, or neither is. The rest of the rule for a repeat is only tested.
 - **A creep,** reported or held back, gives two weights that are at least `--creep-grams` apart. The

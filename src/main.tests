@@ -176,7 +176,7 @@ type Haul = weighed | unweighed | unlogged
 test "--csv owns up to just what the text report couldn't check" with scenarios {
   var deposits = "", emptyings = ""
   for day, haul in [each(Haul.all), each(Haul.all), each(Haul.all), Haul.weighed] {
-    deposits.add("A,2027-01-0{day + 1} 07:30,c,{day},{day + 800}\n")
+    deposits.add("A,2027-01-0{day + 1} 07:30,c,{day * 20},{day * 20 + 800}\n")
     hauled = if haul == :weighed { "800" } else { "" }
     if haul != :unlogged { emptyings.add("A,2027-01-0{day + 1} 20:00,{hauled}\n") }
   }

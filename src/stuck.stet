@@ -73,7 +73,8 @@ fn is_frozen(first: Deposit, second: Deposit, was_emptied: Bool) -> Bool {
   if is_still(first) or is_still(second) { return is_still(first) and is_still(second) }
 
   // Every load starts from the same empty weight, so readings are compared only within one.
-  not was_emptied and (first.before == second.before or first.after == second.after)
+  not was_emptied
+    and (is_same_reading(first.before, second.before) or is_same_reading(first.after, second.after))
 }
 
 fn is_still(deposit: Deposit) -> Bool { not has_risen(deposit) and not has_fallen(deposit) }
@@ -131,8 +132,8 @@ pub spec fn is_stuck_period(deposits: [Deposit], limits: Limits) -> Bool {
 }
 
 spec fn are_frozen(first: Deposit, second: Deposit) -> Bool {
-  first.before == second.before
-    or first.after == second.after
+  -20 < first.before - second.before < 20
+    or -20 < first.after - second.after < 20
     or (-20 < first.after - first.before < 20 and -20 < second.after - second.before < 20)
 }
 

@@ -45,6 +45,8 @@ test "a heavy deposit doesn't join two short runs into one" {
   expect stuck(taps([(0, 700), (0, 30_000), (29_000, 30_000), (29_500, 30_000)])) == []
   expect stuck(taps([(0, 700), (0, 900), (0, 30_000), (29_000, 30_000)])) == []
   expect stuck(taps([(0, 700), (0, 30_000), (0, 900), (0, 1500)])) == [[1, 2, 3, 4]]
+  expect stuck(taps([(0, 700), (10, 30_000), (20, 900), (20, 1500)])) == []
+  expect stuck(taps([(0, 700), (10, 30_000), (19, 900), (20, 1500)])) == [[1, 2, 3, 4]]
 }
 
 const still: List<(records.Reading, records.Reading)> = [(500, 500), (500, 500), (500, 500)]
