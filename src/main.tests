@@ -1389,3 +1389,56 @@ test "two deposits share a reading if theirs are less than 20 g apart" with scen
       """
   })
 }
+
+test "the part of a heavy deposit that sticks and then goes is no creep" with scenarios {
+  deposits = """
+    A,2026-12-01 08:00:00,a,0,2000
+    A,2026-12-01 09:00:00,b,2000,3500
+    A,2026-12-02 08:00:00,a,0,2000
+    A,2026-12-02 09:00:00,b,2000,3500
+    A,2026-12-03 08:00:00,a,0,2000
+    A,2026-12-03 09:00:00,h,2000,14000
+    A,2026-12-03 10:00:00,c,14000,15500
+    A,2026-12-04 08:00:00,a,4500,6500
+    A,2026-12-04 09:00:00,b,6500,8000
+    A,2026-12-05 08:00:00,a,3000,5000
+    A,2026-12-05 09:00:00,b,5000,6500
+    A,2026-12-06 08:00:00,a,1500,3500
+    A,2026-12-06 09:00:00,b,3500,5000
+    A,2026-12-07 08:00:00,a,0,2000
+    A,2026-12-07 09:00:00,b,2000,3500
+    A,2026-12-08 08:00:00,a,0,2000
+    A,2026-12-08 09:00:00,b,2000,3500
+
+    """
+  emptyings = """
+    A,2026-12-01 05:00:00,
+    A,2026-12-02 05:00:00,3500
+    A,2026-12-03 05:00:00,3500
+    A,2026-12-04 05:00:00,11000
+    A,2026-12-05 05:00:00,5000
+    A,2026-12-06 05:00:00,5000
+    A,2026-12-07 05:00:00,5000
+    A,2026-12-08 05:00:00,3500
+    A,2026-12-09 05:00:00,3500
+
+    """
+  with_tool(() => {
+    expect check(deposits, emptyings) == CommandResult {
+      exit_code: 1,
+      stdout: """
+        Checked 17 deposits in 1 bin: 0 suspect bins, 1 charge to review.
+
+        Held back by a heavy deposit
+        Bin  From                 To                   Fault                  Evidence
+        A    2026-12-04 08:00:00  2026-12-07 09:00:00  creeping empty weight  the empty bin went from 4,500 g to 0 g
+        A    2026-12-04 08:00:00  2026-12-06 09:00:00  reads low              3 emptyings charged 10,500 g, hauled 15,000 g (-30%)
+
+        Charges to review
+        Row  Bin  Time                 Card    Weight  Why
+          7  A    2026-12-03 09:00:00  h     12,000 g  unusually heavy
+
+        """,
+    }
+  })
+}
