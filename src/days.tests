@@ -22,8 +22,18 @@ pub type Fate =
   | lifted_the_bin     // the reading before is too low
 
 // It comes just before the bag at `turn`, or after the day's last bag. If it's hauled late, it
-// stays in the bin for `days_late` more days.
-pub data Heavy { day: Int, turn: Int, fate: Fate, grams: Int = 30_000, days_late: Int = 1 }
+// stays in the bin for `days_late` more days. `remains` has the grams of it that stick, at the start
+// of each day after its own.
+pub data Heavy {
+  day: Int,
+  turn: Int,
+  fate: Fate,
+  grams: Int = 30_000,
+  days_late: Int = 1,
+  remains: List<Int> = [],
+}
+
+fn Heavy.remains_on(self, day: Int) -> Int { @remains.get(day - @day - 1) else 0 }
 
 // The records open with an emptying. The heavy deposit is row 0.
 pub fn records_of(days: [Day], heavy: Heavy?) -> History {
@@ -34,6 +44,11 @@ pub fn records_of(days: [Day], heavy: Heavy?) -> History {
     if heavy is some(big) and big.fate == :hauled_late {
       if big.day < number <= big.day + big.days_late { reading += big.grams }
       if number == big.day + big.days_late { scraps += big.grams }
+    }
+
+    if heavy is some(big) {
+      reading += big.remains_on(number)
+      scraps += big.remains_on(number) - big.remains_on(number + 1)
     }
 
     for turn in 0..=day.bags.size {

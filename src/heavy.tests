@@ -291,6 +291,65 @@ test "a heavy deposit that's left behind doesn't pass for gone because its load 
   expect faults_from_readings(before + [[8000, 9000, 19_000], [10_400, 13_400]]) == []
 }
 
+type Grams = Int where 0 <= it <= 12_000
+type Portion = Int where 0 <= it <= 2000
+type Zero = Int where -3000 <= it <= 3000
+type Weighed = always | not_its_own_load | not_at_all
+
+// What's left of `grams` each day, if one portion goes with each emptying.
+fn dwindling(grams: Int, portions: [Portion]) -> List<Int> {
+  List.filled_by(portions.size, at => max(grams - portions[..at].sum(one => Int(one)), 0))
+}
+
+test "no part of a heavy deposit makes a suspect, however much sticks and however it goes" (
+  stuck: Grams,
+  portions: [Portion; 16],
+  zero: Zero,
+  weighed: Weighed,
+) {
+  day = each(0, 1, 4)
+  bags: List<Int> = each([2000, 3000], List.filled(12, 8000))
+  days = List.filled_by(day + 17, at => {
+    is_weighed = weighed == :always or (weighed == :not_its_own_load and at != day)
+    Day { empty_weight: zero, bags, hauler_error: if is_weighed { 0 } else { none } }
+  })
+
+  remains = dwindling(stuck, each(portions[..], List.filled(16, portions[0])[..]))
+  heavy = Heavy { day, turn: each(0..3), fate: :hauled, grams: 12_000, remains }
+  expect faults(days, heavy) == []
+}
+
+test "remains that go slowly don't make a scale read low, and hide no bias once they've gone" {
+  heavy = Heavy { day: 1, turn: 1, fate: :hauled, remains: [4500, 3750, 3000, 2250, 1500, 750] }
+  days = List.filled(8, Day {})
+  expect faults(days, heavy) == []
+  expect faults(days + [Day {}, low, low, low], heavy) == [:reads_low]
+}
+
+test "no remains make a suspect where the records begin with their load, in a part-full bin" (
+  stuck: Grams,
+  earlier_scraps: Grams,
+  portions: [Portion; 16],
+) {
+  days =
+    [Day { empty_weight: earlier_scraps, hauler_error: earlier_scraps }] + List.filled(16, Day {})
+  remains = dwindling(stuck, portions)
+  both = records_of(days, Heavy { day: 0, turn: each(0..3), fate: :hauled, grams: 12_000, remains })
+  found = audit.run(both.deposits, both.emptyings[1..], Limits {}).bins[0].findings
+
+  // If as much sticks as the bin began with, the load is weighed as if it had gone whole.
+  if (stuck - earlier_scraps).abs() >= 500 { expect found == [] }
+}
+
+test "what sticks of a heavy deposit isn't the third step of a creep, as it comes or as it goes" (
+  more: Grams,
+) {
+  sign = each(1, -1)
+  days = drifting([0, 0, 200, 400, 400, 400].map(weight => weight * sign))
+  remains = List.filled(each(1..=4), 700 + more)
+  expect faults(days, Heavy { day: each(0..5), turn: 1, fate: :hauled, remains }) == []
+}
+
 type Drift = Int where -400 <= it <= 400
 type Stay = Int where 0 <= it <= 3
 
