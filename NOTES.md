@@ -73,7 +73,13 @@
   `--heavy-grams` from where this one began. It then holds back no creep, except where rule 4 comes
   first. One case is a deposit of the load that falls by more than `--tolerance-grams`, and by more
   than half of the ordinary deposits before it. The other is a load that carries on from the last,
-  whose heavy deposit can still be a leftover.
+  whose heavy deposit can still be a leftover. A third is remains.
+- *Remains* are measured from the lowest reading before a deposit in the heavy one's load and the load
+  before it. If that earlier load has no ordinary deposit, 0 g counts too, since an export may begin
+  with a part-full bin. A heavy deposit's own reading only counts if it opens its load, less than half
+  of `--heavy-grams` below the others. A lean leaves no remains.
+- A heavy deposit's load was *hauled whole* if the hauler's weight is less than 500 g from what its
+  readings put in, or less than 500 g short of the most that the bin held above that lowest reading.
 - Any other heavy deposit *upsets* the creep check if the emptying after its load isn't borne out. So
   does one that isn't a lean, if its load has a fall of over half of `--tolerance-grams`, or if it
   opens the load, unless that has other deposits, follows a borne-out emptying and begins between

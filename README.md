@@ -59,8 +59,16 @@ it had come later.
 A fault has to stand without any one heavy deposit. For a bias, there must be three disagreeing
 loads in a row wholly before or after that deposit's load, and any light load that it may have been
 hauled with. For a creep, the same goes for the empty weights that it may have upset, and at any
-time after those, it has to move a fifth further. A heavy deposit that the readings show leaving
-with its own load holds back no creep, apart from two cases in NOTES.md where it could be the cause.
+time after those, it has to move a fifth further. A heavy deposit that the readings and the hauler's
+weight show leaving with its own load holds back no creep, apart from two cases in NOTES.md where it
+could be the cause.
+
+Part of a heavy deposit may stick in the bin. **If the next load begins 500 g or more higher, that's
+taken for the deposit's *remains*, unless the hauler's weight for its load is less than 500 g short.**
+Both limits are `--creep-grams` if that's less. A creep has to stand without that jump, and without
+any fall until the empty weight is back where it was. A scale that reads low needs three loads in a
+row that aren't just light by the remains that went with them. So a real creep that needs such a
+step is only shown as held back, as it is if that load wasn't weighed.
 
 A bias or a creep that meets every other rule is shown under "Held back by a heavy deposit". It may
 be real, or be the deposit's doing, so it makes no bin suspect, lists no charge and doesn't change
@@ -167,7 +175,9 @@ was pinned on the wrong deposit. [REVIEWS.md](REVIEWS.md) has cases of that.
   than `--tolerance-grams`, even after a lean. A light one also follows an emptying, and has no
   repeated or stuck deposit. Such a bias is always reported or shown as held back. It's reported if
   its loads have no heavy deposit and, where they're light, are over three loads from any heavy
-  deposit and from any earlier leftover.
+  deposit and from any earlier leftover, and can't have taken remains. A load can't if the next
+  begins at least as high, or if each earlier load with a heavy deposit was weighed at less than
+  500 g, and `--creep-grams`, from what its readings put in.
 - **A stuck run** is deposits that came one straight after another. Each has a reading before or
   after that's less than 20 g from the next one's, or both weigh nothing. Three in a row would still
   do so with any one heavy deposit taken out. If the last weighs nothing, one more may follow that
@@ -208,8 +218,9 @@ was pinned on the wrong deposit. [REVIEWS.md](REVIEWS.md) has cases of that.
 - That a working scale has no repeats or creep where a bag is taken back out, or an emptying is
   missing or mistimed, apart from where the log is trusted.
 - That a bias leaves out the loads that have an unlogged emptying, or that may be missing weight.
-- That a heavy deposit that left with its load holds back no creep, and that a creep that one does
-  hold back is shown. That no bias or creep is both reported and held back.
+- That a heavy deposit that was hauled whole with its load holds back no creep, and that a creep that
+  one does hold back is shown. That no bias or creep is both reported and held back.
+- That a heavy deposit's remains make no creep or bias on a steady scale, however slowly they go.
 - That adding one heavy deposit to a clean bin never makes it suspect. The tests try it at every
   place in simulated days, with drifting empty weights and mistimed emptyings, and have it hauled,
   left behind for any number of days, or be a false reading.
@@ -217,8 +228,10 @@ was pinned on the wrong deposit. [REVIEWS.md](REVIEWS.md) has cases of that.
 That last rule can fail where the files hide what happened: if two emptyings are logged in the wrong
 order, if a heavy deposit is hauled more than three loads from where the readings show it, or if
 it's left behind by a mistimed emptying and happens to read just as a harmless one would, such as one
-that left with its load. A review also found that it fails if less than half of `--heavy-grams` stays
-in the bin, and goes over several emptyings. That's a bug, and is in REVIEWS.md.
+that left with its load. Remains can also complete a fault:
+- If less than 500 g sticks, or the hauler's own error brings the load within 500 g of whole.
+- If about as much sticks as the bin held when the records began, so that the load is weighed as whole.
+- If a change in the scale's own empty weight, or a mistimed emptying, hides their coming or going.
 
 The tests include simulated months with each fault, but no real bin's data, so none has tried the
 default limits. A million deposits take about a second and 350 MB, or 470 MB to bill them all.

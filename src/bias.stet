@@ -131,13 +131,15 @@ fn biased_runs(weighings: [Weighing], limits: Limits) -> List<Run> {
   }
 
   // No heavy deposit condemns a scale: a run is held back unless enough such emptyings come wholly
-  // before or after its load.
+  // before or after its load, and enough in a row aren't down to its remains.
   claim every run in result {
-    run.is_held_back != every at in run.start..run.end {
-      if is_heavy(weighings, at) {
-        at - run.start >= limits.run_length or run.end - (at + 1) >= limits.run_length
-      }
-    }
+    run.is_held_back
+      != (has_row_without_remains(weighings, run.start, run.end, limits)
+        and every at in run.start..run.end {
+          if is_heavy(weighings, at) {
+            at - run.start >= limits.run_length or run.end - (at + 1) >= limits.run_length
+          }
+        })
   }
 
   // No bias is missed, where its loads have no heavy deposit.
@@ -178,6 +180,7 @@ fn biased_runs(weighings: [Weighing], limits: Limits) -> List<Run> {
     if weighings[start].disagreement(limits) is some(direction)
         and end - start >= limits.run_length {
       is_held_back = rests_on_heavy_deposit(weighings, start, end, limits)
+        or rests_on_remains(weighings, start, end, limits)
       runs.push(Run { start, end, direction, is_held_back })
     }
 
@@ -214,6 +217,37 @@ fn rests_on_heavy_deposit(weighings: [Weighing], start: Size, end: Size, limits:
   false
 }
 
+// Whether the run would be too short without the loads that took a heavy deposit's remains. However
+// many those are, they may all be one deposit's doing.
+fn rests_on_remains(weighings: [Weighing], start: Size, end: Size, limits: Limits) -> Bool {
+  claim result != has_row_without_remains(weighings, start, end, limits)
+
+  var first = start
+  for at in start..end {
+    if weighings[at].took_remains() { first = at + 1 }
+    if at + 1 - first >= limits.run_length { return false }
+  }
+
+  true
+}
+
+spec fn has_row_without_remains(
+  weighings: [Weighing],
+  start: Int,
+  end: Int,
+  limits: Limits,
+) -> Bool {
+  any first in start..=end - limits.run_length {
+    is_without_remains(weighings, first, first + limits.run_length)
+  }
+}
+
+spec fn is_without_remains(weighings: [Weighing], start: Int, end: Int) -> Bool {
+  every at in start..end {
+    not (weighings.get(at) is some(:compared(load)) and load.took_remains)
+  }
+}
+
 spec fn disagrees(weighing: Weighing, direction: Direction, limits: Limits) -> Bool {
   :compared(load) = weighing else return false
   match direction {
@@ -246,6 +280,7 @@ spec fn is_plain_bias(
 ) -> Bool {
   end = first + limits.run_length
   all_disagree(weighings, first, end, direction, limits)
+    and is_without_remains(weighings, first, end)
     and every at in first..end { not is_heavy(weighings, at) }
 }
 

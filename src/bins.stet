@@ -48,6 +48,21 @@ pub fn Load.has_heavy_deposit(self, limits: Limits) -> Bool {
   @deposits.any(deposit => limits.is_heavy(deposit))
 }
 
+// Returns the heavy deposits whose weight had gone by the next deposit, as when someone leans on
+// the bin.
+pub fn Load.leaning_rows(self, limits: Limits) -> List<Size> {
+  var rows = List<Size>()
+  for at, deposit in @deposits {
+    if limits.is_heavy(deposit)
+        and @deposits.get(at + 1) is some(next)
+        and (next.before - deposit.before).abs() <= residue_grams {
+      rows.push(deposit.row)
+    }
+  }
+
+  rows
+}
+
 // Returns, for each load, whether an earlier load's heavy deposit may still be in the bin when it
 // begins. It's followed until a load begins less than half a heavy weight above the lowest so far.
 // Those of the `cleared` loads are known to have gone, and aren't followed.

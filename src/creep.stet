@@ -5,6 +5,7 @@ import ./bins { Bin, Load, max_stray_loads, residue_grams }
 import ./findings { Finding, Verdicts }
 import ./limits { Limits, is_same_reading }
 import ./records { Deposit, Reading }
+import ./remains
 
 // One jump, such as a new container or scraps left behind, isn't a creep. So no emptying counts for
 // more than a third of the limit.
@@ -37,8 +38,10 @@ pub fn find(bin: Bin, doubted_rows: Set<Size>, limits: Limits) -> Verdicts {
 
   claim every finding in result.reported + result.held_back { has_moved_enough(finding, limits) }
 
-  leans = Set.of(bin.loads.flat_map(load => leaning_rows(load, limits)))
+  // A load is read as if its leans hadn't been made, or their fall would hide two empty weights.
+  leans = Set.of(bin.loads.flat_map(load => load.leaning_rows(limits)))
   unsettled = unsettled_loads(bin, leans, limits)
+  left = remains.follow(bin, limits)
   var reported = List<Finding>(), held_back = List<Finding>()
   for sign in [1, -1] {
     empties = empty_weights(bin, doubted_rows, leans, sign, limits)
@@ -52,6 +55,7 @@ pub fn find(bin: Bin, doubted_rows: Set<Size>, limits: Limits) -> Verdicts {
       later_load_upsets_later(unsettled[j], unsettled[i], empties, steady)
     }
 
+    moved = moved_by_remains(steady, left, sign, limits)
     for climb in climbs(steady, limits.creep_grams) {
       if not is_convincing(climb, [], limits.creep_grams) { continue }
       finding = Finding {
@@ -59,7 +63,8 @@ pub fn find(bin: Bin, doubted_rows: Set<Size>, limits: Limits) -> Verdicts {
         deposits: bin.loads[climb.first.load..climb.last.load + 1].flat_map(load => load.deposits),
       }
 
-      if is_convincing(climb, upsets, limits.creep_grams) {
+      own = Climb { ..climb, rises: climb.rises.filter(rise => not moved.has(rise.at)) }
+      if is_convincing(own, upsets, limits.creep_grams) {
         reported.push(finding)
       } else {
         held_back.push(finding)
@@ -70,20 +75,19 @@ pub fn find(bin: Bin, doubted_rows: Set<Size>, limits: Limits) -> Verdicts {
   Verdicts { reported, held_back }
 }
 
-// Returns the heavy deposits whose weight had gone by the next deposit, as when someone leans on
-// the bin. The load is read as if they hadn't been made, or their fall would hide two empty
-// weights.
-fn leaning_rows(load: Load, limits: Limits) -> List<Size> {
-  var rows = List<Size>()
-  for at, deposit in load.deposits {
-    if limits.is_heavy(deposit)
-        and load.deposits.get(at + 1) is some(next)
-        and (next.before - deposit.before).abs() <= residue_grams {
-      rows.push(deposit.row)
-    }
+// Returns the positions of the empty weights that a heavy deposit's remains may have moved: up in a
+// jump as they come, and down by any amount while they're there.
+fn moved_by_remains(steady: [Empty], left: [Int], sign: Int, limits: Limits) -> Set<Size> {
+  var moved = Set<Size>()
+  for at in 1..steady.size {
+    (from, to) = (steady[at - 1], steady[at])
+    have_come = left[from.load] == 0
+      and left[to.load] > 0
+      and to.weight - from.weight >= remains.least_grams(limits)
+    if (sign > 0 and have_come) or (sign < 0 and left[from.load] > 0) { _ = moved.add(to.at) }
   }
 
-  rows
+  moved
 }
 
 fn empty_weights(

@@ -22,8 +22,8 @@ pub type Fate =
   | lifted_the_bin     // the reading before is too low
 
 // It comes just before the bag at `turn`, or after the day's last bag. If it's hauled late, it
-// stays in the bin for `days_late` more days. `remains` has the grams of it that stick, at the start
-// of each day after its own.
+// stays in the bin for `days_late` more days. `remains` has the grams of it that stick, at the
+// start of each day after its own.
 pub data Heavy {
   day: Int,
   turn: Int,

@@ -86,6 +86,28 @@ spec fn has_room_for_heavy(bin: Bin, at: Int, limits: Limits) -> Bool {
   }
 }
 
+// Part of an earlier heavy deposit may have been hauled with the load at `at`, since nothing shows
+// that the next load begins as high as this one did.
+pub spec fn may_take_remains(bin: Bin, at: Int, limits: Limits) -> Bool {
+  follows_unconfirmed_heavy(bin, at, limits)
+    and not (start_of(bin, at) is some(start)
+      and start_of(bin, at + 1) is some(next)
+      and next >= start)
+}
+
+pub spec fn follows_unconfirmed_heavy(bin: Bin, at: Int, limits: Limits) -> Bool {
+  any earlier, load in bin.loads {
+    earlier < at and holds_heavy(load, limits) and not is_confirmed(load, limits)
+  }
+}
+
+// The hauler's weight is what the readings put in, give or take less than a residue or a creep.
+pub spec fn is_confirmed(load: Load, limits: Limits) -> Bool {
+  first = load.deposits.first() else return false
+  missing = load.deposits[load.deposits.size - 1].after - first.before - hauled(load)
+  is_weighed(load) and -500 < missing < 500 and -limits.creep_grams < missing < limits.creep_grams
+}
+
 pub spec fn start_of(bin: Bin, at: Int) -> Reading? { bin.loads.get(at)?.deposits.first()?.before }
 
 // Whether the reading fell back after the load at `at`, to about where that load began.
@@ -217,6 +239,7 @@ pub spec fn is_plainly_off(
     and (direction == :high
       or (at > 0
         and not may_have_leftover(bin, at, limits)
+        and not may_take_remains(bin, at, limits)
         and (every one in load.deposits { not is_miscounted(found, one.row) })
         and every near, other in bin.loads {
           if at - 3 <= near <= at + 3 { not holds_heavy(other, limits) }
@@ -241,7 +264,9 @@ pub spec fn compares_plain_loads(
   every at, weighing in weighings {
     every direction: Direction {
       if is_plainly_off(bin, at, direction, found, limits) {
-        weighing is :compared(weights) and not weights.has_heavy_deposit
+        weighing is :compared(weights)
+          and not weights.has_heavy_deposit
+          and not weights.took_remains
       }
     }
   }

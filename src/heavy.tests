@@ -220,9 +220,16 @@ fn is_suspect(steps: [Step]) -> Bool {
 type Move = Int where -4999 <= it <= 4999
 type Turn = Int where 1 <= it <= 3
 type Jitter = Int where -19 <= it <= 19
+type Error = Int where -400 <= it <= 400
 
-// Each load has three bags, and may have a deposit of `grams` after the one at `Turn`.
-fn creeps_with(loads: [(Move, Turn?)], grams: Int, jitter: Int) -> List<findings.Fault> {
+// Each load has three bags, and may have a deposit of `grams` after the one at `Turn`. It's hauled
+// whole, and weighed to within `error`.
+fn creeps_with(
+  loads: [(Move, Turn?)],
+  grams: Int,
+  jitter: Int,
+  error: Int,
+) -> List<findings.Fault> {
   var steps: List<Step> = [:haul(none)], empty_weight = 0
   for (move, extra_turn) in loads {
     var reading = empty_weight
@@ -235,7 +242,7 @@ fn creeps_with(loads: [(Move, Turn?)], grams: Int, jitter: Int) -> List<findings
       }
     }
 
-    steps.push(:haul(none))
+    steps.push(:haul(reading - empty_weight + error))
     empty_weight += move
   }
 
@@ -246,16 +253,19 @@ fn creeps_with(loads: [(Move, Turn?)], grams: Int, jitter: Int) -> List<findings
 test "heavy deposits that leave with their own loads change no creep, however fast or far" (
   loads: [(Move, Turn?); 7],
   jitter: Jitter,
+  error: Error,
 ) {
-  expect creeps_with(loads, each(10_000, 30_000), jitter) == creeps_with(loads, 800, jitter)
+  expect creeps_with(loads, each(10_000, 30_000), jitter, error)
+    == creeps_with(loads, 800, jitter, error)
 }
 
-// Checks a bin whose loads each pass through these readings, one deposit at a time.
+// Checks a bin whose loads each pass through these readings, one deposit at a time. The hauler
+// takes what they put in.
 fn faults_from_readings(loads: [List<records.Reading>]) -> List<Reason> {
-  var steps = List<Step>()
+  var steps: List<Step> = [:haul(none)]
   for load in loads {
-    steps.push(:haul(none))
     for at in 1..load.size { steps.push(:tap("a", load[at - 1], load[at])) }
+    steps.push(:haul(load[load.size - 1] - load[0]))
   }
 
   both = history(steps)
@@ -348,6 +358,40 @@ test "what sticks of a heavy deposit isn't the third step of a creep, as it come
   days = drifting([0, 0, 200, 400, 400, 400].map(weight => weight * sign))
   remains = List.filled(each(1..=4), 700 + more)
   expect faults(days, Heavy { day: each(0..5), turn: 1, fate: :hauled, remains }) == []
+}
+
+test "a jump is taken for remains unless the hauler's weight is less than 500 g short" {
+  heavy = Heavy { day: 2, turn: 1, fate: :hauled }
+  var days = drifting([0, 200, 400, 900])
+  days[2].hauler_error = each(-499, 0, 5000)
+  expect faults(days, heavy) == [:creep]
+
+  days[2].hauler_error = each(some(-500), none)
+  expect faults(days, heavy) == []
+  expect faults(days, Heavy { ..heavy, fate: :leaned_on_the_bin }) == [:creep]
+  expect faults(days + [Day { empty_weight: 1100 }], heavy) == [:creep]
+
+  days[3].empty_weight = 899
+  expect faults(days, heavy) == [:creep]
+}
+
+test "remains hide no creep that comes after they've gone, or that goes on below them" {
+  remains: List<Int> = each(List<Int>(), [4500], [4500, 3000, 1500])
+  heavy = Heavy { day: 1, turn: each(0..3), fate: :hauled, remains }
+  sign = each(1, -1)
+  expect faults(drifting(List.filled_by(14, day => day * 200 * sign)), heavy) == [:creep]
+}
+
+test "no false heavy reading passes for remains, and hides a creep that falls" {
+  fate = each(Fate.only_the_scale_saw_it, :leaned_on_the_bin, :lifted_the_bin)
+  heavy = Heavy { day: each(0, 1), turn: each(0..3), fate }
+  days = drifting(List.filled(8, 0) + [-200, -400, -600, -800, -800, -800])
+  expect faults(days, heavy) == [:creep]
+}
+
+test "remains that stay put hide no bias" {
+  heavy = Heavy { day: 0, turn: 1, fate: :hauled, remains: List.filled(8, 4500) }
+  expect faults(List.filled(5, Day {}) + [low, low, low, Day {}], heavy) == [:reads_low]
 }
 
 type Drift = Int where -400 <= it <= 400

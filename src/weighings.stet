@@ -5,6 +5,7 @@ import ./evidence
 import ./findings { Finding }
 import ./limits { Limits }
 import ./records { Grams }
+import ./remains
 
 pub type Direction = high | low
 
@@ -18,7 +19,13 @@ pub table Gap | label: Str {
 }
 
 // `has_heavy_deposit` is also true of a light load that may have been hauled with another's.
-pub data Weights { charged: Int, hauled: Grams, has_heavy_deposit: Bool }
+// `took_remains` is true of one that's only light by what went with it of an earlier heavy deposit.
+pub data Weights {
+  charged: Int,
+  hauled: Grams,
+  has_heavy_deposit: Bool,
+  took_remains: Bool = false,
+}
 
 pub type Weighing = compared(Weights) | skipped(Gap)
 
@@ -29,6 +36,8 @@ pub fn Weighing.weights(self) -> Weights? {
 pub fn Weighing.has_heavy_deposit(self) -> Bool {
   self is :compared(load) and load.has_heavy_deposit
 }
+
+pub fn Weighing.took_remains(self) -> Bool { self is :compared(load) and load.took_remains }
 
 pub fn Weighing.disagreement(self, limits: Limits) -> Direction? {
   if self is :compared(load) { load.disagreement(limits) } else { none }
@@ -85,16 +94,22 @@ pub fn weigh(
   })
 
   // A stray or leftover deposit adds to the hauler's weight, so it can only make a load read low.
+  // The same goes for a deposit's remains.
   leftovers = bin.heavy_leftovers(limits, cleared: Set())
+  left = remains.follow(bin, limits)
   List.filled_by(alone.size, at => {
-    if alone[at] is :compared(weights)
-        and weights.disagreement(limits) == :low
-        and (leftovers[max(at - max_stray_loads, 0)..at + 1].has(true)
-          or may_hold_stray(bin, alone, at, limits)) {
-      return Weighing.compared(Weights { ..weights, has_heavy_deposit: true })
-    }
+    :compared(weights) = alone[at] else return alone[at]
+    if weights.disagreement(limits) != :low { return alone[at] }
 
-    alone[at]
+    taken = max(left[at] - (left.get(at + 1) else 0), 0)
+    with_remains = Weights { ..weights, charged: weights.charged + taken }
+    Weighing.compared(Weights {
+      ..weights,
+      has_heavy_deposit: weights.has_heavy_deposit
+        or leftovers[max(at - max_stray_loads, 0)..at + 1].has(true)
+        or may_hold_stray(bin, alone, at, limits),
+      took_remains: with_remains.disagreement(limits) != :low,
+    })
   })
 }
 
