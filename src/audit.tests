@@ -127,17 +127,30 @@ type Lean = Int where 501 <= it <= 15_000
 test "just those who paid for weight that never stayed in the bin are listed" (
   visits: [(Bag, Lean?); 8],
 ) {
-  var steps = List<Step>(), reading = 0, overcharged = List<Int>()
+  var steps = List<Step>(), reading = 0, overcharged = List<Int>(), ends = List<Int>()
   for at, (bag, lean) in visits {
     steps.push(:tap("card {at}", reading, reading + bag + (lean else 0)))
+    ends.push(reading + bag + (lean else 0))
     reading += bag
     if lean is not none { overcharged.push(at + 1) }
+  }
+
+  // Leans that happen to end on one reading are a stuck run, as the next test shows.
+  ends.push(reading + 300)
+  for at in 2..ends.size {
+    if (ends[at - 2] - ends[at - 1]).abs() < 20 and (ends[at - 1] - ends[at]).abs() < 20 { return }
   }
 
   outcome = audit_of(steps + [Step.tap("last", reading, reading + 300), :haul(reading + 300)])
   expect outcome.charges.map(charge => Int(charge.deposit.row)) == overcharged
   expect outcome.charges.all(charge => charge.reasons.last()?.label == "weight gone")
   expect outcome.bins[0].findings == []
+}
+
+test "two leans and a bag that all end on one reading can't be told from a stuck scale" {
+  outcome = audit_of([:tap("a", 0, 682), :tap("b", 100, 701), :tap("c", 200, 682)])
+  expect faults(outcome.bins[0].findings) == [:stuck]
+  expect rows(outcome.bins[0].findings) == [[1, 2, 3]]
 }
 
 type Flicker = Int where 0 <= it <= 19
