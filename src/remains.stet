@@ -22,6 +22,25 @@ pub fn follow(bin: Bin, limits: Limits) -> List<Int> {
 
   var remains = List<Int>(), floor: Reading? = none, last_floor: Reading? = none
   for at, load in bin.loads {
+    invariant remains.size == at
+    invariant if floor is not none or last_floor is not none {
+      evidence.follows_unconfirmed_heavy(bin, at, limits)
+    }
+
+    invariant every seen, grams in remains {
+      grams >= 0 and if grams > 0 { evidence.follows_unconfirmed_heavy(bin, seen, limits) }
+    }
+
+    invariant if at > 0 and remains[at - 1] > 0 {
+      floor is some(level)
+        and evidence.start_of(bin, at - 1) is some(start)
+        and remains[at - 1] == start - level
+    }
+
+    invariant every seen in 0..at - 1 {
+      if remains[seen] > remains[seen + 1] { evidence.may_take_remains(bin, seen, limits) }
+    }
+
     first = load.deposits.first() else {
       remains.push(0)
       continue
@@ -43,8 +62,10 @@ pub fn follow(bin: Bin, limits: Limits) -> List<Int> {
 // Returns the level that a load's heavy deposit would leave remains on, or none if it has no such
 // deposit or the hauler's weight shows that it went whole.
 fn floor_under_remains(bin: Bin, at: Size, limits: Limits) -> Reading? {
+  claim if result is not none { evidence.follows_unconfirmed_heavy(bin, at + 1, limits) }
+
   load = bin.loads[at]
-  if load.deposits.count(deposit => limits.is_heavy(deposit)) == load.leaning_rows(limits).size {
+  if load.deposits.count(deposit => limits.is_heavy(deposit)) <= load.leaning_rows(limits).size {
     return none
   }
 

@@ -23,17 +23,34 @@ pub fn find(bin: Bin, limits: Limits) -> List<Finding> {
   for number, load in bin.loads {
     invariant run == all[start..start + run.size]
     invariant every finding in found { bin.holds_in_a_row(finding.deposits) }
+    invariant is_frozen_run(run)
+    invariant every finding in found {
+      finding.fault == :stuck and is_stuck_period(finding.deposits, limits)
+    }
 
     spec earlier = bin.loads[..number].flat_map(one => one.deposits)
     prove all == earlier + load.deposits + bin.loads[number + 1..].flat_map(one => one.deposits)
     for at, deposit in load.deposits {
       invariant 0 <= start and start + run.size == earlier.size + at
+      invariant is_frozen_run(run)
+      invariant every finding in found {
+        finding.fault == :stuck and is_stuck_period(finding.deposits, limits)
+      }
 
       if run.last() is some(last) and not is_frozen(last, deposit, was_emptied: at == 0) {
         frozen = stuck_part(run, opens_with_freed, limits)
         opens_with_freed = frozen.size > 0 and at > 0 and comes_free(last, deposit)
         if frozen.size > 0 {
           deposits = if opens_with_freed { frozen + [deposit] } else { copy frozen }
+          spec first = earlier.size + at - frozen.size
+          prove frozen == all[first..first + frozen.size]
+          prove deposits == all[first..first + deposits.size]
+          prove bin.holds_in_a_row(deposits)
+          prove is_frozen_run(frozen)
+          prove is_stuck_period(deposits, limits) by {
+            frozen_run_may_come_free(frozen, deposit, limits)
+          }
+
           found.push(Finding { fault: :stuck, deposits })
         }
 
@@ -46,6 +63,9 @@ pub fn find(bin: Bin, limits: Limits) -> List<Finding> {
   }
 
   frozen = stuck_part(run, opens_with_freed, limits)
+  spec first = start + run.size - frozen.size
+  prove frozen == all[first..first + frozen.size]
+  prove bin.holds_in_a_row(frozen)
   if frozen.size > 0 { found.push(Finding { fault: :stuck, deposits: frozen }) }
   found
 }
@@ -60,6 +80,10 @@ fn comes_free(last: Deposit, next: Deposit) -> Bool {
 // they're too few by themselves, and aren't ordinary deposits from its very start, which are
 // repeats.
 fn stuck_part(run: [Deposit], opens_with_freed: Bool, limits: Limits) -> [Deposit] {
+  claim result.size <= run.size and result == run[run.size - result.size..]
+  claim if result.size > 0 { stands_without_any_heavy(result, limits) }
+  claim if is_frozen_run(run) { is_frozen_run(result) }
+
   if opens_with_freed {
     if is_stuck(run[1..], limits) { return run[1..] }
     if run.all(one => one.before == run[0].before and not limits.is_heavy(one)) { return [] }
@@ -155,4 +179,12 @@ spec fn is_enough(run: [Deposit], start: Int, end: Int, limits: Limits) -> Bool 
       start + 4 <= end and (at == start or at == end - 1 or are_frozen(run[at - 1], run[at + 1]))
     }
   }
+}
+
+proof fn frozen_run_may_come_free(run: [Deposit], next: Deposit, limits: Limits) {
+  require run.size > 0, is_frozen_run(run), stands_without_any_heavy(run, limits)
+  claim is_stuck_period(run, limits)
+  claim if comes_free(run[run.size - 1], next) { is_stuck_period(run + [next], limits) }
+
+  prove (run + [next])[..run.size] == run
 }
