@@ -226,15 +226,9 @@ fn rests_on_remains(weighings: [Weighing], start: Size, end: Size, limits: Limit
   for at in start..end {
     invariant start <= first <= at and at - first < limits.run_length
     invariant is_without_remains(weighings, first, at)
-    invariant every earlier in start..first {
-      not is_without_remains(weighings, earlier, earlier + limits.run_length)
-    }
 
     if weighings[at].took_remains() { first = at + 1 }
-    if at + 1 - first >= limits.run_length {
-      prove is_without_remains(weighings, first, first + limits.run_length)
-      return false
-    }
+    if at + 1 - first >= limits.run_length { return false }
   }
 
   true

@@ -63,6 +63,8 @@ pub fn find(bin: Bin, doubted_rows: Set<Size>, limits: Limits) -> Verdicts {
         deposits: bin.loads[climb.first.load..climb.last.load + 1].flat_map(load => load.deposits),
       }
 
+      prove finding.fault is :creep(_, _) and bin.holds_all(finding.deposits)
+
       own = Climb { ..climb, rises: climb.rises.filter(rise => not moved.has(rise.at)) }
       if is_convincing(own, upsets, limits.creep_grams) {
         reported.push(finding)

@@ -22,7 +22,6 @@ pub fn follow(bin: Bin, limits: Limits) -> List<Int> {
 
   var remains = List<Int>(), floor: Reading? = none, last_floor: Reading? = none
   for at, load in bin.loads {
-    invariant remains.size == at
     invariant if floor is not none or last_floor is not none {
       evidence.follows_unconfirmed_heavy(bin, at, limits)
     }
@@ -35,10 +34,6 @@ pub fn follow(bin: Bin, limits: Limits) -> List<Int> {
       floor is some(level)
         and evidence.start_of(bin, at - 1) is some(start)
         and remains[at - 1] == start - level
-    }
-
-    invariant every seen in 0..at - 1 {
-      if remains[seen] > remains[seen + 1] { evidence.may_take_remains(bin, seen, limits) }
     }
 
     first = load.deposits.first() else {

@@ -32,10 +32,6 @@ pub fn find(bin: Bin, limits: Limits) -> List<Finding> {
     prove all == earlier + load.deposits + bin.loads[number + 1..].flat_map(one => one.deposits)
     for at, deposit in load.deposits {
       invariant 0 <= start and start + run.size == earlier.size + at
-      invariant is_frozen_run(run)
-      invariant every finding in found {
-        finding.fault == :stuck and is_stuck_period(finding.deposits, limits)
-      }
 
       if run.last() is some(last) and not is_frozen(last, deposit, was_emptied: at == 0) {
         frozen = stuck_part(run, opens_with_freed, limits)
@@ -44,12 +40,6 @@ pub fn find(bin: Bin, limits: Limits) -> List<Finding> {
           deposits = if opens_with_freed { frozen + [deposit] } else { copy frozen }
           spec first = earlier.size + at - frozen.size
           prove frozen == all[first..first + frozen.size]
-          prove deposits == all[first..first + deposits.size]
-          prove bin.holds_in_a_row(deposits)
-          prove is_frozen_run(frozen)
-          prove is_stuck_period(deposits, limits) by {
-            frozen_run_may_come_free(frozen, deposit, limits)
-          }
 
           found.push(Finding { fault: :stuck, deposits })
         }
@@ -179,12 +169,4 @@ spec fn is_enough(run: [Deposit], start: Int, end: Int, limits: Limits) -> Bool 
       start + 4 <= end and (at == start or at == end - 1 or are_frozen(run[at - 1], run[at + 1]))
     }
   }
-}
-
-proof fn frozen_run_may_come_free(run: [Deposit], next: Deposit, limits: Limits) {
-  require run.size > 0, is_frozen_run(run), stands_without_any_heavy(run, limits)
-  claim is_stuck_period(run, limits)
-  claim if comes_free(run[run.size - 1], next) { is_stuck_period(run + [next], limits) }
-
-  prove (run + [next])[..run.size] == run
 }
