@@ -94,6 +94,33 @@ awk 'BEGIN {
 expect_summary "Nothing but heavy deposits" \
   "Checked 100,000 deposits in 1 bin: 1 suspect bin, 100,000 charges to review."
 
+# 100,000 loads, in which 4,500 g of every tenth one's heavy deposit sticks, and goes over six more.
+awk 'BEGIN {
+  print "bin,time,card,before_g,after_g" > "deposits.csv"
+  print "bin,time,hauler_g" > "emptyings.csv"
+  for (n = 0; n < 100000; n++) {
+    hour = sprintf("%d-01-01 %02d", 2000 + int(n / 20), n % 20)
+    day = n % 10
+    start = (day >= 2 && day <= 7) ? (8 - day) * 750 : 0
+    printf "A,%s:00,1,%d,%d\n", hour, start, start + 2000 > "deposits.csv"
+    if (day == 1) printf "A,%s:10,2,2000,14000\n", hour > "deposits.csv"
+    printf "A,%s:30,%d\n", hour, (day == 1 ? 9500 : start > 0 ? 2750 : 2000) > "emptyings.csv"
+  }
+}'
+expect_summary "Remains, over and over," \
+  "Checked 110,000 deposits in 1 bin: 0 suspect bins, 10,000 charges to review."
+
+# One load of 200,000 deposits, in which the scale sticks for three visits and comes free at the next.
+echo "bin,time,hauler_g" > emptyings.csv
+awk 'BEGIN {
+  print "bin,time,card,before_g,after_g"
+  for (n = 0; n < 200000; n++) {
+    time = sprintf("%d-01-01 %02d:%d0", 2000 + int(n / 100), int(n % 100 / 5), n % 5)
+    printf "A,%s,1,%d,%d\n", time, int(n / 4) * 4000, int((n + 1) / 4) * 4000
+  }
+}' > deposits.csv
+expect_total "Sticking and coming free" "Total: 0 g billed of 200,000,000 g recorded" --bill 130
+
 # One load of 200,000 deposits, each of which is 100 g of scraps and a lean of 9 kg.
 echo "bin,time,hauler_g" > emptyings.csv
 awk 'BEGIN {
