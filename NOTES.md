@@ -1,11 +1,6 @@
 # Notes
 
 ## Open questions about the spec
-- **Should a waiver raise the neighbors' bills where a scale reads high?** The ticket doesn't say
-  what a waiver does to a shared load. Rule 9 has to hold, so the waived deposit is taken out first,
-  as a repeat is, and the others share the hauler's weight. Their shares can go up, though never
-  above what they'd be billed with no sharing. To leave them alone, rule 9 would have to go, and the
-  complex would pay for the waived share.
 - **May the deposit at which a stuck scale came free ever count toward another run?** The ticket
   says never, but also that no charge in doubt is left off the list. They clash if just two more
   visits share a reading with it, and don't have its very start, which would make them repeats. It
@@ -15,6 +10,9 @@
   heavy, it would condemn the scale, against rule 4. So it only counts if the load's deposit after
   it starts less than 20 g from where it or the first record ended. Otherwise the first record is
   "weight gone".
+- **Should a frozen reading after count across an emptying, and a repeat be found just before a load
+  that a heavy deposit opens?** Neither is today, so a charge in doubt can go unlisted. They're 6 and
+  8 in REVIEWS.md. No ticket gives a rule for them, and each could blame a working scale.
 
 ## Rules that must always hold
 1. Weights are whole grams. Nothing is rounded on the way to a verdict.
@@ -110,7 +108,8 @@
 - Without `--month`, a card has one bill for all of the records, rounded down once.
 - `--card` matches a name as the files do, apart from the spaces around it.
 - In the bills, grams, won and the price have commas. Counts and rows don't, as in the other tables.
-- A waiver is taken off before a load is shared. If the rest of the load then totals no more than the
-  hauler's weight, it isn't shared.
+- A waiver is taken off before a load is shared, so the neighbors' shares may rise, though never above
+  what was recorded. If the rest of the load then totals no more than the hauler's weight, it isn't
+  shared.
 - If several waived rows aren't on the review list, the first that was given is named. A number that
   doesn't fit in 64 bits is refused as out of range, by the option's name, as for the other options.

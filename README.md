@@ -68,7 +68,7 @@ taken for the deposit's *remains*, unless the hauler's weight for its load is le
 Both limits are `--creep-grams` if that's less. A creep has to stand without that jump, and without
 any fall until the empty weight is back where it was. A scale that reads low needs three loads in a
 row that aren't just light by the remains that went with them. So a real creep that needs such a
-step is only shown as held back, as it is if that load wasn't weighed.
+step is only shown as held back, if that load wasn't weighed or the hauler's weight is short.
 
 A bias or a creep that meets every other rule is shown under "Held back by a heavy deposit". It may
 be real, or be the deposit's doing, so it makes no bin suspect, lists no charge and doesn't change

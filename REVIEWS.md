@@ -1,4 +1,6 @@
 # Reviews
+Bugs 1, 2, 3, 5, 7 and 9 have since been fixed, and the owner has ruled that a waiver may raise the
+neighbors' shares. The rest still stand.
 
 ## 2027-01-07, after `--waive`
 I ran the built program on odd times, names, CSV and options, on cut, doubled, linked and piped
