@@ -60,7 +60,7 @@ A fault has to stand without any one heavy deposit. For a bias, there must be th
 loads in a row wholly before or after that deposit's load, and any light load that it may have been
 hauled with. For a creep, the same goes for the empty weights that it may have upset, and at any
 time after those, it has to move a fifth further. A heavy deposit that the readings and the hauler's
-weight show leaving with its own load holds back no creep, apart from two cases in NOTES.md where it
+weight show leaving with its own load holds back no creep, apart from three cases in NOTES.md where it
 could be the cause.
 
 Part of a heavy deposit may stick in the bin. **If the next load begins 500 g or more higher, that's
