@@ -3,6 +3,9 @@ import server/scenarios { CommandResult, run_command, write_file }
 
 const deposits_header = "bin,time,card,before_g,after_g\n"
 const emptyings_header = "bin,time,hauler_g\n"
+const charges_header = "\u{feff}row,bin,time,card,before_g,after_g,charged_g,why\r\n"
+const bills_header = "\u{feff}card,deposits,to_review,recorded_g,taken_off_g,billed_g,won\r\n"
+const statement_header = "\u{feff}row,bin,time,recorded_g,billed_g,why\r\n"
 const one_deposit = "A,2027-01-05 07:30,1203,0,800\n"
 const one_emptying = "A,2027-01-06 06:00,800\n"
 
@@ -131,10 +134,9 @@ test "a bin whose name differs between the files doesn't pass for checked" with 
 
 test "--csv lists the charges for a spreadsheet, which won't run or convert a name" with scenarios {
   with_tool(() => {
-    header = "\u{feff}row,bin,time,card,before_g,after_g,charged_g,why\r\n"
     too_few = "Too few emptyings in a row could be compared to look for a bias in:"
     expect check(one_deposit, one_emptying, "--csv")
-      == CommandResult { stdout: header, stderr: "{too_few} A\n" }
+      == CommandResult { stdout: charges_header, stderr: "{too_few} A\n" }
 
     deposits = "101동,2027-01-05 07:30,=1+1,0,20000\n101동,2027-01-05 07:40,3-4,20000,19000\n"
 
@@ -145,7 +147,7 @@ test "--csv lists the charges for a spreadsheet, which won't run or convert a na
     ]
     expect check(deposits, one_emptying, "--csv") == CommandResult {
       exit_code: 1,
-      stdout: "{header}{rows[0]}\r\n{rows[1]}\r\n",
+      stdout: "{charges_header}{rows[0]}\r\n{rows[1]}\r\n",
       stderr: """
         {too_few} 101동, A
 
@@ -301,31 +303,34 @@ test "a heavy deposit that's hauled with its own load doesn't hide a large creep
   })
 }
 
+// Five days that read 30% high, with a heavy deposit in the middle one.
+const held_back_deposits = """
+  A,2026-12-01 08:00:00,p,0,3900
+  A,2026-12-01 09:00:00,q,3900,6500
+  A,2026-12-02 08:00:00,p,0,3900
+  A,2026-12-02 09:00:00,q,3900,6500
+  A,2026-12-03 08:00:00,p,0,3900
+  A,2026-12-03 09:00:00,q,3900,16900
+  A,2026-12-04 08:00:00,p,0,3900
+  A,2026-12-04 09:00:00,q,3900,6500
+  A,2026-12-05 08:00:00,p,0,3900
+  A,2026-12-05 09:00:00,q,3900,6500
+
+  """
+
+const held_back_emptyings = """
+  A,2026-12-02 05:00:00,5000
+  A,2026-12-03 05:00:00,5000
+  A,2026-12-04 05:00:00,13000
+  A,2026-12-05 05:00:00,5000
+  A,2026-12-06 05:00:00,5000
+
+  """
+
 test "a bias that a heavy deposit holds back is shown, and makes no suspect" with scenarios {
-  deposits = """
-    A,2026-12-01 08:00:00,p,0,3900
-    A,2026-12-01 09:00:00,q,3900,6500
-    A,2026-12-02 08:00:00,p,0,3900
-    A,2026-12-02 09:00:00,q,3900,6500
-    A,2026-12-03 08:00:00,p,0,3900
-    A,2026-12-03 09:00:00,q,3900,16900
-    A,2026-12-04 08:00:00,p,0,3900
-    A,2026-12-04 09:00:00,q,3900,6500
-    A,2026-12-05 08:00:00,p,0,3900
-    A,2026-12-05 09:00:00,q,3900,6500
-
-    """
-  emptyings = """
-    A,2026-12-01 05:00:00,
-    A,2026-12-02 05:00:00,5000
-    A,2026-12-03 05:00:00,5000
-    A,2026-12-04 05:00:00,13000
-    A,2026-12-05 05:00:00,5000
-    A,2026-12-06 05:00:00,5000
-
-    """
+  emptyings = "A,2026-12-01 05:00:00,\n{held_back_emptyings}"
   with_tool(() => {
-    expect check(deposits, emptyings) == CommandResult {
+    expect check(held_back_deposits, emptyings) == CommandResult {
       exit_code: 1,
       stdout: """
         Checked 10 deposits in 1 bin: 0 suspect bins, 1 charge to review.
@@ -341,10 +346,9 @@ test "a bias that a heavy deposit holds back is shown, and makes no suspect" wit
         """,
     }
 
-    expect check(deposits, emptyings, "--csv") == CommandResult {
+    expect check(held_back_deposits, emptyings, "--csv") == CommandResult {
       exit_code: 1,
-      stdout: "\u{feff}row,bin,time,card,before_g,after_g,charged_g,why\r\n"
-        + "7,A,2026-12-03 09:00:00,q,3900,16900,13000,unusually heavy\r\n",
+      stdout: charges_header + "7,A,2026-12-03 09:00:00,q,3900,16900,13000,unusually heavy\r\n",
       stderr: """
         Held back by a heavy deposit
         Bin  From                 To                   Fault       Evidence
@@ -709,7 +713,7 @@ test "--bill --csv prints only the bills, with names guarded and the caveats apa
     deposits = "A,2027-01-05 07:30,=1+1,0,20000\nA,2027-01-05 07:40,101-705,20000,21500\n"
     expect check(deposits, "", "--bill 130 --csv") == CommandResult {
       exit_code: 1,
-      stdout: "\u{feff}card,deposits,to_review,recorded_g,taken_off_g,billed_g,won\r\n"
+      stdout: bills_header
         + `"'101-705","1","0","1500","0","1500","190"`
         + "\r\n"
         + `"'=1+1","1","1","20000","0","20000","2600"`
@@ -740,18 +744,17 @@ test "a price is whole won from 1 to 10,000" with scenarios {
 
 test "--month bills that month's part of a load that's shared across two" with scenarios {
   with_tool(() => {
-    header = "\u{feff}card,deposits,to_review,recorded_g,taken_off_g,billed_g,won\r\n"
     expect check(high_deposits, high_emptyings, "--bill 130 --month 2026-12 --csv")
       == CommandResult {
         exit_code: 1,
-        stdout: header
+        stdout: bills_header
           + "p,2,2,4900,3399,1501,190\r\nq,4,3,17700,6996,10704,1390\r\n"
           + "r,2,2,4000,628,3372,430\r\ns,1,1,1000,0,1000,130\r\n",
       }
 
     // Card s has no deposit in November.
     expect check(high_deposits, high_emptyings, "--bill 130 --month 2026-11 --csv").stdout
-      == header
+      == bills_header
         + "p,2,2,5100,776,4324,560\r\nq,2,2,4300,661,3639,470\r\nr,1,1,2000,334,1666,210\r\n"
   })
 }
@@ -798,43 +801,23 @@ test "--card gives one card's statement, which adds up to its bill" with scenari
 
 test "a statement as CSV takes nothing off for a bias that's held back, and shows it"
     with scenarios {
-  deposits = """
-    A,2026-12-01 08:00:00,p,0,3900
-    A,2026-12-01 09:00:00,q,3900,6500
-    A,2026-12-02 08:00:00,p,0,3900
-    A,2026-12-02 09:00:00,q,3900,6500
-    A,2026-12-03 08:00:00,p,0,3900
-    A,2026-12-03 09:00:00,q,3900,16900
-    A,2026-12-04 08:00:00,p,0,3900
-    A,2026-12-04 09:00:00,q,3900,6500
-    A,2026-12-05 08:00:00,p,0,3900
-    A,2026-12-05 09:00:00,q,3900,6500
-
-    """
-  emptyings = """
-    A,2026-12-02 05:00:00,5000
-    A,2026-12-03 05:00:00,5000
-    A,2026-12-04 05:00:00,13000
-    A,2026-12-05 05:00:00,5000
-    A,2026-12-06 05:00:00,5000
-
-    """
   with_tool(() => {
-    expect check(deposits, emptyings, "--bill 130 --card q --csv") == CommandResult {
-      exit_code: 1,
-      stdout: "\u{feff}row,bin,time,recorded_g,billed_g,why\r\n"
-        + "3,A,2026-12-01 09:00:00,2600,2600,\r\n"
-        + "5,A,2026-12-02 09:00:00,2600,2600,\r\n"
-        + "7,A,2026-12-03 09:00:00,13000,13000,unusually heavy\r\n"
-        + "9,A,2026-12-04 09:00:00,2600,2600,\r\n"
-        + "11,A,2026-12-05 09:00:00,2600,2600,\r\n",
-      stderr: """
-        Held back by a heavy deposit
-        Bin  From                 To                   Fault       Evidence
-        A    2026-12-01 08:00:00  2026-12-05 09:00:00  reads high  5 emptyings charged 42,900 g, hauled 33,000 g (+30%)
+    expect check(held_back_deposits, held_back_emptyings, "--bill 130 --card q --csv")
+      == CommandResult {
+        exit_code: 1,
+        stdout: statement_header
+          + "3,A,2026-12-01 09:00:00,2600,2600,\r\n"
+          + "5,A,2026-12-02 09:00:00,2600,2600,\r\n"
+          + "7,A,2026-12-03 09:00:00,13000,13000,unusually heavy\r\n"
+          + "9,A,2026-12-04 09:00:00,2600,2600,\r\n"
+          + "11,A,2026-12-05 09:00:00,2600,2600,\r\n",
+        stderr: """
+          Held back by a heavy deposit
+          Bin  From                 To                   Fault       Evidence
+          A    2026-12-01 08:00:00  2026-12-05 09:00:00  reads high  5 emptyings charged 42,900 g, hauled 33,000 g (+30%)
 
-        """,
-    }
+          """,
+      }
   })
 }
 
@@ -1024,12 +1007,12 @@ test "--waive works with --csv, and its row may be outside the month" with scena
     sheet = check(disputed_deposits, disputed_emptyings, options)
     expect sheet.exit_code == 1
     expect sheet.stdout
-      == "\u{feff}card,deposits,to_review,recorded_g,taken_off_g,billed_g,won\r\n"
+      == bills_header
         + "p,3,1,3250,1350,1900,240\r\nq,1,1,9000,8200,800,100\r\nr,1,1,12000,0,12000,1560\r\n"
         + "s,1,1,3000,2500,500,60\r\nt,2,2,3600,1500,2100,270\r\n"
 
     expect check(disputed_deposits, disputed_emptyings, "{options} --card t").stdout
-      == "\u{feff}row,bin,time,recorded_g,billed_g,why\r\n"
+      == statement_header
         + `"10","B","2026-12-01 08:00:00","1500","0","creeping empty weight; waived"`
         + "\r\n"
         + "11,B,2026-12-02 08:00:00,2100,2100,creeping empty weight\r\n"
@@ -1125,9 +1108,8 @@ test "the deposit at which a stuck scale comes free is listed with the run" with
 fn sheet_of_bills(deposits: Str, emptyings: Str) -> Text {
   sheet = check(deposits, emptyings, "--bill 130 --csv")
   expect sheet.exit_code == 1
-  header = "\u{feff}card,deposits,to_review,recorded_g,taken_off_g,billed_g,won\r\n"
-  expect sheet.stdout.starts_with(header)
-  sheet.stdout.trim_prefix(header).replace("\r\n", "\n")
+  expect sheet.stdout.starts_with(bills_header)
+  sheet.stdout.trim_prefix(bills_header).replace("\r\n", "\n")
 }
 
 test "a freed deposit is stuck only after three visits, in their load and from their reading"
