@@ -1,24 +1,38 @@
 // These tests run the real main on a simulated machine.
 import server/scenarios { CommandResult, run_command, write_file }
+import ./end_to_end/samples {
+  bills_header, charges_header, held_back_deposits, held_back_emptyings, one_deposit, one_emptying,
+  sound_deposits, sound_emptyings,
+}
 
 const deposits_header = "bin,time,card,before_g,after_g\n"
 const emptyings_header = "bin,time,hauler_g\n"
-const charges_header = "\u{feff}row,bin,time,card,before_g,after_g,charged_g,why\r\n"
-const bills_header = "\u{feff}card,deposits,to_review,recorded_g,taken_off_g,billed_g,won\r\n"
-const statement_header = "\u{feff}row,bin,time,recorded_g,billed_g,why\r\n"
-const one_deposit = "A,2027-01-05 07:30,1203,0,800\n"
-const one_emptying = "A,2027-01-06 06:00,800\n"
 
-fn with_tool(scene: fn()) { scenarios.run(main, autostart: false, scene) }
+pub fn with_tool(scene: fn()) { scenarios.run(main, autostart: false, scene) }
 
-fn check(deposits: Str, emptyings: Str, options: Str = "") -> CommandResult {
+pub fn check(deposits: Str, emptyings: Str, options: Str = "") -> CommandResult {
   write_file("d.csv", deposits_header + deposits)
   write_file("e.csv", emptyings_header + emptyings)
   run_command("d.csv e.csv {options}")
 }
 
-fn refusal(message: Str) -> CommandResult {
+pub fn refusal(message: Str) -> CommandResult {
   CommandResult { exit_code: 2, stderr: "scalecheck: {message}\n" }
+}
+
+// Expects no report, and a message that names what's at fault.
+pub fn expect_refusal(options: Str, culprit: Str) {
+  outcome = check(sound_deposits, sound_emptyings, options)
+  expect outcome.exit_code == 2 and outcome.stdout == ""
+  expect outcome.stderr.cut('\n').0.contains(culprit)
+}
+
+// Returns the lines of `--bill 130 --csv` after its header, for files with something to review.
+pub fn sheet_of_bills(deposits: Str, emptyings: Str) -> Text {
+  sheet = check(deposits, emptyings, "--bill 130 --csv")
+  expect sheet.exit_code == 1
+  expect sheet.stdout.starts_with(bills_header)
+  sheet.stdout.trim_prefix(bills_header).replace("\r\n", "\n")
 }
 
 test "sound records give one line, and exit with 0" with scenarios {
@@ -303,30 +317,6 @@ test "a heavy deposit that's hauled with its own load doesn't hide a large creep
   })
 }
 
-// Five days that read 30% high, with a heavy deposit in the middle one.
-const held_back_deposits = """
-  A,2026-12-01 08:00:00,p,0,3900
-  A,2026-12-01 09:00:00,q,3900,6500
-  A,2026-12-02 08:00:00,p,0,3900
-  A,2026-12-02 09:00:00,q,3900,6500
-  A,2026-12-03 08:00:00,p,0,3900
-  A,2026-12-03 09:00:00,q,3900,16900
-  A,2026-12-04 08:00:00,p,0,3900
-  A,2026-12-04 09:00:00,q,3900,6500
-  A,2026-12-05 08:00:00,p,0,3900
-  A,2026-12-05 09:00:00,q,3900,6500
-
-  """
-
-const held_back_emptyings = """
-  A,2026-12-02 05:00:00,5000
-  A,2026-12-03 05:00:00,5000
-  A,2026-12-04 05:00:00,13000
-  A,2026-12-05 05:00:00,5000
-  A,2026-12-06 05:00:00,5000
-
-  """
-
 test "a bias that a heavy deposit holds back is shown, and makes no suspect" with scenarios {
   emptyings = "A,2026-12-01 05:00:00,\n{held_back_emptyings}"
   with_tool(() => {
@@ -547,525 +537,6 @@ test "the report is the same whether a hauler's weight is 0 or blank" with scena
   with_tool(() => { expect check(deposits, zeros) == check(deposits, blanks) })
 }
 
-const sound_deposits = """
-  A,2026-12-01 08:00:00,101-302,0,1540
-  A,2026-12-01 19:00:00,101-1103,1540,9230
-  A,2026-12-02 08:00:00,101-302,10,1540
-  A,2026-12-02 09:00:00,101-705,1540,1530
-  A,2026-12-03 08:00:00,101-1103,0,70
-  A,2026-12-03 09:00:00,101-302,70,1600
-  B,2026-12-03 21:00:00,101-302,0,785
-
-  """
-
-const sound_emptyings = """
-  A,2026-12-02 05:00:00,9000
-  A,2026-12-03 05:00:00,1500
-  A,2026-12-04 05:00:00,1600
-  B,2026-12-04 05:00:00,800
-
-  """
-
-test "--bill gives each card one line over all bins, and totals the cards' won" with scenarios {
-  with_tool(() => {
-    expect check(sound_deposits, sound_emptyings, "--bill 130") == CommandResult {
-      stdout: """
-        Checked 7 deposits in 2 bins: 0 suspect bins, 0 charges to review.
-        Too few emptyings in a row could be compared to look for a bias in: B
-
-        Bills
-        Card      Deposits  To review  Recorded  Taken off   Billed    Won
-        101-1103         2          0   7,760 g        0 g  7,760 g  1,000
-        101-302          4          0   5,385 g        0 g  5,385 g    700
-        101-705          1          0       0 g        0 g      0 g      0
-        Total: 13,145 g billed of 13,145 g recorded, 1,700 won at 130 won a kg.
-
-        """,
-    }
-  })
-}
-
-const faulty_deposits = """
-  A,2026-12-01 08:00:00,p,0,1350
-  A,2026-12-01 08:00:02,p,0,1350
-  A,2026-12-01 09:00:00,q,1350,10350
-  A,2026-12-01 10:00:00,r,2150,14150
-  A,2026-12-01 11:00:00,s,14150,13850
-  A,2026-12-01 12:00:00,s,13850,16850
-  A,2026-12-01 13:00:00,p,13840,14400
-  A,2026-12-02 08:00:00,p,0,2000
-  A,2026-12-02 09:00:00,q,0,2000
-  A,2026-12-02 10:00:00,r,0,2000
-  B,2026-12-01 08:00:00,t,0,1800
-  B,2026-12-02 08:00:00,t,220,2570
-  B,2026-12-03 08:00:00,t,450,1950
-  B,2026-12-04 08:00:00,t,690,2790
-  C,2026-12-01 08:00:00,u,0,3000
-  C,2026-12-02 08:00:00,u,0,3100
-  C,2026-12-03 08:00:00,u,0,3200
-
-  """
-
-const faulty_emptyings = """
-  A,2026-12-02 05:00:00,14400
-  A,2026-12-03 05:00:00,3300
-  B,2026-12-01 05:00:00,
-  B,2026-12-02 05:00:00,1800
-  B,2026-12-03 05:00:00,2300
-  B,2026-12-04 05:00:00,1500
-  B,2026-12-05 05:00:00,2100
-  C,2026-12-01 05:00:00,
-  C,2026-12-02 05:00:00,4000
-  C,2026-12-03 05:00:00,4100
-  C,2026-12-04 05:00:00,4200
-
-  """
-
-test "--bill takes off repeats, stuck readings and weight that's gone" with scenarios {
-  with_tool(() => {
-    expect check(faulty_deposits, faulty_emptyings, "--bill 130") == CommandResult {
-      exit_code: 1,
-      stdout: """
-        Checked 17 deposits in 3 bins: 3 suspect bins, 15 charges to review.
-        Too few emptyings in a row could be compared to look for a bias in: A
-
-        Suspect bins and periods
-        Bin  From                 To                   Fault                  Evidence
-        A    2026-12-01 08:00:02  2026-12-01 08:00:02  repeated deposit       1 repeat charged 1,350 g again
-        A    2026-12-02 08:00:00  2026-12-02 10:00:00  stuck reading          3 deposits in a row on a frozen reading, charged 6,000 g
-        B    2026-12-01 08:00:00  2026-12-04 08:00:00  creeping empty weight  the empty bin went from 0 g to 690 g
-        C    2026-12-01 08:00:00  2026-12-03 08:00:00  reads low              3 emptyings charged 9,300 g, hauled 12,300 g (-24%)
-
-        Not compared with the hauler
-        Bin  Loads  Deposits  Why
-        A        1         7  the reading fell, as if an emptying is missing or mistimed
-        A        1         3  lighter than the hauler's, but some weights are stuck, repeated or before the records
-
-        Bills
-        Card  Deposits  To review  Recorded  Taken off    Billed    Won
-        p            4          2   5,260 g    3,350 g   1,910 g    240
-        q            2          2  11,000 g   10,200 g     800 g    100
-        r            2          2  14,000 g    2,000 g  12,000 g  1,560
-        s            2          2   3,000 g    3,000 g       0 g      0
-        t            4          4   7,750 g        0 g   7,750 g  1,000
-        u            3          3   9,300 g        0 g   9,300 g  1,200
-        Total: 31,760 g billed of 50,310 g recorded, 4,100 won at 130 won a kg.
-
-        """,
-    }
-  })
-}
-
-const high_deposits = """
-  A,2026-11-29 08:00:00,p,0,2000
-  A,2026-11-29 09:00:00,q,2000,4000
-  A,2026-11-29 10:00:00,r,4000,6000
-  A,2026-11-30 20:00:00,p,0,3100
-  A,2026-11-30 23:59:59,q,3100,5400
-  A,2026-12-01 00:00:00,r,5400,7000
-  A,2026-12-01 08:00:00,q,0,6000
-  A,2026-12-01 08:00:03,q,0,6000
-  A,2026-12-01 09:00:00,p,6000,8400
-  A,2026-12-01 10:00:00,r,7200,9600
-  A,2026-12-02 08:00:00,q,0,3500
-  A,2026-12-02 09:00:00,p,3500,6000
-  A,2026-12-02 10:00:00,s,4000,5000
-  A,2026-12-03 08:00:00,q,0,2200
-
-  """
-
-const high_emptyings = """
-  A,2026-11-30 05:00:00,5000
-  A,2026-12-01 05:00:00,6000
-  A,2026-12-02 05:00:00,8006
-  A,2026-12-03 05:00:00,5100
-  A,2026-12-04 05:00:00,2100
-
-  """
-
-test "--bill shares the hauler's weight where a scale reads high" with scenarios {
-  with_tool(() => {
-    expect check(high_deposits, high_emptyings, "--bill 130") == CommandResult {
-      exit_code: 1,
-      stdout: """
-        Checked 14 deposits in 1 bin: 1 suspect bin, 13 charges to review.
-
-        Suspect bins and periods
-        Bin  From                 To                   Fault             Evidence
-        A    2026-11-29 08:00:00  2026-12-02 10:00:00  reads high        4 emptyings charged 30,800 g, hauled 24,106 g (+28%)
-        A    2026-12-01 08:00:03  2026-12-01 08:00:03  repeated deposit  1 repeat charged 6,000 g again
-
-        Bills
-        Card  Deposits  To review  Recorded  Taken off    Billed    Won
-        p            4          4  10,000 g    4,175 g   5,825 g    750
-        q            6          5  22,000 g    7,657 g  14,343 g  1,860
-        r            3          3   6,000 g      962 g   5,038 g    650
-        s            1          1   1,000 g        0 g   1,000 g    130
-        Total: 26,206 g billed of 39,000 g recorded, 3,390 won at 130 won a kg.
-
-        """,
-    }
-  })
-}
-
-test "--bill --csv prints only the bills, with names guarded and the caveats apart" with scenarios {
-  with_tool(() => {
-    deposits = "A,2027-01-05 07:30,=1+1,0,20000\nA,2027-01-05 07:40,101-705,20000,21500\n"
-    expect check(deposits, "", "--bill 130 --csv") == CommandResult {
-      exit_code: 1,
-      stdout: bills_header
-        + `"'101-705","1","0","1500","0","1500","190"`
-        + "\r\n"
-        + `"'=1+1","1","1","20000","0","20000","2600"`
-        + "\r\n",
-      stderr: check(deposits, "", "--csv").stderr,
-    }
-  })
-}
-
-// Expects no report, and a message that names what's at fault.
-fn expect_refusal(options: Str, culprit: Str) {
-  outcome = check(sound_deposits, sound_emptyings, options)
-  expect outcome.exit_code == 2 and outcome.stdout == ""
-  expect outcome.stderr.cut('\n').0.contains(culprit)
-}
-
-test "a price is whole won from 1 to 10,000" with scenarios {
-  with_tool(() => {
-    for price in ["0", "10001", "-130", "130.5", "1,000", "won", ""] {
-      expect_refusal("--bill {price}", "--bill")
-    }
-
-    expect check(one_deposit, one_emptying, "--bill 1").stdout.ends_with(" 0 won at 1 won a kg.\n")
-    expect check(one_deposit, one_emptying, "--bill 10000").stdout
-      .ends_with(" 8,000 won at 10,000 won a kg.\n")
-  })
-}
-
-test "--month bills that month's part of a load that's shared across two" with scenarios {
-  with_tool(() => {
-    expect check(high_deposits, high_emptyings, "--bill 130 --month 2026-12 --csv")
-      == CommandResult {
-        exit_code: 1,
-        stdout: bills_header
-          + "p,2,2,4900,3399,1501,190\r\nq,4,3,17700,6996,10704,1390\r\n"
-          + "r,2,2,4000,628,3372,430\r\ns,1,1,1000,0,1000,130\r\n",
-      }
-
-    // Card s has no deposit in November.
-    expect check(high_deposits, high_emptyings, "--bill 130 --month 2026-11 --csv").stdout
-      == bills_header
-        + "p,2,2,5100,776,4324,560\r\nq,2,2,4300,661,3639,470\r\nr,1,1,2000,334,1666,210\r\n"
-  })
-}
-
-test "a month must be well formed, have deposits and come with --bill" with scenarios {
-  with_tool(() => {
-    for month in ["2026-13", "2026-00", "2026-1", "26-12", "2026-12-01", "202612", "December", ""] {
-      expect_refusal("--bill 130 --month {month}", "--month")
-    }
-
-    expect_refusal("--month 2026-12", "--month needs --bill")
-    for month in ["2026-11", "2025-12"] {
-      expect check(sound_deposits, sound_emptyings, "--bill 130 --month {month}")
-        == refusal("--month {month} leaves no deposit to bill")
-    }
-  })
-}
-
-test "--card gives one card's statement, which adds up to its bill" with scenarios {
-  with_tool(() => {
-    expect check(high_deposits, high_emptyings, "--bill 130 --month 2026-12 --card q")
-      == CommandResult {
-        exit_code: 1,
-        stdout: """
-          Checked 14 deposits in 1 bin: 1 suspect bin, 13 charges to review.
-
-          Suspect bins and periods
-          Bin  From                 To                   Fault             Evidence
-          A    2026-11-29 08:00:00  2026-12-02 10:00:00  reads high        4 emptyings charged 30,800 g, hauled 24,106 g (+28%)
-          A    2026-12-01 08:00:03  2026-12-01 08:00:03  repeated deposit  1 repeat charged 6,000 g again
-
-          Statement for q
-          Row  Bin  Time                 Recorded   Billed  Why
-            8  A    2026-12-01 08:00:00   6,000 g  5,004 g  reads high
-            9  A    2026-12-01 08:00:03   6,000 g      0 g  reads high; repeated deposit
-           12  A    2026-12-02 08:00:00   3,500 g  3,500 g  reads high
-           15  A    2026-12-03 08:00:00   2,200 g  2,200 g
-          Total: 10,704 g billed of 17,700 g recorded, 1,390 won at 130 won a kg.
-
-          """,
-      }
-  })
-}
-
-test "a statement as CSV takes nothing off for a bias that's held back, and shows it"
-    with scenarios {
-  with_tool(() => {
-    expect check(held_back_deposits, held_back_emptyings, "--bill 130 --card q --csv")
-      == CommandResult {
-        exit_code: 1,
-        stdout: statement_header
-          + "3,A,2026-12-01 09:00:00,2600,2600,\r\n"
-          + "5,A,2026-12-02 09:00:00,2600,2600,\r\n"
-          + "7,A,2026-12-03 09:00:00,13000,13000,unusually heavy\r\n"
-          + "9,A,2026-12-04 09:00:00,2600,2600,\r\n"
-          + "11,A,2026-12-05 09:00:00,2600,2600,\r\n",
-        stderr: """
-          Held back by a heavy deposit
-          Bin  From                 To                   Fault       Evidence
-          A    2026-12-01 08:00:00  2026-12-05 09:00:00  reads high  5 emptyings charged 42,900 g, hauled 33,000 g (+30%)
-
-          """,
-      }
-  })
-}
-
-test "a statement's names are trimmed and guarded like any others" with scenarios {
-  with_tool(() => {
-    deposits = "3-4,2027-01-05 07:30,\u{1b}[2J,0,800\n"
-    options = "--bill 130 --card \u{3000}\u{1b}[2J"
-    expect check(deposits, "", options).stdout.contains("\nStatement for \u{fffd}[2J\n")
-    expect check(deposits, "", "{options} --csv").stdout.contains(`"'3-4"`)
-    expect not check(one_deposit, "", options).stderr.contains("\u{1b}")
-  })
-}
-
-test "a card must have deposits to bill, and come with --bill" with scenarios {
-  with_tool(() => {
-    expect_refusal("--card 101-302", "--card needs --bill")
-    expect check(high_deposits, high_emptyings, "--bill 130 --card Q")
-      == refusal("--card Q leaves no deposit to bill")
-    expect check(high_deposits, high_emptyings, "--bill 130 --card s --month 2026-11")
-      == refusal("--card s with --month 2026-11 leaves no deposit to bill")
-  })
-}
-
-test "billing changes neither the rest of the report nor the exit code" with scenarios {
-  // Only November has anything to review.
-  deposits = "B,2026-11-30 08:00,p,0,12000\nB,2026-11-30 08:00:02,p,0,12000\n{sound_deposits}"
-  options = "--bill 130 " + each("", "--month 2026-12", "--card 101-302")
-  with_tool(() => {
-    plain = check(deposits, sound_emptyings)
-    billed = check(deposits, sound_emptyings, options)
-    expect billed.exit_code == plain.exit_code == 1
-    expect billed.stdout.starts_with(plain.stdout.cut_text("Charges to review\n").0)
-    expect not billed.stdout.contains("Charges to review\n")
-
-    sheet = check(deposits, sound_emptyings, "{options} --csv")
-    expect sheet.exit_code == 1 and sheet.stderr == check(deposits, sound_emptyings, "--csv").stderr
-  })
-}
-
-const climbed_deposits = """
-  A,2026-12-01 08:00:00,101-302,0,1540
-  A,2026-12-01 19:00:00,101-705,1540,13540
-  A,2026-12-02 08:00:00,101-705,0,900
-  A,2026-12-02 20:00:00,101-302,900,32400
-  A,2026-12-03 08:00:00,101-302,0,1270
-  A,2026-12-03 09:00:00,101-705,1270,2100
-
-  """
-
-const climbed_emptyings = """
-  A,2026-12-02 05:00:00,13500
-  A,2026-12-03 05:00:00,1900
-  A,2026-12-04 05:00:00,2100
-
-  """
-
-test "--waive takes a false charge off its card's bill" with scenarios {
-  with_tool(() => {
-    options = "--bill 130 --waive 5"
-    expect check(climbed_deposits, climbed_emptyings, options) == CommandResult {
-      exit_code: 1,
-      stdout: """
-        Checked 6 deposits in 1 bin: 0 suspect bins, 2 charges to review.
-
-        Bills
-        Card     Deposits  To review  Recorded  Taken off    Billed    Won
-        101-302         3          1  34,310 g   31,500 g   2,810 g    360
-        101-705         3          1  13,730 g        0 g  13,730 g  1,780
-        Total: 16,540 g billed of 48,040 g recorded, 2,140 won at 130 won a kg.
-
-        """,
-    }
-  })
-}
-
-test "a statement says that a deposit is waived" with scenarios {
-  with_tool(() => {
-    options = "--bill 130 --card 101-302 --waive 5"
-    expect check(climbed_deposits, climbed_emptyings, options) == CommandResult {
-      exit_code: 1,
-      stdout: """
-        Checked 6 deposits in 1 bin: 0 suspect bins, 2 charges to review.
-
-        Statement for 101-302
-        Row  Bin  Time                 Recorded   Billed  Why
-          2  A    2026-12-01 08:00:00   1,540 g  1,540 g
-          5  A    2026-12-02 20:00:00  31,500 g      0 g  unusually heavy; waived
-          6  A    2026-12-03 08:00:00   1,270 g  1,270 g
-        Total: 2,810 g billed of 34,310 g recorded, 360 won at 130 won a kg.
-
-        """,
-    }
-  })
-}
-
-const disputed_deposits = """
-  A,2026-12-01 08:00:00,p,0,1350
-  A,2026-12-01 08:00:02,p,0,1350
-  A,2026-12-01 09:00:00,q,1350,10350
-  A,2026-12-01 10:00:00,r,2150,14150
-  A,2026-12-01 12:00:00,s,14150,17150
-  A,2026-12-01 13:00:00,p,14650,15200
-  B,2026-11-29 08:00:00,t,0,1800
-  B,2026-11-30 08:00:00,t,220,2570
-  B,2026-12-01 08:00:00,t,450,1950
-  B,2026-12-02 08:00:00,t,690,2790
-
-  """
-
-const disputed_emptyings = """
-  A,2026-12-02 05:00:00,15200
-  B,2026-11-29 05:00:00,
-  B,2026-11-30 05:00:00,1800
-  B,2026-12-01 05:00:00,2300
-  B,2026-12-02 05:00:00,1500
-  B,2026-12-03 05:00:00,2100
-
-  """
-
-test "a row that's waived twice counts once, and a card with nothing left keeps its line"
-    with scenarios {
-  with_tool(() => {
-    options = "--bill 130 --waive 6 --waive 3 --waive 5 --waive 6"
-    expect check(disputed_deposits, disputed_emptyings, options) == CommandResult {
-      exit_code: 1,
-      stdout: """
-        Checked 10 deposits in 2 bins: 2 suspect bins, 8 charges to review.
-        Too few emptyings in a row could be compared to look for a bias in: A
-
-        Suspect bins and periods
-        Bin  From                 To                   Fault                  Evidence
-        A    2026-12-01 08:00:02  2026-12-01 08:00:02  repeated deposit       1 repeat charged 1,350 g again
-        B    2026-11-29 08:00:00  2026-12-02 08:00:00  creeping empty weight  the empty bin went from 0 g to 690 g
-
-        Not compared with the hauler
-        Bin  Loads  Deposits  Why
-        A        1         6  the reading fell, as if an emptying is missing or mistimed
-
-        Bills
-        Card  Deposits  To review  Recorded  Taken off   Billed    Won
-        p            3          1   3,250 g    1,350 g  1,900 g    240
-        q            1          1   9,000 g    8,200 g    800 g    100
-        r            1          1  12,000 g   12,000 g      0 g      0
-        s            1          1   3,000 g    3,000 g      0 g      0
-        t            4          4   7,750 g        0 g  7,750 g  1,000
-        Total: 10,450 g billed of 35,000 g recorded, 1,340 won at 130 won a kg.
-
-        """,
-    }
-  })
-}
-
-test "a statement shows a waiver that took nothing more off, and not another card's"
-    with scenarios {
-  with_tool(() => {
-    options = "--bill 130 --card p --waive 3 --waive 5"
-    expect check(disputed_deposits, disputed_emptyings, options) == CommandResult {
-      exit_code: 1,
-      stdout: """
-        Checked 10 deposits in 2 bins: 2 suspect bins, 8 charges to review.
-        Too few emptyings in a row could be compared to look for a bias in: A
-
-        Suspect bins and periods
-        Bin  From                 To                   Fault                  Evidence
-        A    2026-12-01 08:00:02  2026-12-01 08:00:02  repeated deposit       1 repeat charged 1,350 g again
-        B    2026-11-29 08:00:00  2026-12-02 08:00:00  creeping empty weight  the empty bin went from 0 g to 690 g
-
-        Not compared with the hauler
-        Bin  Loads  Deposits  Why
-        A        1         6  the reading fell, as if an emptying is missing or mistimed
-
-        Statement for p
-        Row  Bin  Time                 Recorded   Billed  Why
-          2  A    2026-12-01 08:00:00   1,350 g  1,350 g
-          3  A    2026-12-01 08:00:02   1,350 g      0 g  repeated deposit; waived
-          7  A    2026-12-01 13:00:00     550 g    550 g
-        Total: 1,900 g billed of 3,250 g recorded, 240 won at 130 won a kg.
-
-        """,
-    }
-  })
-}
-
-test "--waive works with --csv, and its row may be outside the month" with scenarios {
-  with_tool(() => {
-    options = "--bill 130 --month 2026-12 --waive 9 --waive 10 --csv"
-    sheet = check(disputed_deposits, disputed_emptyings, options)
-    expect sheet.exit_code == 1
-    expect sheet.stdout
-      == bills_header
-        + "p,3,1,3250,1350,1900,240\r\nq,1,1,9000,8200,800,100\r\nr,1,1,12000,0,12000,1560\r\n"
-        + "s,1,1,3000,2500,500,60\r\nt,2,2,3600,1500,2100,270\r\n"
-
-    expect check(disputed_deposits, disputed_emptyings, "{options} --card t").stdout
-      == statement_header
-        + `"10","B","2026-12-01 08:00:00","1500","0","creeping empty weight; waived"`
-        + "\r\n"
-        + "11,B,2026-12-02 08:00:00,2100,2100,creeping empty weight\r\n"
-  })
-}
-
-test "a waiver in another month and on another card still leaves a shared load whole"
-    with scenarios {
-  // Rows 5 to 7 were hauled at 6,000 g, and row 7 is December's. Without it, they aren't shared.
-  with_tool(() => {
-    november = "--bill 130 --month 2026-11 --card q --csv"
-    expect check(high_deposits, high_emptyings, november).stdout
-      .ends_with(",2300,1972,reads high\r\n")
-    expect check(high_deposits, high_emptyings, "{november} --waive 7").stdout
-      .ends_with(",2300,2300,reads high\r\n")
-  })
-}
-
-test "a waived row must be a whole number on the review list, and come with --bill" with scenarios {
-  with_tool(() => {
-    for row in ["five", "5.0", "5,6", "5-6", "0x5", ""] {
-      expect_refusal("--bill 130 --waive {row}", "--waive")
-    }
-
-    expect_refusal("--bill 130 --waive 99999999999999999999", "--waive is out of range")
-    expect_refusal("--waive 5", "--waive needs --bill")
-
-    // A sound deposit, the header, and rows that the file doesn't have.
-    for row in [7, 1, 0, -5, 12, Int.max_value()] {
-      expect check(disputed_deposits, disputed_emptyings, "--bill 130 --waive 5 --waive {row}")
-        == refusal("--waive: row {row} isn't on the review list")
-    }
-
-    // It's checked even if it wouldn't be billed, and the first of several is named.
-    options = "--bill 130 --month 2026-11 --card t --csv --waive 7 --waive 2"
-    expect check(disputed_deposits, disputed_emptyings, options)
-      == refusal("--waive: row 7 isn't on the review list")
-  })
-}
-
-test "waiving every charge changes neither the rest of the report nor the exit code"
-    with scenarios {
-  waivers = List.filled_by(13, at => "--waive {at + 2}").join(" ")
-  (options, title) = each(("--bill 130", "Bills\n"), ("--bill 130 --card q", "Statement for q\n"))
-  with_tool(() => {
-    plain = check(high_deposits, high_emptyings, options)
-    waived = check(high_deposits, high_emptyings, "{options} {waivers}")
-    expect waived.exit_code == plain.exit_code == 1
-    expect waived.stdout.cut_text(title).0 == plain.stdout.cut_text(title).0
-    expect waived.stdout.contains("\nTotal: 2,200 g billed of ")
-  })
-}
-
 test "the deposit at which a stuck scale comes free is listed with the run" with scenarios {
   deposits = """
     A,2026-12-01 08:00:00,a,0,3000
@@ -1102,14 +573,6 @@ test "the deposit at which a stuck scale comes free is listed with the run" with
         """,
     }
   })
-}
-
-// Returns the lines of `--bill 130 --csv` after its header, for files with something to review.
-fn sheet_of_bills(deposits: Str, emptyings: Str) -> Text {
-  sheet = check(deposits, emptyings, "--bill 130 --csv")
-  expect sheet.exit_code == 1
-  expect sheet.stdout.starts_with(bills_header)
-  sheet.stdout.trim_prefix(bills_header).replace("\r\n", "\n")
 }
 
 test "a freed deposit is stuck only after three visits, in their load and from their reading"
