@@ -1,15 +1,10 @@
-import ./history { Step, faults, history, rows }
+import ./history { Step, audit_of, faults, history, rows }
 import ./month { Trouble, days, deposits_per_day, month }
 
 type Day = Int where 0 <= it <= 24
 
-fn audit_of(steps: [Step]) -> Audit {
-  both = history(steps)
-  run(both.deposits, both.emptyings, Limits {})
-}
-
 test "a frozen pair of readings is one fault, and not also a run of repeats" {
-  found = audit_of([:tap("a", 0, 800), :tap("b", 0, 800), :tap("c", 0, 800)]).bins[0].findings
+  found = history([:tap("a", 0, 800), :tap("b", 0, 800), :tap("c", 0, 800)]).findings()
   expect faults(found) == [:stuck]
   expect rows(found) == [[1, 2, 3]]
 }
@@ -24,7 +19,7 @@ test "a scale that overcharges by repeats isn't said to read low" {
 // Returns each finding's reason, and the first and last day of its period.
 fn periods(seed: u32, trouble: Trouble) -> List<(findings.Reason, Int, Int)> {
   both = history(month(seed, trouble))
-  run(both.deposits, both.emptyings, Limits {}).bins[0].findings.map(finding => {
+  both.findings().map(finding => {
     first = both.emptyings.count(emptying => emptying.time < finding.start()) - 1
     last = both.emptyings.count(emptying => emptying.time < finding.end()) - 1
     (finding.reason(), first, last)
@@ -63,8 +58,7 @@ test "a file that holds everything twice lists each copy once, and shows no bias
 
 test "the order of the files' rows doesn't matter" (seed: u32, day: Day) {
   both = history(month(seed, :misreads(day, 110)))
-  expect run(both.deposits.reversed(), both.emptyings.reversed(), Limits {})
-    == run(both.deposits, both.emptyings, Limits {})
+  expect run(both.deposits.reversed(), both.emptyings.reversed(), Limits {}) == both.audit()
 }
 
 // What the hauler makes of a load of 5,000 g.
@@ -118,7 +112,7 @@ test "emptyings that are logged early or late don't make a suspect of a healthy 
 ) {
   var both = history(month(seed, :healthy))
   for day, minutes in errors { both.emptyings[day + 1].time += 1m * minutes }
-  expect run(both.deposits, both.emptyings, Limits {}).bins[0].findings == []
+  expect both.findings() == []
 }
 
 type Bag = Int where 100 <= it <= 2000

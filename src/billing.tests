@@ -3,8 +3,7 @@ import ./history { History, Step, history }
 import ./month { Trouble, month }
 
 fn items_of(steps: [Step], waived: [Int] = [], limits: Limits = Limits {}) -> List<Item> {
-  both = history(steps)
-  itemize(audit.run(both.deposits, both.emptyings, limits), Set.of(waived), limits)
+  itemize(history(steps).audit(limits), Set.of(waived), limits)
 }
 
 fn billed(steps: [Step], waived: [Int] = []) -> List<Int> {
@@ -150,7 +149,7 @@ fn plainly_billed(load: [Deposit], reasons: [[Reason]], waived: [Int], hauled: I
 
 test "troubled days are billed as a plain reading of the rules has it" (seed: u32) {
   both = troubled_days(seed)
-  outcome = audit.run(both.deposits, both.emptyings, Limits {})
+  outcome = both.audit()
   var rng = random.new(u64(seed))
   percent_waived = each(0, 15, 100)
   waived = outcome.charges
@@ -180,8 +179,7 @@ test "a month on a scale that reads 10% high is billed what was hauled" (seed: u
 test "troubled days have each other fault within a bias that's reported" {
   var seen = List<Reason>()
   for seed in 0..40 {
-    both = troubled_days(u32(seed))
-    for charge in audit.run(both.deposits, both.emptyings, Limits {}).charges {
+    for charge in troubled_days(u32(seed)).audit().charges {
       if charge.reasons.has(:reads_high) { seen.extend(charge.reasons) }
     }
   }

@@ -8,8 +8,7 @@ import ./records
 import ./report
 
 fn faults(days: [Day], heavy: Heavy? = none) -> List<Reason> {
-  both = records_of(days, heavy)
-  audit.run(both.deposits, both.emptyings, Limits {}).bins[0].findings.map(one => one.reason())
+  records_of(days, heavy).findings().map(one => one.reason())
 }
 
 // Returns the heavy deposits with which the bin is suspect.
@@ -81,8 +80,7 @@ test "a long bias is reported whole, although a heavy deposit may have strayed i
     fate: :hauled_late,
   })
 
-  found = audit.run(both.deposits, both.emptyings, Limits {}).bins[0].findings
-  expect found.map(one => (one.reason(), one.deposits.size)) == [(:reads_low, 12)]
+  expect both.findings().map(one => (one.reason(), one.deposits.size)) == [(:reads_low, 12)]
 }
 
 fn drifting(empty_weights: [Int]) -> List<Day> {
@@ -212,9 +210,7 @@ test "a heavy record with any readings doesn't make any three taps stuck or repe
   }
 }
 
-fn is_suspect(steps: [Step]) -> Bool {
-  audit.run(history(steps).deposits, [], Limits {}).bins[0].findings.size > 0
-}
+fn is_suspect(steps: [Step]) -> Bool { history(steps).findings().size > 0 }
 
 // How far the empty weight moves at an emptying. It's less than half of a heavy deposit.
 type Move = Int where -4999 <= it <= 4999
@@ -246,8 +242,8 @@ fn creeps_with(
     empty_weight += move
   }
 
-  both = history(steps + [Step.tap("a", empty_weight, empty_weight + 3000)])
-  audit.run(both.deposits, both.emptyings, Limits {}).bins[0].findings.map(one => one.fault)
+  steps.push(:tap("a", empty_weight, empty_weight + 3000))
+  history(steps).findings().map(one => one.fault)
 }
 
 test "heavy deposits that leave with their own loads change no creep, however fast or far" (
@@ -268,8 +264,7 @@ fn faults_from_readings(loads: [List<records.Reading>]) -> List<Reason> {
     steps.push(:haul(load[load.size - 1] - load[0]))
   }
 
-  both = history(steps)
-  audit.run(both.deposits, both.emptyings, Limits {}).bins[0].findings.map(one => one.reason())
+  history(steps).findings().map(one => one.reason())
 }
 
 // The empty weight rises by 600 g twice before this load, which begins at 1,200 g.
@@ -399,7 +394,7 @@ type Stay = Int where 0 <= it <= 3
 
 // Returns the report's lines about a bias or a creep, from any section, without their padding.
 fn shown_faults(both: History, limits: Limits) -> List<Text> {
-  report.as_text(audit.run(both.deposits, both.emptyings, limits), :charges)
+  report.as_text(both.audit(limits), :charges)
     .lines()
     .filter(line => line.contains("emptyings charged") or line.contains("the empty bin went"))
     .map(line => line.words().list().join(" "))

@@ -1,6 +1,8 @@
 // Writes out a bin's history for a test. The first deposit is row 1.
+import ./audit { Audit }
 import ./bins { Bin }
 import ./findings { Fault, Finding }
+import ./limits { Limits }
 import ./records { Deposit, Emptying, HauledGrams, Reading }
 
 // Each step comes ten minutes after the one before it, unless a `wait` says otherwise.
@@ -32,6 +34,15 @@ pub fn history(steps: [Step]) -> History {
 
   result
 }
+
+pub fn History.audit(self, limits: Limits = Limits {}) -> Audit {
+  audit.run(@deposits, @emptyings, limits)
+}
+
+// What's reported of the one bin.
+pub fn History.findings(self) -> List<Finding> { @audit().bins[0].findings }
+
+pub fn audit_of(steps: [Step]) -> Audit { history(steps).audit() }
 
 pub fn bin_of(steps: [Step]) -> Bin {
   both = history(steps)
