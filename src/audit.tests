@@ -1,7 +1,8 @@
 import ./history { Step, audit_of, faults, history, rows }
 import ./month { Trouble, days, deposits_per_day, month }
 
-type Day = Int where 0 <= it <= 24
+// The day of the month on which a trouble begins.
+type Onset = Int where 0 <= it <= 24
 
 test "a frozen pair of readings is one fault, and not also a run of repeats" {
   found = history([:tap("a", 0, 800), :tap("b", 0, 800), :tap("c", 0, 800)]).findings()
@@ -30,7 +31,7 @@ test "a healthy month has nothing to review" (seed: u32) {
   expect audit_of(month(seed, :healthy)).charges == []
 }
 
-test "each fault is found on its own days, and isn't taken for another" (seed: u32, day: Day) {
+test "each fault is found on its own days, and isn't taken for another" (seed: u32, day: Onset) {
   expect periods(seed, :records_twice(day)) == [(:repeated, day, day)]
   expect periods(seed, :freezes(day)) == [(:stuck, day, day)]
   expect periods(seed, :misreads(day, 110)) == [(:reads_high, day, days - 1)]
@@ -42,7 +43,7 @@ test "each fault is found on its own days, and isn't taken for another" (seed: u
     and last == days - 1
 }
 
-test "every charge on a scale that reads high is listed, and no other" (seed: u32, day: Day) {
+test "every charge on a scale that reads high is listed, and no other" (seed: u32, day: Onset) {
   listed = audit_of(month(seed, :misreads(day, 110))).charges.map(charge => Int(charge.deposit.row))
   first = day * deposits_per_day + 1
   expect listed == List.filled_by((days - day) * deposits_per_day, at => first + at)
@@ -56,52 +57,9 @@ test "a file that holds everything twice lists each copy once, and shows no bias
   expect charges.all(charge => charge.reasons == [:repeated])
 }
 
-test "the order of the files' rows doesn't matter" (seed: u32, day: Day) {
+test "the order of the files' rows doesn't matter" (seed: u32, day: Onset) {
   both = history(month(seed, :misreads(day, 110)))
   expect run(both.deposits.reversed(), both.emptyings.reversed(), Limits {}) == both.audit()
-}
-
-// What the hauler makes of a load of 5,000 g.
-table Haul | grams: Int {
-  less     | 4000
-  same     | 5000
-  more     | 6000
-}
-
-// Where the weight of a heavy deposit went.
-type Heavy = was_hauled | only_the_scale_saw_it | leaned_on_the_bin
-
-fn six_days(hauls: [Haul], heavy_day: Int?, heavy: Heavy) -> List<Step> {
-  var steps: List<Step> = [:haul(none)]
-  for day, haul in hauls {
-    steps.push(:tap("a", 0, 2000))
-    if day == heavy_day { steps += [:wait(9s), :tap("b", 2000, 32_000)] }
-    in_bin = if day == heavy_day and heavy != :leaned_on_the_bin { 30_000 } else { 0 }
-    hauled = if day == heavy_day and heavy == :was_hauled { 30_000 } else { 0 }
-    steps += [:wait(9s), :tap("b", 2000 + in_bin, 5000 + in_bin), :haul(haul.grams + hauled)]
-  }
-
-  steps
-}
-
-test "a heavy deposit never makes a suspect of a bin that wasn't one, in any six days" {
-  for pattern in 0..3.pow(6) {
-    hauls = List.filled_by(6, day => Haul.all[pattern / 3.pow(day) % 3])
-    if audit_of(six_days(hauls, none, :was_hauled)).bins[0].findings.size > 0 { continue }
-    for day in 0..6 {
-      for heavy in Heavy.all {
-        outcome = audit_of(six_days(hauls, day, heavy))
-        expect outcome.bins[0].findings == []
-        reasons: List<findings.Reason> = if heavy == :leaned_on_the_bin {
-          [:heavy, :gone]
-        } else {
-          [:heavy]
-        }
-
-        expect outcome.charges.map(charge => charge.reasons) == [reasons]
-      }
-    }
-  }
 }
 
 type Minutes = Int where -100 <= it <= 100

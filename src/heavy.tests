@@ -2,25 +2,64 @@
 import ./audit
 import ./days { Day, Fate, Heavy, heavy_deposits, is_disguised, records_of, unruly_days }
 import ./findings { Reason }
-import ./history { History, Step, history }
+import ./history { History, Step, audit_of, history }
 import ./limits { Limits }
 import ./records
 import ./report
 
-fn faults(days: [Day], heavy: Heavy? = none) -> List<Reason> {
+// The reason for each fault that's reported.
+fn reported(days: [Day], heavy: Heavy? = none) -> List<Reason> {
   records_of(days, heavy).findings().map(one => one.reason())
 }
 
+fn is_suspect(steps: [Step]) -> Bool { history(steps).findings().size > 0 }
+
 // Returns the heavy deposits with which the bin is suspect.
 fn condemning(days: [Day], grams: Int = 30_000) -> List<Heavy> {
-  heavy_deposits(days, grams).filter(heavy => faults(days, heavy).size > 0)
+  heavy_deposits(days, grams).filter(heavy => reported(days, heavy).size > 0)
+}
+
+// What the hauler makes of a load of 5,000 g.
+table HaulerWeight | grams: Int {
+  less             | 4000
+  same             | 5000
+  more             | 6000
+}
+
+fn six_days(hauls: [HaulerWeight], heavy_day: Int?, fate: Fate) -> List<Step> {
+  var steps: List<Step> = [:haul(none)]
+  for day, haul in hauls {
+    steps.push(:tap("a", 0, 2000))
+    if day == heavy_day { steps += [:wait(9s), :tap("b", 2000, 32_000)] }
+    in_bin = if day == heavy_day and fate != :leaned_on_the_bin { 30_000 } else { 0 }
+    hauled = if day == heavy_day and fate == :hauled { 30_000 } else { 0 }
+    steps += [:wait(9s), :tap("b", 2000 + in_bin, 5000 + in_bin), :haul(haul.grams + hauled)]
+  }
+
+  steps
+}
+
+test "a heavy deposit never makes a suspect of a bin that wasn't one, in any six days" {
+  for pattern in 0..3.pow(6) {
+    hauls = List.filled_by(6, day => HaulerWeight.all[pattern / 3.pow(day) % 3])
+    if is_suspect(six_days(hauls, none, :hauled)) { continue }
+    for day in 0..6 {
+      for fate in [Fate.hauled, :only_the_scale_saw_it, :leaned_on_the_bin] {
+        outcome = audit_of(six_days(hauls, day, fate))
+        expect outcome.bins[0].findings == []
+        reasons: List<Reason> = if fate == :leaned_on_the_bin { [:heavy, :gone] } else { [:heavy] }
+
+        expect outcome.charges.map(charge => charge.reasons) == [reasons]
+      }
+    }
+  }
 }
 
 const low = Day { hauler_error: 1000 }
 
 test "a heavy deposit that's hauled with the load before its own doesn't complete a bias" {
   days = [low, low, Day { logged_late: -5m }, Day { bags: each([2100, 3000], List<Int>()) }]
-  expect faults(days) == []
+  expect reported(days) == []
   expect condemning(days) == []
 }
 
@@ -31,13 +70,13 @@ test "a heavy deposit that's hauled with the load after its own doesn't complete
     low,
     low,
   ]
-  expect faults(days) == []
+  expect reported(days) == []
   expect condemning(days) == []
 }
 
 test "a heavy deposit that's logged a day early and hauled a day late doesn't complete a bias" {
   days = [Day { bags: [2100, 3000], logged_late: each(8m, 18m) }, Day {}, Day {}, low, low]
-  expect faults(days) == []
+  expect reported(days) == []
   expect condemning(days) == []
 }
 
@@ -50,27 +89,27 @@ test "a heavy deposit doesn't complete a bias where only the hauler's weights sh
     low,
   ]
   days = each(swapped, left_behind)
-  expect faults(days) == []
+  expect reported(days) == []
   expect condemning(days) == []
 }
 
 test "a heavy deposit that's hauled three loads after its own doesn't complete a bias" {
   late: List<Day> = [Day { bags: [1980], logged_late: 18m }, Day { bags: [], logged_late: 18m }]
   days = late + [Day { bags: [1349, 877] }, Day {}, low, low]
-  expect faults(days) == []
+  expect reported(days) == []
   expect condemning(days) == []
 }
 
 test "a heavy deposit that's hauled with its own load doesn't hide a bias beside it" {
   heavy = Heavy { day: each(0, 4), turn: each(0..3), fate: :hauled }
-  expect faults([Day {}, low, low, low, Day {}], heavy) == [:reads_low]
+  expect reported([Day {}, low, low, low, Day {}], heavy) == [:reads_low]
 }
 
 test "no heavy deposit in another load hides a scale that reads high" {
   high = Day { hauler_error: -1000 }
   fate = each(Fate.hauled, :only_the_scale_saw_it, :leaned_on_the_bin, :lifted_the_bin)
   heavy = Heavy { day: each(0, 4), turn: each(0..3), fate }
-  expect faults([Day {}, high, high, high, Day {}], heavy) == [:reads_high]
+  expect reported([Day {}, high, high, high, Day {}], heavy) == [:reads_high]
 }
 
 test "a long bias is reported whole, although a heavy deposit may have strayed into it" {
@@ -91,20 +130,23 @@ fn drifting(empty_weights: [Int]) -> List<Day> {
 
 test "a heavy deposit doesn't hide a creep if it's hauled on time, or was only someone leaning" {
   heavy = Heavy { day: each(0..4), turn: each(1, 2), fate: each(Fate.hauled, :leaned_on_the_bin) }
-  expect faults(drifting([0, 200, 400, 600]), heavy) == [:creep]
-  expect faults(drifting([0, 200, 400, 600]), Heavy { ..heavy, turn: 0, fate: :leaned_on_the_bin })
-    == [:creep]
+  expect reported(drifting([0, 200, 400, 600]), heavy) == [:creep]
+  expect reported(drifting([0, 200, 400, 600]), Heavy {
+    ..heavy,
+    turn: 0,
+    fate: :leaned_on_the_bin,
+  }) == [:creep]
 }
 
 test "someone who leans on the bin doesn't hide the loads in which it was clean" {
   days = drifting([0, 200, 400, 0, 0, 400, 600])
-  expect faults(days) == []
-  expect faults(days, Heavy { day: each(0..7), turn: each(0..3), fate: :leaned_on_the_bin }) == []
+  expect reported(days) == []
+  expect reported(days, Heavy { day: each(0..7), turn: each(0..3), fate: :leaned_on_the_bin }) == []
 }
 
 test "a heavy deposit doesn't make a creep by hiding the loads in which the bin was clean" {
   days = drifting([0, 200, 400, 0, 0, 400, 600])
-  expect faults(days) == []
+  expect reported(days) == []
   expect condemning(days) == []
 }
 
@@ -113,41 +155,41 @@ test "a heavy deposit beside an emptying isn't the third step of a creep" {
   var days = drifting([0, 200, 400, 400, 400, 400].map(weight => weight * sign))
   days[2].logged_late = each(0m, 8m, -5m)
   days[each(2, 3)].bags.truncate(each(0, 2))
-  expect faults(days) == []
+  expect reported(days) == []
   expect condemning(days) == []
 }
 
 test "a heavy deposit that opens a load counts if its empty weight is in line, and not alone" {
   heavy = Heavy { day: each(1, 2), turn: 0, fate: :hauled }
   var days = drifting([0, 200, 400, 600])
-  expect faults(days, heavy) == [:creep]
+  expect reported(days, heavy) == [:creep]
   days[heavy.day].bags = []
-  expect faults(days, heavy) == []
+  expect reported(days, heavy) == []
 }
 
 test "no heavy deposit hides a long creep, and nor does one in every load" {
   days = drifting(List.filled_by(16, day => day * 200))
   heavy = Heavy { day: each(0, 3, 4, 8, 15), turn: each(0..3), fate: each(Fate.all) }
-  expect faults(days, heavy).has(:creep)
-  expect faults(days.map(day => Day { ..day, bags: [12_000] })) == [:creep]
+  expect reported(days, heavy).has(:creep)
+  expect reported(days.map(day => Day { ..day, bags: [12_000] })) == [:creep]
 }
 
 test "a heavy deposit that stays in the bin for days doesn't complete a bias when it goes" {
   days = List.filled(5, Day {}) + [low, low]
-  expect faults(days) == []
-  expect faults(days, Heavy { day: 0, turn: 1, fate: :hauled_late, days_late: 4 }) == []
+  expect reported(days) == []
+  expect reported(days, Heavy { day: 0, turn: 1, fate: :hauled_late, days_late: 4 }) == []
 }
 
 test "a heavy deposit that stays in the bin for days doesn't complete a creep when it goes" {
   days = drifting([0, 0, 0, 0, 0, 0, 0, -200, -400, -530, -530])
-  expect faults(days) == []
-  expect faults(days, Heavy { day: 0, turn: 1, fate: :hauled_late, days_late: 9 }) == []
+  expect reported(days) == []
+  expect reported(days, Heavy { day: 0, turn: 1, fate: :hauled_late, days_late: 9 }) == []
 }
 
 test "a heavy deposit that has gone isn't taken for a leftover when an emptying is logged early" {
   early = Day { bags: [8000, 1000], logged_late: -15m }
   days = [Day {}, Day {}, early, Day {}, low, low, low]
-  expect faults(days, Heavy { day: 0, turn: 1, fate: :hauled }) == [:reads_low]
+  expect reported(days, Heavy { day: 0, turn: 1, fate: :hauled }) == [:reads_low]
 }
 
 fn unfairly_condemning(days: [Day], seed: u32) -> List<Heavy> {
@@ -157,10 +199,11 @@ fn unfairly_condemning(days: [Day], seed: u32) -> List<Heavy> {
 
 test "a heavy deposit doesn't make a suspect of a bin that's close to being one" (seed: u32) {
   days = unruly_days(seed)
-  if faults(days) == [] { expect unfairly_condemning(days, seed) == [] }
+  if reported(days) == [] { expect unfairly_condemning(days, seed) == [] }
 }
 
-test "nor does it in the rare cases that a long search found" {
+// A long search with the test above found these seeds, which are too rare for it to draw.
+test "a heavy deposit doesn't make a suspect of the unruly bins that it once did" {
   seed = u32(
     each(
       116,
@@ -184,7 +227,7 @@ test "nor does it in the rare cases that a long search found" {
     )
   )
   days = unruly_days(seed)
-  expect faults(days) == []
+  expect reported(days) == []
   expect unfairly_condemning(days, seed) == []
 }
 
@@ -209,8 +252,6 @@ test "a heavy record with any readings doesn't make any three taps stuck or repe
     }
   }
 }
-
-fn is_suspect(steps: [Step]) -> Bool { history(steps).findings().size > 0 }
 
 // How far the empty weight moves at an emptying. It's less than half of a heavy deposit.
 type Move = Int where -4999 <= it <= 4999
@@ -257,7 +298,7 @@ test "heavy deposits that leave with their own loads change no creep, however fa
 
 // Checks a bin whose loads each pass through these readings, one deposit at a time. The hauler
 // takes what they put in.
-fn faults_from_readings(loads: [List<records.Reading>]) -> List<Reason> {
+fn reported_from_readings(loads: [List<records.Reading>]) -> List<Reason> {
   var steps: List<Step> = [:haul(none)]
   for load in loads {
     for at in 1..load.size { steps.push(:tap("a", load[at - 1], load[at])) }
@@ -269,7 +310,7 @@ fn faults_from_readings(loads: [List<records.Reading>]) -> List<Reason> {
 
 // The empty weight rises by 600 g twice before this load, which begins at 1,200 g.
 fn creep_through(load: List<records.Reading>, next_start: records.Reading) -> List<Reason> {
-  faults_from_readings([[0, 3000], [600, 3600], load, [next_start, next_start + 3000]])
+  reported_from_readings([[0, 3000], [600, 3600], load, [next_start, next_start + 3000]])
 }
 
 test "a heavy deposit has left with its load if the next begins less than 5 kg from it" {
@@ -287,13 +328,13 @@ test "a heavy deposit doesn't make a creep by dwarfing a fall that would pass fo
 test "a heavy deposit that's taken back out doesn't make a creep by hiding two clean loads" {
   load: List<records.Reading> = each([0, 1000, 3000], [0, 1000, 13_000, 3000])
   before: List<List<records.Reading>> = [[0, 3000], [200, 3200], [400, 3400]]
-  expect faults_from_readings(before + [load, [0, 3000], [400, 3400], [600, 3600]]) == []
+  expect reported_from_readings(before + [load, [0, 3000], [400, 3400], [600, 3600]]) == []
 }
 
 test "a heavy deposit that's left behind doesn't pass for gone because its load began half full" {
   before: List<List<records.Reading>> = [[0, 3000], [200, 3200], [400, 8000]]
-  expect faults_from_readings(before + [[8000, 9000], [400, 3400]]) == []
-  expect faults_from_readings(before + [[8000, 9000, 19_000], [10_400, 13_400]]) == []
+  expect reported_from_readings(before + [[8000, 9000], [400, 3400]]) == []
+  expect reported_from_readings(before + [[8000, 9000, 19_000], [10_400, 13_400]]) == []
 }
 
 type Grams = Int where 0 <= it <= 12_000
@@ -321,14 +362,14 @@ test "no part of a heavy deposit makes a suspect, however much sticks and howeve
 
   remains = dwindling(stuck, each(portions[..], List.filled(16, portions[0])[..]))
   heavy = Heavy { day, turn: each(0..3), fate: :hauled, grams: 12_000, remains }
-  expect faults(days, heavy) == []
+  expect reported(days, heavy) == []
 }
 
 test "remains that go slowly don't make a scale read low, and hide no bias once they've gone" {
   heavy = Heavy { day: 1, turn: 1, fate: :hauled, remains: [4500, 3750, 3000, 2250, 1500, 750] }
   days = List.filled(8, Day {})
-  expect faults(days, heavy) == []
-  expect faults(days + [Day {}, low, low, low], heavy) == [:reads_low]
+  expect reported(days, heavy) == []
+  expect reported(days + [Day {}, low, low, low], heavy) == [:reads_low]
 }
 
 test "no remains make a suspect where the records begin with their load, in a part-full bin" (
@@ -352,41 +393,41 @@ test "what sticks of a heavy deposit isn't the third step of a creep, as it come
   sign = each(1, -1)
   days = drifting([0, 0, 200, 400, 400, 400].map(weight => weight * sign))
   remains = List.filled(each(1..=4), 700 + more)
-  expect faults(days, Heavy { day: each(0..5), turn: 1, fate: :hauled, remains }) == []
+  expect reported(days, Heavy { day: each(0..5), turn: 1, fate: :hauled, remains }) == []
 }
 
 test "a jump is taken for remains unless the hauler's weight is less than 500 g short" {
   heavy = Heavy { day: 2, turn: 1, fate: :hauled }
   var days = drifting([0, 200, 400, 900])
   days[2].hauler_error = each(-499, 0, 5000)
-  expect faults(days, heavy) == [:creep]
+  expect reported(days, heavy) == [:creep]
 
   days[2].hauler_error = each(some(-500), none)
-  expect faults(days, heavy) == []
-  expect faults(days, Heavy { ..heavy, fate: :leaned_on_the_bin }) == [:creep]
-  expect faults(days + [Day { empty_weight: 1100 }], heavy) == [:creep]
+  expect reported(days, heavy) == []
+  expect reported(days, Heavy { ..heavy, fate: :leaned_on_the_bin }) == [:creep]
+  expect reported(days + [Day { empty_weight: 1100 }], heavy) == [:creep]
 
   days[3].empty_weight = 899
-  expect faults(days, heavy) == [:creep]
+  expect reported(days, heavy) == [:creep]
 }
 
 test "remains hide no creep that comes after they've gone, or that goes on below them" {
   remains: List<Int> = each(List<Int>(), [4500], [4500, 3000, 1500])
   heavy = Heavy { day: 1, turn: each(0..3), fate: :hauled, remains }
   sign = each(1, -1)
-  expect faults(drifting(List.filled_by(14, day => day * 200 * sign)), heavy) == [:creep]
+  expect reported(drifting(List.filled_by(14, day => day * 200 * sign)), heavy) == [:creep]
 }
 
 test "no false heavy reading passes for remains, and hides a creep that falls" {
   fate = each(Fate.only_the_scale_saw_it, :leaned_on_the_bin, :lifted_the_bin)
   heavy = Heavy { day: each(0, 1), turn: each(0..3), fate }
   days = drifting(List.filled(8, 0) + [-200, -400, -600, -800, -800, -800])
-  expect faults(days, heavy) == [:creep]
+  expect reported(days, heavy) == [:creep]
 }
 
 test "remains that stay put hide no bias" {
   heavy = Heavy { day: 0, turn: 1, fate: :hauled, remains: List.filled(8, 4500) }
-  expect faults(List.filled(5, Day {}) + [low, low, low, Day {}], heavy) == [:reads_low]
+  expect reported(List.filled(5, Day {}) + [low, low, low, Day {}], heavy) == [:reads_low]
 }
 
 type Drift = Int where -400 <= it <= 400

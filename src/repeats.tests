@@ -107,14 +107,14 @@ test "a false heavy reading doesn't make a repeat of a day that begins like the 
 }
 
 // How a day at a working scale goes. Any two of them have readings in common.
-type Day = usual | a_bag_is_taken_back | one_big_bag
+type Routine = usual | a_bag_is_taken_back | one_big_bag
 
 // How many deposits late an emptying is logged.
 type Lateness = Int where -5 <= it <= 5
 
-fn readings_on(day: Day, number: Int) -> List<Int> {
+fn readings_on(routine: Routine, number: Int) -> List<Int> {
   midday = 1000 + number
-  match day {
+  match routine {
     :usual => [0, 800, midday, 7000, 7600]
     :a_bag_is_taken_back => [0, 800, midday, 800, midday, 800, midday + 4000]
     // A lone bag that a heavier one follows reads just as if that were charged for both.
@@ -123,11 +123,11 @@ fn readings_on(day: Day, number: Int) -> List<Int> {
 }
 
 test "a working scale has no repeats, whichever emptyings are missing or mistimed" (
-  days: [(Day, Lateness?); 6],
+  days: [(Routine, Lateness?); 6],
 ) {
   var taps = List<Step>(), logged_before = List<Int>()
-  for number, (day, lateness) in days {
-    readings = readings_on(day, number)
+  for number, (routine, lateness) in days {
+    readings = readings_on(routine, number)
     for at in 1..readings.size { taps.push(:tap("a", readings[at - 1], readings[at])) }
     if lateness is some(late) { logged_before.push(taps.size + late) }
   }
