@@ -82,6 +82,14 @@ test "bad input prints no report, and says where it is" with scenarios {
   })
 }
 
+test "a weight that isn't whole grams stops the run" with scenarios {
+  with_tool(() => {
+    deposits = "A,2026-12-01 08:00,a,0,1250\nA,2026-12-01 09:00,b,1250,2500.5\n"
+    expect check(deposits, "A,2026-12-02 05:00,2500\n")
+      == refusal("d.csv: row 3: after_g must be a whole number of grams, such as 1250")
+  })
+}
+
 test "options move the limits for repeats and heavy deposits" with scenarios {
   with_tool(() => {
     deposits = one_deposit + "A,2027-01-05 07:32,1203,800,1600\n"
@@ -121,5 +129,103 @@ test "a bias is reported with its totals, and options move its limits" with scen
     expect check(deposits, emptyings, "--tolerance-grams 800").exit_code == 0
     expect check(deposits, emptyings, "--run-length 4").exit_code == 0
     expect check(deposits, emptyings, "--run-length 2").exit_code == 2
+  })
+}
+
+test "all six limits can be moved at once" with scenarios {
+  deposits = """
+    A,2026-12-01 08:00:00,a,0,2000
+    A,2026-12-01 09:00:00,b,2000,3300
+    A,2026-12-02 08:00:00,a,0,2000
+    A,2026-12-02 09:00:00,b,2000,3300
+    A,2026-12-03 08:00:00,a,0,2000
+    A,2026-12-03 09:00:00,b,2000,3300
+    A,2026-12-04 08:00:00,a,0,2000
+    A,2026-12-04 09:00:00,b,2000,3300
+    B,2026-12-01 08:00:00,a,0,2000
+    B,2026-12-01 09:00:00,b,2000,3300
+    B,2026-12-02 08:00:00,a,0,2000
+    B,2026-12-02 09:00:00,b,2000,3300
+    B,2026-12-03 08:00:00,a,0,2000
+    B,2026-12-03 09:00:00,b,2000,3300
+    C,2026-12-01 08:00:00,a,0,1000
+    C,2026-12-02 08:00:00,a,100,1100
+    C,2026-12-03 08:00:00,a,200,1200
+    C,2026-12-04 08:00:00,a,300,1300
+    D,2026-12-01 08:00:00,a,0,800
+    D,2026-12-01 08:02:00,a,800,1600
+    D,2026-12-01 09:00:00,b,1600,6600
+    E,2026-12-01 08:00:00,a,0,2000
+    E,2026-12-01 09:00:00,b,2000,3210
+    E,2026-12-02 08:00:00,a,0,2000
+    E,2026-12-02 09:00:00,b,2000,3210
+    E,2026-12-03 08:00:00,a,0,2000
+    E,2026-12-03 09:00:00,b,2000,3210
+    E,2026-12-04 08:00:00,a,0,2000
+    E,2026-12-04 09:00:00,b,2000,3210
+
+    """
+  emptyings = """
+    A,2026-12-01 05:00:00,
+    A,2026-12-02 05:00:00,3000
+    A,2026-12-03 05:00:00,3000
+    A,2026-12-04 05:00:00,3000
+    A,2026-12-05 05:00:00,3000
+    B,2026-12-01 05:00:00,
+    B,2026-12-02 05:00:00,3000
+    B,2026-12-03 05:00:00,3000
+    B,2026-12-04 05:00:00,3000
+    C,2026-12-01 05:00:00,
+    C,2026-12-02 05:00:00,1000
+    C,2026-12-03 05:00:00,1000
+    C,2026-12-04 05:00:00,1000
+    C,2026-12-05 05:00:00,1000
+    D,2026-12-01 05:00:00,
+    D,2026-12-02 05:00:00,6600
+    E,2026-12-01 05:00:00,
+    E,2026-12-02 05:00:00,3000
+    E,2026-12-03 05:00:00,3000
+    E,2026-12-04 05:00:00,3000
+    E,2026-12-05 05:00:00,3000
+
+    """
+  options = "--heavy-grams 5000 --repeat-seconds 120 --creep-grams 300 "
+    + "--tolerance-percent 7 --tolerance-grams 200 --run-length 4"
+  with_tool(() => {
+    expect check(deposits, emptyings, options) == CommandResult {
+      exit_code: 1,
+      stdout: """
+        Checked 29 deposits in 5 bins: 3 suspect bins, 14 charges to review.
+        Too few emptyings in a row could be compared to look for a bias in: B, D
+
+        Suspect bins and periods
+        Bin  From                 To                   Fault                  Evidence
+        A    2026-12-01 08:00:00  2026-12-04 09:00:00  reads high             4 emptyings charged 13,200 g, hauled 12,000 g (+10%)
+        C    2026-12-01 08:00:00  2026-12-04 08:00:00  creeping empty weight  the empty bin went from 0 g to 300 g
+        D    2026-12-01 08:02:00  2026-12-01 08:02:00  repeated deposit       1 repeat charged 800 g again
+
+        Not compared with the hauler
+        Bin  Loads  Deposits  Why
+        D        1         3  lighter than the hauler's, but some weights are stuck, repeated or before the records
+
+        Charges to review
+        Row  Bin  Time                 Card   Weight  Why
+          2  A    2026-12-01 08:00:00  a     2,000 g  reads high
+          3  A    2026-12-01 09:00:00  b     1,300 g  reads high
+          4  A    2026-12-02 08:00:00  a     2,000 g  reads high
+          5  A    2026-12-02 09:00:00  b     1,300 g  reads high
+          6  A    2026-12-03 08:00:00  a     2,000 g  reads high
+          7  A    2026-12-03 09:00:00  b     1,300 g  reads high
+          8  A    2026-12-04 08:00:00  a     2,000 g  reads high
+          9  A    2026-12-04 09:00:00  b     1,300 g  reads high
+         16  C    2026-12-01 08:00:00  a     1,000 g  creeping empty weight
+         17  C    2026-12-02 08:00:00  a     1,000 g  creeping empty weight
+         18  C    2026-12-03 08:00:00  a     1,000 g  creeping empty weight
+         19  C    2026-12-04 08:00:00  a     1,000 g  creeping empty weight
+         21  D    2026-12-01 08:02:00  a       800 g  repeated deposit
+         22  D    2026-12-01 09:00:00  b     5,000 g  unusually heavy
+
+        """,
+    }
   })
 }

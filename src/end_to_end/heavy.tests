@@ -208,3 +208,168 @@ test "the part of a heavy deposit that sticks and then goes is no creep" with sc
     }
   })
 }
+
+test "a jump after a heavy deposit is its remains, unless the hauler is under 500 g short"
+    with scenarios {
+  // The third load is 499 g short in A, 500 g short in B, and isn't weighed in C.
+  deposits = """
+    A,2026-12-01 08:00:00,a,0,2000
+    A,2026-12-01 09:00:00,b,2000,3500
+    A,2026-12-02 08:00:00,a,200,2200
+    A,2026-12-02 09:00:00,b,2200,3700
+    A,2026-12-03 08:00:00,a,400,2400
+    A,2026-12-03 09:00:00,b,2400,14400
+    A,2026-12-04 08:00:00,a,900,2900
+    A,2026-12-04 09:00:00,b,2900,4400
+    B,2026-12-01 08:00:00,a,0,2000
+    B,2026-12-01 09:00:00,b,2000,3500
+    B,2026-12-02 08:00:00,a,200,2200
+    B,2026-12-02 09:00:00,b,2200,3700
+    B,2026-12-03 08:00:00,a,400,2400
+    B,2026-12-03 09:00:00,b,2400,14400
+    B,2026-12-04 08:00:00,a,900,2900
+    B,2026-12-04 09:00:00,b,2900,4400
+    C,2026-12-01 08:00:00,a,0,2000
+    C,2026-12-01 09:00:00,b,2000,3500
+    C,2026-12-02 08:00:00,a,200,2200
+    C,2026-12-02 09:00:00,b,2200,3700
+    C,2026-12-03 08:00:00,a,400,2400
+    C,2026-12-03 09:00:00,b,2400,14400
+    C,2026-12-04 08:00:00,a,900,2900
+    C,2026-12-04 09:00:00,b,2900,4400
+
+    """
+  emptyings = """
+    A,2026-12-01 05:00:00,
+    A,2026-12-02 05:00:00,3500
+    A,2026-12-03 05:00:00,3500
+    A,2026-12-04 05:00:00,13501
+    A,2026-12-05 05:00:00,3500
+    B,2026-12-01 05:00:00,
+    B,2026-12-02 05:00:00,3500
+    B,2026-12-03 05:00:00,3500
+    B,2026-12-04 05:00:00,13500
+    B,2026-12-05 05:00:00,3500
+    C,2026-12-01 05:00:00,
+    C,2026-12-02 05:00:00,3500
+    C,2026-12-03 05:00:00,3500
+    C,2026-12-04 05:00:00,
+    C,2026-12-05 05:00:00,3500
+
+    """
+  with_tool(() => {
+    expect check(deposits, emptyings) == CommandResult {
+      exit_code: 1,
+      stdout: """
+        Checked 24 deposits in 3 bins: 1 suspect bin, 10 charges to review.
+        Too few emptyings in a row could be compared to look for a bias in: C
+
+        Suspect bins and periods
+        Bin  From                 To                   Fault                  Evidence
+        A    2026-12-01 08:00:00  2026-12-04 09:00:00  creeping empty weight  the empty bin went from 0 g to 900 g
+
+        Held back by a heavy deposit
+        Bin  From                 To                   Fault                  Evidence
+        B    2026-12-01 08:00:00  2026-12-04 09:00:00  creeping empty weight  the empty bin went from 0 g to 900 g
+        C    2026-12-01 08:00:00  2026-12-04 09:00:00  creeping empty weight  the empty bin went from 0 g to 900 g
+
+        Not compared with the hauler
+        Bin  Loads  Deposits  Why
+        C        1         2  the hauler gave no weight
+
+        Charges to review
+        Row  Bin  Time                 Card    Weight  Why
+          2  A    2026-12-01 08:00:00  a      2,000 g  creeping empty weight
+          3  A    2026-12-01 09:00:00  b      1,500 g  creeping empty weight
+          4  A    2026-12-02 08:00:00  a      2,000 g  creeping empty weight
+          5  A    2026-12-02 09:00:00  b      1,500 g  creeping empty weight
+          6  A    2026-12-03 08:00:00  a      2,000 g  creeping empty weight
+          7  A    2026-12-03 09:00:00  b     12,000 g  creeping empty weight; unusually heavy
+          8  A    2026-12-04 08:00:00  a      2,000 g  creeping empty weight
+          9  A    2026-12-04 09:00:00  b      1,500 g  creeping empty weight
+         15  B    2026-12-03 09:00:00  b     12,000 g  unusually heavy
+         23  C    2026-12-03 09:00:00  b     12,000 g  unusually heavy
+
+        """,
+    }
+  })
+}
+
+test "neither remains that go slowly nor a leftover that goes late make a suspect" with scenarios {
+  deposits = """
+    A,2026-12-01 08:00:00,a,0,2000
+    A,2026-12-01 09:00:00,b,2000,3500
+    A,2026-12-02 08:00:00,a,0,2000
+    A,2026-12-02 09:00:00,b,2000,14000
+    A,2026-12-03 08:00:00,a,4500,6500
+    A,2026-12-03 09:00:00,b,6500,8000
+    A,2026-12-04 08:00:00,a,3750,5750
+    A,2026-12-04 09:00:00,b,5750,7250
+    A,2026-12-05 08:00:00,a,3000,5000
+    A,2026-12-05 09:00:00,b,5000,6500
+    A,2026-12-06 08:00:00,a,2250,4250
+    A,2026-12-06 09:00:00,b,4250,5750
+    A,2026-12-07 08:00:00,a,1500,3500
+    A,2026-12-07 09:00:00,b,3500,5000
+    A,2026-12-08 08:00:00,a,750,2750
+    A,2026-12-08 09:00:00,b,2750,4250
+    A,2026-12-09 08:00:00,a,0,2000
+    A,2026-12-09 09:00:00,b,2000,3500
+    B,2026-12-01 08:00:00,a,0,2000
+    B,2026-12-01 09:00:00,b,2000,14000
+    B,2026-12-02 08:00:00,a,12000,14000
+    B,2026-12-02 09:00:00,b,14000,15500
+    B,2026-12-03 08:00:00,a,12000,14000
+    B,2026-12-03 09:00:00,b,14000,15500
+    B,2026-12-04 08:00:00,a,12000,14000
+    B,2026-12-04 09:00:00,b,14000,15500
+    B,2026-12-05 08:00:00,a,12000,14000
+    B,2026-12-05 09:00:00,b,14000,15500
+    B,2026-12-06 08:00:00,a,0,2000
+    B,2026-12-06 09:00:00,b,2000,3500
+    B,2026-12-07 08:00:00,a,0,2000
+    B,2026-12-07 09:00:00,b,2000,3500
+
+    """
+  emptyings = """
+    A,2026-12-01 05:00:00,
+    A,2026-12-02 05:00:00,3500
+    A,2026-12-03 05:00:00,9500
+    A,2026-12-04 05:00:00,4250
+    A,2026-12-05 05:00:00,4250
+    A,2026-12-06 05:00:00,4250
+    A,2026-12-07 05:00:00,4250
+    A,2026-12-08 05:00:00,4250
+    A,2026-12-09 05:00:00,4250
+    A,2026-12-10 05:00:00,3500
+    B,2026-12-01 05:00:00,
+    B,2026-12-02 05:00:00,2000
+    B,2026-12-03 05:00:00,3500
+    B,2026-12-04 05:00:00,3500
+    B,2026-12-05 05:00:00,3500
+    B,2026-12-06 05:00:00,15500
+    B,2026-12-07 05:00:00,4500
+    B,2026-12-08 05:00:00,4500
+
+    """
+  with_tool(() => {
+    expect check(deposits, emptyings) == CommandResult {
+      exit_code: 1,
+      stdout: """
+        Checked 32 deposits in 2 bins: 0 suspect bins, 2 charges to review.
+
+        Held back by a heavy deposit
+        Bin  From                 To                   Fault                  Evidence
+        A    2026-12-03 08:00:00  2026-12-09 09:00:00  creeping empty weight  the empty bin went from 4,500 g to 0 g
+        A    2026-12-03 08:00:00  2026-12-08 09:00:00  reads low              6 emptyings charged 21,000 g, hauled 25,500 g (-18%)
+        B    2026-12-05 08:00:00  2026-12-07 09:00:00  reads low              3 emptyings charged 10,500 g, hauled 24,500 g (-57%)
+
+        Charges to review
+        Row  Bin  Time                 Card    Weight  Why
+          5  A    2026-12-02 09:00:00  b     12,000 g  unusually heavy
+         21  B    2026-12-01 09:00:00  b     12,000 g  unusually heavy
+
+        """,
+    }
+  })
+}

@@ -137,3 +137,46 @@ test "copies that follow a copied fall are repeats, and a bag that goes in and o
       """
   })
 }
+
+test "a heavy deposit alone never shows that a scale was settling" with scenarios {
+  deposits = """
+    A,2026-12-01 08:00:00,a,0,8000
+    A,2026-12-01 09:00:00,b,8000,11000
+    A,2026-12-01 09:00:30,b,8000,9000
+    A,2026-12-01 10:00:00,h,11000,23000
+    B,2026-12-01 08:00:00,a,0,8000
+    B,2026-12-01 09:00:00,b,8000,11000
+    B,2026-12-01 09:00:30,b,8000,9000
+    B,2026-12-01 10:00:00,h,11000,23000
+    B,2026-12-01 11:00:00,c,23000,24000
+
+    """
+  emptyings = """
+    A,2026-12-01 05:00:00,
+    A,2026-12-02 05:00:00,23000
+    B,2026-12-01 05:00:00,
+    B,2026-12-02 05:00:00,24000
+
+    """
+  with_tool(() => {
+    expect check(deposits, emptyings) == CommandResult {
+      exit_code: 1,
+      stdout: """
+        Checked 9 deposits in 2 bins: 1 suspect bin, 4 charges to review.
+        Too few emptyings in a row could be compared to look for a bias in: A, B
+
+        Suspect bins and periods
+        Bin  From                 To                   Fault             Evidence
+        B    2026-12-01 09:00:30  2026-12-01 09:00:30  repeated deposit  1 repeat charged 1,000 g again
+
+        Charges to review
+        Row  Bin  Time                 Card    Weight  Why
+          3  A    2026-12-01 09:00:00  b      3,000 g  weight gone
+          5  A    2026-12-01 10:00:00  h     12,000 g  unusually heavy
+          8  B    2026-12-01 09:00:30  b      1,000 g  repeated deposit
+          9  B    2026-12-01 10:00:00  h     12,000 g  unusually heavy
+
+        """,
+    }
+  })
+}

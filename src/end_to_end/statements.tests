@@ -1,5 +1,5 @@
 // One card's statement, with --card.
-import server/scenarios { CommandResult }
+import server/scenarios { CommandResult, run_command, write_file }
 import ../main { check, expect_refusal, refusal, with_tool }
 import ./samples {
   held_back_deposits, held_back_emptyings, high_deposits, high_emptyings, one_deposit,
@@ -71,5 +71,42 @@ test "a card must have deposits to bill, and come with --bill" with scenarios {
       == refusal("--card Q leaves no deposit to bill")
     expect check(high_deposits, high_emptyings, "--bill 130 --card s --month 2026-11")
       == refusal("--card s with --month 2026-11 leaves no deposit to bill")
+  })
+}
+
+test "a statement is the same however a spreadsheet lays out the files and their times"
+    with scenarios {
+  deposits = """
+    \u{feff}Card, Bin ,memo,after_g,before_g,time
+    ,,,,,
+     p , A ,"wet, heavy",1480,-20,2026-12-01 7:30
+    p,A,,2480,1480,2026-12-01T09:15:00+09:00
+    p,A,,700,0,2026-11-30T15:00:00Z
+    p,A,,900,0,2026-11-29T14:59:59Z
+
+    """
+  emptyings = """
+    hauler_g,time,bin
+    2500,2026-12-02 5:00,A
+    900,2026-11-30 5:00,A
+    700,2026-12-01 5:00,A
+
+    """
+  with_tool(() => {
+    write_file("d.csv", deposits.replace("\n", "\r\n"))
+    write_file("e.csv", emptyings.replace("\n", "\r\n"))
+    expect run_command("d.csv e.csv --bill 130 --month 2026-12 --card p") == CommandResult {
+      stdout: """
+        Checked 4 deposits in 1 bin: 0 suspect bins, 0 charges to review.
+
+        Statement for p
+        Row  Bin  Time                 Recorded   Billed  Why
+          5  A    2026-12-01 00:00:00     700 g    700 g
+          3  A    2026-12-01 07:30:00   1,500 g  1,500 g
+          4  A    2026-12-01 09:15:00   1,000 g  1,000 g
+        Total: 3,200 g billed of 3,200 g recorded, 410 won at 130 won a kg.
+
+        """,
+    }
   })
 }

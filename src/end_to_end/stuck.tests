@@ -163,3 +163,86 @@ test "a freed deposit is stuck only after three visits, in their load and from t
       """
   })
 }
+
+test "a freed deposit counts toward a second run only where charges would go unlisted"
+    with scenarios {
+  // Two more visits share its reading in A, and three in B. In C they're repeats from its start.
+  deposits = """
+    A,2026-12-01 08:00:00,a,500,500
+    A,2026-12-01 09:00:00,b,500,500
+    A,2026-12-01 10:00:00,c,500,500
+    A,2026-12-01 11:00:00,d,500,9000
+    A,2026-12-01 12:00:00,e,2000,9000
+    A,2026-12-01 13:00:00,f,4000,9000
+    B,2026-12-01 08:00:00,a,500,500
+    B,2026-12-01 09:00:00,b,500,500
+    B,2026-12-01 10:00:00,c,500,500
+    B,2026-12-01 11:00:00,d,500,9000
+    B,2026-12-01 12:00:00,e,2000,9000
+    B,2026-12-01 13:00:00,f,4000,9000
+    B,2026-12-01 14:00:00,g,6000,9000
+    C,2026-12-01 08:00:00,a,500,500
+    C,2026-12-01 09:00:00,b,500,500
+    C,2026-12-01 10:00:00,c,500,500
+    C,2026-12-01 11:00:00,d,500,9000
+    C,2026-12-01 12:00:00,e,500,9500
+    C,2026-12-01 13:00:00,f,500,9900
+
+    """
+  emptyings = """
+    A,2026-12-01 05:00:00,
+    A,2026-12-02 05:00:00,
+    B,2026-12-01 05:00:00,
+    B,2026-12-02 05:00:00,
+    C,2026-12-01 05:00:00,
+    C,2026-12-02 05:00:00,
+
+    """
+  with_tool(() => {
+    expect check(deposits, emptyings) == CommandResult {
+      exit_code: 1,
+      stdout: """
+        Checked 19 deposits in 3 bins: 3 suspect bins, 19 charges to review.
+        Too few emptyings in a row could be compared to look for a bias in: A, B, C
+
+        Suspect bins and periods
+        Bin  From                 To                   Fault             Evidence
+        A    2026-12-01 08:00:00  2026-12-01 11:00:00  stuck reading     4 deposits in a row on a frozen reading, charged 8,500 g
+        A    2026-12-01 11:00:00  2026-12-01 13:00:00  stuck reading     3 deposits in a row on a frozen reading, charged 20,500 g
+        B    2026-12-01 08:00:00  2026-12-01 11:00:00  stuck reading     4 deposits in a row on a frozen reading, charged 8,500 g
+        B    2026-12-01 12:00:00  2026-12-01 14:00:00  stuck reading     3 deposits in a row on a frozen reading, charged 15,000 g
+        C    2026-12-01 08:00:00  2026-12-01 11:00:00  stuck reading     4 deposits in a row on a frozen reading, charged 8,500 g
+        C    2026-12-01 12:00:00  2026-12-01 13:00:00  repeated deposit  2 repeats charged 18,400 g again
+
+        Not compared with the hauler
+        Bin  Loads  Deposits  Why
+        A        1         6  the hauler gave no weight
+        B        1         7  the hauler gave no weight
+        C        1         6  the hauler gave no weight
+
+        Charges to review
+        Row  Bin  Time                 Card   Weight  Why
+          2  A    2026-12-01 08:00:00  a         0 g  stuck reading
+          3  A    2026-12-01 09:00:00  b         0 g  stuck reading
+          4  A    2026-12-01 10:00:00  c         0 g  stuck reading
+          5  A    2026-12-01 11:00:00  d     8,500 g  stuck reading
+          6  A    2026-12-01 12:00:00  e     7,000 g  stuck reading
+          7  A    2026-12-01 13:00:00  f     5,000 g  stuck reading
+          8  B    2026-12-01 08:00:00  a         0 g  stuck reading
+          9  B    2026-12-01 09:00:00  b         0 g  stuck reading
+         10  B    2026-12-01 10:00:00  c         0 g  stuck reading
+         11  B    2026-12-01 11:00:00  d     8,500 g  stuck reading
+         12  B    2026-12-01 12:00:00  e     7,000 g  stuck reading
+         13  B    2026-12-01 13:00:00  f     5,000 g  stuck reading
+         14  B    2026-12-01 14:00:00  g     3,000 g  stuck reading
+         15  C    2026-12-01 08:00:00  a         0 g  stuck reading
+         16  C    2026-12-01 09:00:00  b         0 g  stuck reading
+         17  C    2026-12-01 10:00:00  c         0 g  stuck reading
+         18  C    2026-12-01 11:00:00  d     8,500 g  stuck reading
+         19  C    2026-12-01 12:00:00  e     9,000 g  repeated deposit
+         20  C    2026-12-01 13:00:00  f     9,400 g  repeated deposit
+
+        """,
+    }
+  })
+}
