@@ -18,7 +18,6 @@ import ./weighings
 // Both are in order of time. `gone` has the deposits whose weight had gone by the next one.
 pub data BinAudit {
   name: Text,
-  deposit_count: Int,
   loads: List<Load>,
   findings: List<Finding>,
   held_back: List<Finding>,
@@ -74,7 +73,7 @@ pub fn run(deposits: [Deposit], emptyings: [Emptying], limits: Limits) -> Audit 
   claim every charge in result.charges {
     every reason in charge.reasons {
       review.is_odd(deposits, charge.deposit.row, reason, limits) or any audit in result.bins {
-        review.is_doubted(audit.findings, charge.deposit.row, reason)
+        review.is_in_finding(audit.findings, charge.deposit.row, reason)
           or review.is_gone(audit.gone, charge.deposit.row, reason)
       }
     }
@@ -106,7 +105,7 @@ fn charges_for(audits: [BinAudit], deposits: [Deposit], limits: Limits) -> List<
   claim every charge in result {
     every reason in charge.reasons {
       review.is_odd(deposits, charge.deposit.row, reason, limits) or any audit in audits {
-        review.is_doubted(audit.findings, charge.deposit.row, reason)
+        review.is_in_finding(audit.findings, charge.deposit.row, reason)
           or review.is_gone(audit.gone, charge.deposit.row, reason)
       }
     }
@@ -150,10 +149,11 @@ fn audit_bin(take bin: Bin, limits: Limits) -> BinAudit {
   frozen = stuck.find(bin, limits)
   stuck_rows = rows_in(frozen)
   repeated = repeats.find(bin, stuck_rows, limits)
-  repeated_rows = rows_in(repeated)
-  doubted_rows = stuck_rows.union(repeated_rows)
-  creeping = creep.find(bin, doubted_rows, limits)
-  weighed = weighings.weigh(bin, repeated_rows, stuck_rows, limits)
+
+  // A deposit is miscounted if it's stuck or repeated. The other checks don't trust its readings.
+  miscounted_rows = stuck_rows.union(rows_in(repeated))
+  creeping = creep.find(bin, miscounted_rows, limits)
+  weighed = weighings.weigh(bin, miscounted_rows, stuck_rows, limits)
   biased = bias.find(bin, weighed, limits)
   spec biases = biased.reported
   spec held_biases = biased.held_back
@@ -163,7 +163,7 @@ fn audit_bin(take bin: Bin, limits: Limits) -> BinAudit {
   held_back = (creeping.held_back + biased.held_back).sorted_by(finding => finding.start())
 
   prove every finding in miscounted { found.has(finding) }
-  prove weighings.are_rows_of(repeated_rows, stuck_rows, found)
+  prove evidence.are_miscounted_rows(miscounted_rows, found)
   prove evidence.are_true_weighings(weighed, bin, found, limits)
   prove evidence.misses_no_bias(biases, bin, found, limits)
   prove evidence.hides_no_bias(biases, held_biases, bin, found, limits)
@@ -171,10 +171,9 @@ fn audit_bin(take bin: Bin, limits: Limits) -> BinAudit {
   prove every finding in held_biases { held_back.has(finding) }
   BinAudit {
     name: bin.name,
-    deposit_count: bin.deposit_count(),
     findings: found,
     held_back,
-    gone: gone.find(bin, doubted_rows, limits),
+    gone: gone.find(bin, miscounted_rows, limits),
     coverage: coverage.measure(bin, weighed, limits),
     loads: bin.loads,
   }
@@ -206,7 +205,7 @@ spec fn is_fair(audit: BinAudit, bin: Bin, limits: Limits) -> Bool {
     and evidence.hides_no_bias(audit.findings, audit.held_back, bin, audit.findings, limits)
     and (every finding in audit.held_back {
       creep.has_moved_enough(finding, limits)
-        or evidence.adds_up(finding, bin, audit.findings, limits)
+        or evidence.has_true_figures(finding, bin, audit.findings, limits)
     })
     and bin.holds_all(audit.gone)
     and evidence.are_just_gone(audit.gone, bin, audit.findings, limits)

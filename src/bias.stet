@@ -32,7 +32,7 @@ pub fn find(bin: Bin, weighings: [Weighing], limits: Limits) -> Verdicts {
 
   claim every found: List<Finding> {
     if evidence.are_true_weighings(weighings, bin, found, limits) {
-      every finding in result.held_back { evidence.adds_up(finding, bin, found, limits) }
+      every finding in result.held_back { evidence.has_true_figures(finding, bin, found, limits) }
     }
   }
 
@@ -105,7 +105,7 @@ fn finding_for(run: Run, bin: Bin, weighings: [Weighing]) -> Finding {
     if evidence.are_true_weighings(weighings, bin, found, limits)
         and run.end - run.start >= limits.run_length
         and all_disagree(weighings, run.start, run.end, run.direction, limits) {
-      evidence.adds_up_over(result, bin, run.start, run.end, found, limits)
+      evidence.has_true_figures_over(result, bin, run.start, run.end, found, limits)
     }
   }
 

@@ -74,7 +74,8 @@ fn itemize_bin(
 
   miscounted_rows = rows_in(bin.findings.filter(finding => finding.fault is :repeated | :stuck))
   high_rows = rows_in(bin.findings.filter(finding => finding.reason() == :reads_high))
-  prove are_rows_of(miscounted_rows, high_rows, bin.findings)
+  prove evidence.are_miscounted_rows(miscounted_rows, bin.findings)
+  prove evidence.are_high_rows(high_rows, bin.findings)
   items = bin.loads.flat_map(
     load => itemize_load(load, miscounted_rows, high_rows, waived_rows, listed, limits)
   )
@@ -102,7 +103,8 @@ fn itemize_load(
   claim every item in result { item.reasons == (listed.get(item.deposit.row) else []) }
   claim every item in result { item.honors(waived_rows) }
   claim every found: List<Finding> {
-    if are_rows_of(miscounted_rows, high_rows, found) {
+    if evidence.are_miscounted_rows(miscounted_rows, found)
+        and evidence.are_high_rows(high_rows, found) {
       evidence.is_rightly_billed(load, result.map(item => item.billed), found, waived_rows, limits)
     }
   }
@@ -131,7 +133,8 @@ fn billed_weights(
   claim result.size == load.deposits.size
   claim every at, grams in result { 0 <= grams <= load.deposits[at].recorded() }
   claim every found: List<Finding> {
-    if are_rows_of(miscounted_rows, high_rows, found) {
+    if evidence.are_miscounted_rows(miscounted_rows, found)
+        and evidence.are_high_rows(high_rows, found) {
       evidence.is_rightly_billed(load, result, found, waived_rows, limits)
     }
   }
@@ -157,9 +160,7 @@ fn corrected_weights(
   claim result.size == load.deposits.size
   claim every at, grams in result { 0 <= grams <= load.deposits[at].recorded() }
   claim every found: List<Finding> {
-    if every row: Size {
-      miscounted_rows.has(row) == evidence.is_miscounted(found, row)
-    } {
+    if evidence.are_miscounted_rows(miscounted_rows, found) {
       every at, grams in result {
         grams == evidence.corrected(load, at, found, waived_rows, limits)
       }
@@ -195,12 +196,6 @@ fn share(hauled: HauledGrams, weights: [Int]) -> List<Int> {
 // The item is marked as waived just if its row is, and then it's billed nothing.
 pub spec fn Item.honors(self, waived_rows: Set<Int>) -> Bool {
   @is_waived == waived_rows.has(@deposit.row) and if @is_waived { @billed == 0 }
-}
-
-spec fn are_rows_of(miscounted_rows: Set<Size>, high_rows: Set<Size>, found: [Finding]) -> Bool {
-  (every row: Size {
-    miscounted_rows.has(row) == evidence.is_miscounted(found, row)
-  }) and every row: Size { high_rows.has(row) == evidence.reads_high(found, row) }
 }
 
 // Whether one of the bin's findings holds the deposit's row, or its weight has gone.

@@ -33,7 +33,8 @@ pub fn for_each_card(items: [Item], price: Price) -> List<Bill> {
 
   claim every at in 1..result.size { result[at - 1].card < result[at].card }
   claim every bill in result {
-    bill.deposits > 0 and adds_up(bill, items.filter(item => item.deposit.card == bill.card), price)
+    bill.deposits > 0
+      and is_bill_for(bill, items.filter(item => item.deposit.card == bill.card), price)
   }
 
   by_card = items.group_by(item => item.deposit.card)
@@ -47,7 +48,7 @@ pub fn statement(items: [Item], card: Str, price: Price) -> Statement? {
     found.bill.card == card
       and is_permutation(found.items, items.filter(item => item.deposit.card == card))
       and found.items.is_sorted_by(item => (item.deposit.time, item.deposit.row))
-      and adds_up(found.bill, found.items, price)
+      and is_bill_for(found.bill, found.items, price)
   }
 
   own = items.filter(item => item.deposit.card == card)
@@ -65,7 +66,7 @@ pub proof fn a_statement_adds_up_to_its_bill(items: [Item], card: Str, price: Pr
 }
 
 fn bill_for(card: Str, items: [Item], price: Price) -> Bill {
-  claim result.card == card and adds_up(result, items, price)
+  claim result.card == card and is_bill_for(result, items, price)
 
   billed = items.sum(item => item.billed)
   Bill {
@@ -86,7 +87,7 @@ fn won_for(grams: Int, price: Price) -> Int {
 }
 
 // The bill has the totals of these items, and charges at most their price, by less than 10 won.
-spec fn adds_up(bill: Bill, items: [Item], price: Int) -> Bool {
+spec fn is_bill_for(bill: Bill, items: [Item], price: Int) -> Bool {
   bill.deposits == items.size
     and bill.to_review == items.count(item => not item.reasons.is_empty())
     and bill.recorded == items.sum(item => max(item.deposit.after - item.deposit.before, 0))

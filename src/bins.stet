@@ -18,11 +18,9 @@ pub data Load { deposits: List<Deposit>, emptying: Emptying? }
 // no deposits.
 pub data Bin { name: Text, loads: List<Load> }
 
-pub fn Bin.deposit_count(self) -> Int { @loads.sum(load => load.deposits.size) }
-
 // Whether the reading fell by more than half of what had gone into the bin, and by more than noise.
-// The readings of the deposits in `doubted_rows` are ignored.
-pub fn Load.has_unrecorded_emptying(self, doubted_rows: Set<Size>, limits: Limits) -> Bool {
+// The readings of the deposits in `miscounted_rows` are ignored.
+pub fn Load.has_unrecorded_emptying(self, miscounted_rows: Set<Size>, limits: Limits) -> Bool {
   claim if evidence.never_falls(self, limits) { not result }
 
   var readings = List<Reading>()
@@ -33,7 +31,7 @@ pub fn Load.has_unrecorded_emptying(self, doubted_rows: Set<Size>, limits: Limit
       every at in 1..readings.size { readings[at - 1] - readings[at] <= limits.tolerance_grams }
     }
 
-    if not doubted_rows.has(deposit.row) { readings += [deposit.before, deposit.after] }
+    if not miscounted_rows.has(deposit.row) { readings += [deposit.before, deposit.after] }
   }
 
   for at in 1..readings.size {

@@ -34,7 +34,7 @@ test "each deposit is in one load, after all of its bin's earlier emptyings" (
   deposits = List.filled_by(tips.size, row => deposit(row, tips[row].0.name, tips[row].1))
   emptyings = hauls.map(((name, hour)) => emptying(name.name, hour))
   bins = gather(deposits, emptyings)
-  expect bins.sum(bin => bin.deposit_count()) == deposits.size
+  expect bins.sum(bin => bin.loads.sum(load => load.deposits.size)) == deposits.size
   for one in deposits {
     bin = bins.first_where(bin => bin.name == one.bin) else panic("the bin was lost")
     earlier = emptyings.count(other => other.bin == one.bin and other.time < one.time)

@@ -30,8 +30,8 @@ type Climb { base: Empty, first: Empty, last: Empty, rises: List<Rise> = [] }
 // One heavy deposit may have made, hidden or changed the rises to the empty weights in start..end.
 type Upset { start: Int, end: Int }
 
-// The readings of the deposits in `doubted_rows` aren't used.
-pub fn find(bin: Bin, doubted_rows: Set<Size>, limits: Limits) -> Verdicts {
+// The readings of the deposits in `miscounted_rows` aren't used.
+pub fn find(bin: Bin, miscounted_rows: Set<Size>, limits: Limits) -> Verdicts {
   claim every finding in result.reported + result.held_back {
     finding.fault is :creep(_, _) and bin.holds_all(finding.deposits)
   }
@@ -44,7 +44,7 @@ pub fn find(bin: Bin, doubted_rows: Set<Size>, limits: Limits) -> Verdicts {
   left = remains.follow(bin, limits)
   var reported = List<Finding>(), held_back = List<Finding>()
   for sign in [1, -1] {
-    empties = empty_weights(bin, doubted_rows, leans, sign, limits)
+    empties = empty_weights(bin, miscounted_rows, leans, sign, limits)
     steady = without_blips(empties, limits.creep_grams / setbacks_in_limit)
     upsets = unsettled.map(load => upset_by(load, empties, steady))
     prove every i in 0..upsets.size {
@@ -94,7 +94,7 @@ fn moved_by_remains(steady: [Empty], left: [Int], sign: Int, limits: Limits) -> 
 
 fn empty_weights(
   bin: Bin,
-  doubted_rows: Set<Size>,
+  miscounted_rows: Set<Size>,
   leans: Set<Size>,
   sign: Int,
   limits: Limits,
@@ -102,7 +102,7 @@ fn empty_weights(
   claim every at, empty in result { empty.at == at and empty.level == sign * empty.weight }
   claim are_in_order(result)
 
-  ignored_rows = doubted_rows.union(leans)
+  ignored_rows = miscounted_rows.union(leans)
   var empties = List<Empty>(), last_used = 0
 
   // Nothing says that the bin was empty when the records began.
@@ -121,7 +121,7 @@ fn empty_weights(
     }
 
     if bin.loads[load].deposits.first_where(deposit => not leans.has(deposit.row)) is some(first)
-        and not doubted_rows.has(first.row)
+        and not miscounted_rows.has(first.row)
         and not carries_on(bin.loads[last_used], first, leans, limits) {
       empties.push(Empty {
         at: empties.size,
@@ -158,7 +158,7 @@ fn climbs(steady: [Empty], limit: Int) -> List<Climb> {
   proved require are_in_order(steady)
   claim every climb in result { are_rises_in_order(climb.rises) }
   claim every climb in result {
-    steady.has(climb.base) and steady.has(climb.last) and adds_up(climb, limit)
+    steady.has(climb.base) and steady.has(climb.last) and has_capped_rises(climb, limit)
   }
 
   setback = limit / setbacks_in_limit
@@ -350,7 +350,7 @@ pub spec fn has_moved_enough(finding: Finding, limits: Limits) -> Bool {
 }
 
 // The rises count for no more than the climb's height, and none for more than a third of the limit.
-spec fn adds_up(climb: Climb, limit: Int) -> Bool {
+spec fn has_capped_rises(climb: Climb, limit: Int) -> Bool {
   climb.rises.sum(rise => rise.thirds) <= 3 * (climb.last.level - climb.base.level)
     and every rise in climb.rises { rise.thirds <= limit }
 }

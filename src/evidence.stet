@@ -16,6 +16,10 @@ pub spec fn is_miscounted(found: [Finding], row: Size) -> Bool {
   }
 }
 
+pub spec fn are_miscounted_rows(rows: Set<Size>, found: [Finding]) -> Bool {
+  every row: Size { rows.has(row) == is_miscounted(found, row) }
+}
+
 pub spec fn charged(load: Load, found: [Finding]) -> Int {
   load.deposits.sum(one => if is_miscounted(found, one.row) {
     0
@@ -36,11 +40,10 @@ pub spec fn is_off(load: Load, direction: Direction, found: [Finding], limits: L
     and is_beyond_tolerance(if direction == :high { excess } else { -excess }, hauled(load), limits)
 }
 
-// Whether the residents were charged for less than was hauled, counting every charge, doubted or
-// not.
-pub spec fn is_undercharged(load: Load, limits: Limits) -> Bool {
-  billed = load.deposits.sum(one => max(one.after - one.before, 0))
-  is_beyond_tolerance(hauled(load) - billed, hauled(load), limits)
+// Whether less was recorded than was hauled, even with the miscounted deposits.
+pub spec fn is_light_as_recorded(load: Load, limits: Limits) -> Bool {
+  recorded = load.deposits.sum(one => max(one.after - one.before, 0))
+  is_beyond_tolerance(hauled(load) - recorded, hauled(load), limits)
 }
 
 pub spec fn holds_heavy(load: Load, limits: Limits) -> Bool {
@@ -146,7 +149,7 @@ pub spec fn are_true_weighings(
       is_weighed(load)
         and weights.hauled == hauled(load)
         and weights.charged == charged(load, found)
-        and (if is_off(load, :low, found, limits) { is_undercharged(load, limits) })
+        and (if is_off(load, :low, found, limits) { is_light_as_recorded(load, limits) })
         and (if holds_heavy(load, limits) { weights.has_heavy_deposit })
         and (if is_off(load, :low, found, limits)
             and (may_have_stray(bin, at, found, limits) or may_have_leftover(bin, at, limits)) {
@@ -157,7 +160,7 @@ pub spec fn are_true_weighings(
 }
 
 // The finding is a bias over just the loads in start..end, whose figures bear it out.
-pub spec fn adds_up_over(
+pub spec fn has_true_figures_over(
   finding: Finding,
   bin: Bin,
   start: Int,
@@ -174,7 +177,7 @@ pub spec fn adds_up_over(
     and bias.hauled == loads.sum(load => hauled(load))
     and (every at in start..end { is_off(bin.loads[at], bias.direction, found, limits) })
     and (if bias.direction == :low {
-      every at in start..end { is_undercharged(bin.loads[at], limits) }
+      every at in start..end { is_light_as_recorded(bin.loads[at], limits) }
     })
 }
 
@@ -188,7 +191,7 @@ pub spec fn is_bias_over(
   limits: Limits,
 ) -> Bool {
   :bias(bias) = finding.fault else return false
-  adds_up_over(finding, bin, start, end, found, limits) and every at in start..end {
+  has_true_figures_over(finding, bin, start, end, found, limits) and every at in start..end {
     if may_owe_to_heavy(bin, at, bias.direction, found, limits) {
       at - start >= limits.run_length or end - (at + 1) >= limits.run_length
     }
@@ -201,9 +204,11 @@ pub spec fn is_true_bias(finding: Finding, bin: Bin, found: [Finding], limits: L
   }
 }
 
-pub spec fn adds_up(finding: Finding, bin: Bin, found: [Finding], limits: Limits) -> Bool {
+pub spec fn has_true_figures(finding: Finding, bin: Bin, found: [Finding], limits: Limits) -> Bool {
   any start in 0..=bin.loads.size {
-    any end in 0..=bin.loads.size { adds_up_over(finding, bin, start, end, found, limits) }
+    any end in 0..=bin.loads.size {
+      has_true_figures_over(finding, bin, start, end, found, limits)
+    }
   }
 }
 
@@ -393,6 +398,10 @@ pub spec fn reads_high(found: [Finding], row: Size) -> Bool {
       and bias.direction == :high
       and any deposit in finding.deposits { deposit.row == row }
   }
+}
+
+pub spec fn are_high_rows(rows: Set<Size>, found: [Finding]) -> Bool {
+  every row: Size { rows.has(row) == reads_high(found, row) }
 }
 
 pub spec fn is_shared(load: Load, found: [Finding], waived: Set<Int>, limits: Limits) -> Bool {

@@ -7,11 +7,11 @@ import ./findings { Finding }
 import ./limits { Limits, is_same_reading }
 import ./records { Deposit }
 
-// The readings of the deposits in `doubted_rows` aren't used.
-pub fn find(bin: Bin, doubted_rows: Set<Size>, limits: Limits) -> List<Deposit> {
+// The readings of the deposits in `miscounted_rows` aren't used.
+pub fn find(bin: Bin, miscounted_rows: Set<Size>, limits: Limits) -> List<Deposit> {
   claim bin.holds_all(result)
   claim every found: List<Finding> {
-    if every row: Size { doubted_rows.has(row) == evidence.is_miscounted(found, row) } {
+    if evidence.are_miscounted_rows(miscounted_rows, found) {
       evidence.are_just_gone(result, bin, found, limits)
     }
   }
@@ -19,7 +19,7 @@ pub fn find(bin: Bin, doubted_rows: Set<Size>, limits: Limits) -> List<Deposit> 
   var gone = List<Deposit>()
   for load in bin.loads {
     for at, deposit in load.deposits {
-      if what_stayed(load, at, doubted_rows, limits) is not none { gone.push(deposit) }
+      if what_stayed(load, at, miscounted_rows, limits) is not none { gone.push(deposit) }
     }
   }
 
@@ -27,13 +27,13 @@ pub fn find(bin: Bin, doubted_rows: Set<Size>, limits: Limits) -> List<Deposit> 
 }
 
 // Returns the grams that stayed of the deposit at `at`, or none if its weight hasn't gone.
-pub fn what_stayed(load: Load, at: Size, doubted_rows: Set<Size>, limits: Limits) -> Int? {
+pub fn what_stayed(load: Load, at: Size, miscounted_rows: Set<Size>, limits: Limits) -> Int? {
   require at < load.deposits.size
 
   deposit = load.deposits[at]
   next = try load.deposits.get(at + 1)
   if not has_gone(deposit, next, limits) { return none }
-  if doubted_rows.has(deposit.row) or doubted_rows.has(next.row) { return none }
+  if miscounted_rows.has(deposit.row) or miscounted_rows.has(next.row) { return none }
   max(next.before - deposit.before, 0)
 }
 

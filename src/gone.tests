@@ -1,7 +1,7 @@
 import ./history { Step, bin_of }
 
-fn gone(steps: [Step], doubted: [Size] = [], limits: Limits = Limits {}) -> List<Size> {
-  find(bin_of(steps), Set.of(doubted), limits).map(deposit => deposit.row)
+fn gone(steps: [Step], miscounted: [Size] = [], limits: Limits = Limits {}) -> List<Size> {
+  find(bin_of(steps), Set.of(miscounted), limits).map(deposit => deposit.row)
 }
 
 const lean = Step.tap("a", 2000, 6000)
@@ -18,6 +18,6 @@ test "weight that goes with an emptying hasn't gone" {
 
 test "a repeated or stuck deposit on either side shows nothing" {
   steps: List<Step> = [lean, :tap("b", 2000, 3000), :tap("c", 3000, 4000)]
-  expect gone(steps, doubted: [each(1, 2)]) == []
-  expect gone(steps, doubted: [3]) == [1]
+  expect gone(steps, miscounted: [each(1, 2)]) == []
+  expect gone(steps, miscounted: [3]) == [1]
 }

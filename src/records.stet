@@ -23,10 +23,10 @@ pub data Emptying { row: Size, bin: Text, time: Moment, hauled: HauledGrams? }
 
 pub data BadRow { row: Size, problem: Text }
 
-// The weight that the resident is charged for.
+// How far the reading rose, which is negative if it fell.
 pub fn Deposit.grams(self) -> Int { @after - @before }
 
-// A reading that fell earns no refund.
+// The weight that billing starts from. A reading that fell earns no refund.
 pub fn Deposit.recorded(self) -> Int { max(@grams(), 0) }
 
 pub fn read_deposits(text: Str) -> List<Deposit> {

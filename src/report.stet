@@ -113,7 +113,7 @@ fn caveat_sections(audit: Audit) -> List<Text> {
 }
 
 fn summary(audit: Audit) -> Text {
-  deposits = audit.bins.sum(bin => bin.deposit_count).with_noun("deposit")
+  deposits = audit.bins.sum(bin => bin.loads.sum(load => load.deposits.size)).with_noun("deposit")
   suspects = audit.bins.count(bin => bin.findings.size > 0).with_noun("suspect bin")
   charges = audit.charges.size.with_noun("charge")
   bins = audit.bins.size.with_noun("bin")

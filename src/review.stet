@@ -112,7 +112,7 @@ pub spec fn is_deserved(
     and charge.reasons.all_distinct(reason => reason)
     and every reason in charge.reasons {
       is_odd(deposits, charge.deposit.row, reason, limits)
-        or is_doubted(findings, charge.deposit.row, reason)
+        or is_in_finding(findings, charge.deposit.row, reason)
         or is_gone(gone, charge.deposit.row, reason)
     }
 }
@@ -125,7 +125,7 @@ pub spec fn is_odd(deposits: [Deposit], row: Size, reason: Reason, limits: Limit
   }
 }
 
-pub spec fn is_doubted(findings: [Finding], row: Size, reason: Reason) -> Bool {
+pub spec fn is_in_finding(findings: [Finding], row: Size, reason: Reason) -> Bool {
   any finding in findings {
     finding.reason() == reason and any deposit in finding.deposits { deposit.row == row }
   }

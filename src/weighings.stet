@@ -59,38 +59,39 @@ pub spec fn is_beyond_tolerance(gap: Int, hauled: Int, limits: Limits) -> Bool {
   gap > limits.tolerance_grams and gap * 100 > hauled * limits.tolerance_percent
 }
 
-// Returns a weighing for each of the bin's loads. Repeated and stuck deposits are left out, so that
-// those faults aren't reported a second time as a bias.
+// Returns a weighing for each of the bin's loads. Miscounted deposits are left out, so that repeats
+// and stuck readings aren't reported a second time as a bias.
 pub fn weigh(
   bin: Bin,
-  repeated_rows: Set<Size>,
+  miscounted_rows: Set<Size>,
   stuck_rows: Set<Size>,
   limits: Limits,
 ) -> List<Weighing> {
+  proved require every row in stuck_rows { miscounted_rows.has(row) }
+
   claim result.size == bin.loads.size
   claim every found: List<Finding> {
-    if are_rows_of(repeated_rows, stuck_rows, found) {
+    if evidence.are_miscounted_rows(miscounted_rows, found) {
       evidence.are_true_weighings(result, bin, found, limits)
     }
   }
 
   claim every found: List<Finding> {
-    if are_rows_of(repeated_rows, stuck_rows, found) {
+    if evidence.are_miscounted_rows(miscounted_rows, found) {
       evidence.compares_plain_loads(result, bin, found, limits)
     }
   }
 
   claim every found: List<Finding> {
-    if are_rows_of(repeated_rows, stuck_rows, found) {
+    if evidence.are_miscounted_rows(miscounted_rows, found) {
       evidence.compares_off_loads(result, bin, found, limits)
     }
   }
 
-  doubted_rows = repeated_rows.union(stuck_rows)
   alone = List.filled_by(bin.loads.size, at => {
     load = bin.loads[at]
     may_be_short = at == 0 or load.deposits.any(deposit => stuck_rows.has(deposit.row))
-    weigh_load(load, doubted_rows, may_be_short, limits)
+    weigh_load(load, miscounted_rows, may_be_short, limits)
   })
 
   // A stray or leftover deposit adds to the hauler's weight, so it can only make a load read low.
@@ -141,17 +142,21 @@ fn may_hold_stray(bin: Bin, weighings: [Weighing], at: Size, limits: Limits) -> 
   false
 }
 
-fn weigh_load(load: Load, doubted_rows: Set<Size>, may_be_short: Bool, limits: Limits) -> Weighing {
+fn weigh_load(
+  load: Load,
+  miscounted_rows: Set<Size>,
+  may_be_short: Bool,
+  limits: Limits,
+) -> Weighing {
   claim if result is :compared(weights) {
     evidence.is_weighed(load)
       and weights.hauled == evidence.hauled(load)
       and weights.has_heavy_deposit == evidence.holds_heavy(load, limits)
-      and (if weights.disagreement(limits) == :low { evidence.is_undercharged(load, limits) })
+      and (if weights.disagreement(limits) == :low { evidence.is_light_as_recorded(load, limits) })
   }
 
   claim every found: List<Finding> {
-    if result is :compared(weights)
-        and every row: Size { doubted_rows.has(row) == evidence.is_miscounted(found, row) } {
+    if result is :compared(weights) and evidence.are_miscounted_rows(miscounted_rows, found) {
       weights.charged == evidence.charged(load, found)
     }
   }
@@ -159,9 +164,9 @@ fn weigh_load(load: Load, doubted_rows: Set<Size>, may_be_short: Bool, limits: L
   claim every found: List<Finding> {
     if load.deposits.size > 0
         and evidence.never_falls(load, limits)
-        and (every row: Size { doubted_rows.has(row) == evidence.is_miscounted(found, row) })
+        and evidence.are_miscounted_rows(miscounted_rows, found)
         and (evidence.is_off(load, :high, found, limits)
-          or (evidence.is_undercharged(load, limits)
+          or (evidence.is_light_as_recorded(load, limits)
             and evidence.is_weighed(load)
             and not may_be_short)) {
       result is :compared(_)
@@ -171,10 +176,10 @@ fn weigh_load(load: Load, doubted_rows: Set<Size>, may_be_short: Bool, limits: L
   emptying = load.emptying else return :skipped(:not_emptied)
   if load.deposits.is_empty() { return :skipped(:no_deposits) }
   hauled = emptying.hauled else return :skipped(:not_weighed)
-  if load.has_unrecorded_emptying(doubted_rows, limits) { return :skipped(:fell) }
+  if load.has_unrecorded_emptying(miscounted_rows, limits) { return :skipped(:fell) }
 
   counted =
-    load.deposits.filter(deposit => deposit.grams() > 0 and not doubted_rows.has(deposit.row))
+    load.deposits.filter(deposit => deposit.grams() > 0 and not miscounted_rows.has(deposit.row))
   weights = Weights {
     charged: counted.sum(deposit => deposit.grams()),
     hauled,
@@ -183,17 +188,11 @@ fn weigh_load(load: Load, doubted_rows: Set<Size>, may_be_short: Bool, limits: L
 
   // Missing weights would explain a total that's too low, but not one that's too high.
   // A repeat may hold scraps of its own, so the load has to be light with those counted too.
-  billed = Weights { ..weights, charged: load.deposits.sum(deposit => max(deposit.grams(), 0)) }
+  as_recorded = Weights { ..weights, charged: load.deposits.sum(deposit => deposit.recorded()) }
   if weights.disagreement(limits) == :low
-      and (may_be_short or billed.disagreement(limits) != :low) {
+      and (may_be_short or as_recorded.disagreement(limits) != :low) {
     return :skipped(:incomplete)
   }
 
   :compared(weights)
-}
-
-pub spec fn are_rows_of(repeated_rows: Set<Size>, stuck_rows: Set<Size>, found: [Finding]) -> Bool {
-  every row: Size {
-    (repeated_rows.has(row) or stuck_rows.has(row)) == evidence.is_miscounted(found, row)
-  }
 }

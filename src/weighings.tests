@@ -2,7 +2,7 @@ import ./history { Step, bin_of }
 
 // Weighs the load that these steps make, after an emptying that opens the records.
 fn weighing(steps: List<Step>, repeated: [Size] = [], stuck: [Size] = []) -> Weighing {
-  weigh(bin_of([Step.haul(none)] + steps), Set.of(repeated), Set.of(stuck), Limits {})[1]
+  weigh(bin_of([Step.haul(none)] + steps), Set.of(repeated + stuck), Set.of(stuck), Limits {})[1]
 }
 
 fn first_load(hauled: Grams) -> Weighing {
