@@ -7,9 +7,8 @@ import ./records { Deposit, Emptying, Reading }
 // How far the reading may wander by itself, as residue builds up or liquid drains away.
 pub const residue_grams = 500
 
-// A heavy deposit may be logged in one load and hauled with another. Emptyings that are logged late
-// can put it two loads early, and it may then be left behind for a third.
-pub const max_stray_loads = 3
+// Up to a tenth of a load may drain away while it waits in the bin.
+const drains_in_load = 10
 
 // The deposits between two emptyings, in order of time, and the emptying that ended them.
 pub data Load { deposits: List<Deposit>, emptying: Emptying? }
@@ -46,60 +45,6 @@ pub fn Load.has_heavy_deposit(self, limits: Limits) -> Bool {
   @deposits.any(deposit => limits.is_heavy(deposit))
 }
 
-// Returns the heavy deposits whose weight had gone by the next deposit, as when someone leans on
-// the bin.
-pub fn Load.leaning_rows(self, limits: Limits) -> List<Size> {
-  var rows = List<Size>()
-  for at, deposit in @deposits {
-    if limits.is_heavy(deposit)
-        and @deposits.get(at + 1) is some(next)
-        and (next.before - deposit.before).abs() <= residue_grams {
-      rows.push(deposit.row)
-    }
-  }
-
-  rows
-}
-
-// Returns, for each load, whether an earlier load's heavy deposit may still be in the bin when it
-// begins. It's followed until a load begins less than half a heavy weight above the lowest so far.
-// Those of the `cleared` loads are known to have gone, and aren't followed.
-pub fn Bin.heavy_leftovers(self, limits: Limits, cleared: Set<Size>) -> List<Bool> {
-  claim result.size == @loads.size
-  claim if cleared.is_empty() {
-    every at, has_leftover in result {
-      has_leftover == evidence.begins_with_leftover(self, at, limits)
-    }
-  }
-
-  var leftovers = List<Bool>(), lowest_start: Reading? = none, may_be_in_bin = false
-  for at, load in @loads {
-    invariant if cleared.is_empty() {
-      may_be_in_bin == evidence.may_remain_before(self, at, limits)
-    }
-
-    invariant every earlier in 0..at {
-      if evidence.start_of(self, earlier) is some(start) {
-        lowest_start is some(lowest) and lowest <= start
-      }
-    }
-
-    invariant lowest_start is none
-      or any earlier in 0..at { evidence.start_of(self, earlier) == lowest_start }
-
-    if load.deposits.first() is some(first) {
-      lowest = lowest_start else first.before
-      if (first.before - lowest) * 2 < limits.heavy_grams { may_be_in_bin = false }
-      lowest_start = min(lowest, first.before)
-    }
-
-    leftovers.push(may_be_in_bin)
-    if load.has_heavy_deposit(limits) and not cleared.has(at) { may_be_in_bin = true }
-  }
-
-  leftovers
-}
-
 // Whether the readings bear out the emptying between this load and the next, by falling back to
 // where this load began. If it was logged early or late, they carry on, and if scraps were left
 // behind, they don't fall that far.
@@ -109,6 +54,25 @@ pub fn Load.is_seen_emptied_before(self, next: Load) -> Bool {
   following = next.deposits.first() else return false
   last.after - following.before > residue_grams
     and (following.before - first.before).abs() <= residue_grams
+}
+
+// Whether a deposit starts about where this load ended, so that the bin wasn't emptied between
+// them. A heavy deposit may be false or out of place, so the load's end is also tried without any.
+pub fn Load.carries_on_to(self, next: Deposit, leans: Set<Size>, limits: Limits) -> Bool {
+  var lowest: Reading? = none, end = 0, ordinary_end: Int? = none, heavy_grams = 0
+  for deposit in @deposits {
+    if leans.has(deposit.row) { continue }
+    lowest = min(lowest else deposit.before, deposit.before)
+    end = deposit.after
+    if limits.is_heavy(deposit) {
+      heavy_grams += deposit.grams()
+    } else {
+      ordinary_end = end - heavy_grams
+    }
+  }
+
+  start = lowest else return false
+  [end, ordinary_end else end].any(top => (next.before - top).abs() * drains_in_load < top - start)
 }
 
 // Returns every bin that either file names, in order of name.

@@ -1,11 +1,11 @@
 // Finds periods in which a bin's empty weight crept up or down. The empty weight is the reading
 // before the first deposit that follows an emptying.
 
-import ./bins { Bin, Load, max_stray_loads, residue_grams }
+import ./bins { Bin }
 import ./findings { Finding, Verdicts }
-import ./limits { Limits, is_same_reading }
-import ./records { Deposit, Reading }
-import ./remains
+import ./heavy { max_stray_loads }
+import ./limits { Limits }
+import ./records { Reading }
 
 // One jump, such as a new container or scraps left behind, isn't a creep. So no emptying counts for
 // more than a third of the limit.
@@ -13,9 +13,6 @@ const min_steps = 3
 
 // Drips and residue may set the empty weight back by a fifth of the limit without ending a creep.
 const setbacks_in_limit = 5
-
-// Up to a tenth of a load may drain away while it waits in the bin.
-const drains_in_load = 10
 
 // `at` is its position among the bin's empty weights. `level` is the weight, or its negative in the
 // search for a fall.
@@ -39,9 +36,9 @@ pub fn find(bin: Bin, miscounted_rows: Set<Size>, limits: Limits) -> Verdicts {
   claim every finding in result.reported + result.held_back { has_moved_enough(finding, limits) }
 
   // A load is read as if its leans hadn't been made, or their fall would hide two empty weights.
-  leans = Set.of(bin.loads.flat_map(load => load.leaning_rows(limits)))
-  unsettled = unsettled_loads(bin, leans, limits)
-  left = remains.follow(bin, limits)
+  leans = Set.of(bin.loads.flat_map(load => heavy.leaning_rows(load, limits)))
+  unsettled = heavy.unsettled_loads(bin, leans, limits)
+  left = heavy.follow_remains(bin, limits)
   var reported = List<Finding>(), held_back = List<Finding>()
   for sign in [1, -1] {
     empties = empty_weights(bin, miscounted_rows, leans, sign, limits)
@@ -85,7 +82,7 @@ fn moved_by_remains(steady: [Empty], left: [Int], sign: Int, limits: Limits) -> 
     (from, to) = (steady[at - 1], steady[at])
     have_come = left[from.load] == 0
       and left[to.load] > 0
-      and to.weight - from.weight >= remains.least_grams(limits)
+      and to.weight - from.weight >= heavy.least_remains(limits)
     if (sign > 0 and have_come) or (sign < 0 and left[from.load] > 0) { _ = moved.add(to.at) }
   }
 
@@ -122,7 +119,7 @@ fn empty_weights(
 
     if bin.loads[load].deposits.first_where(deposit => not leans.has(deposit.row)) is some(first)
         and not miscounted_rows.has(first.row)
-        and not carries_on(bin.loads[last_used], first, leans, limits) {
+        and not bin.loads[last_used].carries_on_to(first, leans, limits) {
       empties.push(Empty {
         at: empties.size,
         load,
@@ -133,25 +130,6 @@ fn empty_weights(
   }
 
   empties
-}
-
-// Whether a deposit starts about where a load ended, so that the bin wasn't emptied between them.
-// A heavy deposit may be false or out of place, so the load's end is also tried without any.
-fn carries_on(load: Load, next: Deposit, leans: Set<Size>, limits: Limits) -> Bool {
-  var lowest: Reading? = none, end = 0, ordinary_end: Int? = none, heavy_grams = 0
-  for deposit in load.deposits {
-    if leans.has(deposit.row) { continue }
-    lowest = min(lowest else deposit.before, deposit.before)
-    end = deposit.after
-    if limits.is_heavy(deposit) {
-      heavy_grams += deposit.grams()
-    } else {
-      ordinary_end = end - heavy_grams
-    }
-  }
-
-  start = lowest else return false
-  [end, ordinary_end else end].any(top => (next.before - top).abs() * drains_in_load < top - start)
 }
 
 fn climbs(steady: [Empty], limit: Int) -> List<Climb> {
@@ -213,105 +191,6 @@ fn is_convincing(climb: Climb, upsets: [Upset], limit: Int) -> Bool {
 
     // An empty weight that was hidden may have been higher by as much as a setback.
     return after >= (limit + limit / setbacks_in_limit) * min_steps
-  }
-
-  false
-}
-
-// Returns the loads whose own or leftover heavy deposits may have added, hidden or changed an empty
-// weight.
-fn unsettled_loads(bin: Bin, leans: Set<Size>, limits: Limits) -> List<Size> {
-  claim result.is_sorted()
-
-  cleared = cleared_loads(bin, leans, limits)
-  leftovers = bin.heavy_leftovers(limits, cleared)
-  var unsettled = List<Size>()
-  for at, load in bin.loads {
-    invariant unsettled.is_sorted() and every earlier in unsettled { earlier < at }
-
-    // While a leftover stays put, it shifts every empty weight alike.
-    if leftovers[at] and load.deposits.size > 0 and not has_stayed_put(bin, at, cleared, limits) {
-      unsettled.push(at)
-      continue
-    }
-
-    if not load.has_heavy_deposit(limits) or has_left_with_load(bin, at, limits) { continue }
-
-    kept = load.deposits.filter(deposit => not leans.has(deposit.row))
-    gives_empty_weight = at > 0
-      and kept.first() is some(first)
-      and limits.is_heavy(first)
-      and (kept.size == 1 or not starts_in_line(bin, at))
-    changes_fall = kept.any(deposit => limits.is_heavy(deposit)) and has_any_fall(kept, limits)
-    later = bin.loads[at + 1..].first_items(max_stray_loads)
-    may_stay =
-      later.any(near => near.deposits.size > 0) and not load.is_seen_emptied_before(later[0])
-    if gives_empty_weight or changes_fall or may_stay { unsettled.push(at) }
-  }
-
-  unsettled
-}
-
-// Whether a load has heavy deposits, and the readings show that they left with it.
-fn has_left_with_load(bin: Bin, at: Size, limits: Limits) -> Bool {
-  [load, next, ..] = bin.loads[at..] else return false
-  first = load.deposits.first() else return false
-  following = next.deposits.first() else return false
-  if limits.is_heavy(first) or not load.has_heavy_deposit(limits) { return false }
-
-  var level = first.before, ordinary_grams = 0
-  for deposit in load.deposits {
-    if not is_same_reading(level, deposit.before) { return false }
-
-    // A heavy deposit may have caused a fall this large, or may keep it from passing for an
-    // emptying.
-    fall = -deposit.grams()
-    if fall > limits.tolerance_grams and fall * 2 > ordinary_grams { return false }
-    if not limits.is_heavy(deposit) { ordinary_grams += deposit.grams() }
-    level = deposit.after
-  }
-
-  (following.before - first.before).abs() * 2 < limits.heavy_grams
-}
-
-// Returns the loads whose heavy deposits can't be leftovers. A load that carries on from the last
-// isn't one, since it may begin as high as an emptied bin with a heavy deposit still in it.
-fn cleared_loads(bin: Bin, leans: Set<Size>, limits: Limits) -> Set<Size> {
-  var cleared = Set<Size>(), last_used: Size? = none
-  for at, load in bin.loads {
-    first = load.deposits.first() else continue
-    if has_left_with_load(bin, at, limits)
-        and not (last_used is some(last) and carries_on(bin.loads[last], first, leans, limits)) {
-      _ = cleared.add(at)
-    }
-
-    last_used = at
-  }
-
-  cleared
-}
-
-// Whether a load's leftover can't just have come, and doesn't go with it.
-fn has_stayed_put(bin: Bin, at: Size, cleared: Set<Size>, limits: Limits) -> Bool {
-  [previous, load, next, ..] = bin.loads[at - 1..] else return false
-  (cleared.has(at - 1) or not previous.has_heavy_deposit(limits))
-    and previous.is_seen_emptied_before(load)
-    and load.is_seen_emptied_before(next)
-}
-
-// Whether the emptying before a load is borne out, and the load begins between its two neighbors.
-fn starts_in_line(bin: Bin, at: Size) -> Bool {
-  [previous, load, next, ..] = bin.loads[at - 1..] else return false
-  if not previous.is_seen_emptied_before(load) or next.deposits.is_empty() { return false }
-  starts = [previous, load, next].map(one => one.deposits[0].before)
-  min(starts[0], starts[2]) <= starts[1] <= max(starts[0], starts[2])
-}
-
-// A heavy deposit can dwarf a fall or split it in two, so that it isn't taken for an emptying.
-fn has_any_fall(deposits: [Deposit], limits: Limits) -> Bool {
-  readings = deposits.flat_map(deposit => [deposit.before, deposit.after])
-  for at in 1..readings.size {
-    if (readings[at - 1] - readings[at]) * 2 > limits.tolerance_grams { return true }
   }
 
   false

@@ -1,11 +1,11 @@
 // Sets what each load was charged beside what the hauler weighed.
 
-import ./bins { Bin, Load, max_stray_loads }
+import ./bins { Bin, Load }
 import ./evidence
 import ./findings { Finding }
+import ./heavy { max_stray_loads }
 import ./limits { Limits }
 import ./records { Grams }
-import ./remains
 
 pub type Direction = high | low
 
@@ -96,8 +96,8 @@ pub fn weigh(
 
   // A stray or leftover deposit adds to the hauler's weight, so it can only make a load read low.
   // The same goes for a deposit's remains.
-  leftovers = bin.heavy_leftovers(limits, cleared: Set())
-  left = remains.follow(bin, limits)
+  leftovers = heavy.follow_leftovers(bin, limits, cleared: Set())
+  left = heavy.follow_remains(bin, limits)
   List.filled_by(alone.size, at => {
     :compared(weights) = alone[at] else return alone[at]
     if weights.disagreement(limits) != :low { return alone[at] }
@@ -108,38 +108,10 @@ pub fn weigh(
       ..weights,
       has_heavy_deposit: weights.has_heavy_deposit
         or leftovers[max(at - max_stray_loads, 0)..at + 1].has(true)
-        or may_hold_stray(bin, alone, at, limits),
+        or heavy.may_hold_stray(bin, alone, at, limits),
       took_remains: with_remains.disagreement(limits) != :low,
     })
   })
-}
-
-// Whether a heavy deposit that's recorded in a load nearby may have left with the one at `at`.
-fn may_hold_stray(bin: Bin, weighings: [Weighing], at: Size, limits: Limits) -> Bool {
-  require at < bin.loads.size == weighings.size
-
-  claim result == any near, load in bin.loads {
-    near != at
-      and at - 3 <= near <= at + 3
-      and evidence.holds_heavy(load, limits)
-      and not (weighings[near] is :compared(own)
-        and own.disagreement(limits) != :high
-        and evidence.shows_emptying(bin, if near < at { near } else { near - 1 }))
-  }
-
-  for near in max(at - max_stray_loads, 0)..min(at + max_stray_loads + 1, bin.loads.size) {
-    if near == at or not bin.loads[near].has_heavy_deposit(limits) { continue }
-
-    // It didn't stray if the hauler weighed all of its own load, and the readings bear out the
-    // emptying that it would have crossed.
-    was_hauled = weighings[near] is :compared(own) and own.disagreement(limits) != :high
-    crossed = if near < at { near } else { near - 1 }
-    if not (was_hauled and bin.loads[crossed].is_seen_emptied_before(bin.loads[crossed + 1])) {
-      return true
-    }
-  }
-
-  false
 }
 
 fn weigh_load(
