@@ -7,6 +7,7 @@ import ./creep
 import ./evidence
 import ./findings { Finding, rows_in }
 import ./gone
+import ./heavy
 import ./limits { Limits }
 import ./records { Deposit, Emptying }
 import ./repeats
@@ -152,8 +153,9 @@ fn audit_bin(take bin: Bin, limits: Limits) -> BinAudit {
 
   // A deposit is miscounted if it's stuck or repeated. The other checks don't trust its readings.
   miscounted_rows = stuck_rows.union(rows_in(repeated))
-  creeping = creep.find(bin, miscounted_rows, limits)
-  weighed = weighings.weigh(bin, miscounted_rows, stuck_rows, limits)
+  aftermath = heavy.follow(bin, limits)
+  creeping = creep.find(bin, aftermath, miscounted_rows, limits)
+  weighed = weighings.weigh(bin, aftermath, miscounted_rows, stuck_rows, limits)
   biased = bias.find(bin, weighed, limits)
   spec biases = biased.reported
   spec held_biases = biased.held_back

@@ -1,3 +1,4 @@
+import ./heavy
 import ./history { Step, bin_of }
 
 const weighed: List<Step> = [:tap("a", 0, 900), :haul(900)]
@@ -5,7 +6,8 @@ const unweighed: List<Step> = [:tap("a", 0, 400), :tap("b", 400, 900), :haul(non
 
 fn coverage(steps: [Step]) -> Coverage {
   bin = bin_of(steps)
-  measure(bin, weighings.weigh(bin, Set(), Set(), Limits {}), Limits {})
+  aftermath = heavy.follow(bin, Limits {})
+  measure(bin, weighings.weigh(bin, aftermath, Set(), Set(), Limits {}), Limits {})
 }
 
 test "records that begin and end with an emptying are wholly compared" {

@@ -3,7 +3,7 @@
 
 import ./bins { Bin }
 import ./findings { Finding, Verdicts }
-import ./heavy { max_stray_loads }
+import ./heavy { Aftermath, max_stray_loads }
 import ./limits { Limits }
 import ./records { Reading }
 
@@ -28,20 +28,24 @@ type Climb { base: Empty, first: Empty, last: Empty, rises: List<Rise> = [] }
 type Upset { start: Int, end: Int }
 
 // The readings of the deposits in `miscounted_rows` aren't used.
-pub fn find(bin: Bin, miscounted_rows: Set<Size>, limits: Limits) -> Verdicts {
+pub fn find(
+  bin: Bin,
+  aftermath: Aftermath,
+  miscounted_rows: Set<Size>,
+  limits: Limits,
+) -> Verdicts {
+  proved require aftermath.unsettled_loads.is_sorted()
+
   claim every finding in result.reported + result.held_back {
     finding.fault is :creep(_, _) and bin.holds_all(finding.deposits)
   }
 
   claim every finding in result.reported + result.held_back { has_moved_enough(finding, limits) }
 
-  // A load is read as if its leans hadn't been made, or their fall would hide two empty weights.
-  leans = Set.of(bin.loads.flat_map(load => heavy.leaning_rows(load, limits)))
-  unsettled = heavy.unsettled_loads(bin, leans, limits)
-  left = heavy.follow_remains(bin, limits)
+  unsettled = aftermath.unsettled_loads
   var reported = List<Finding>(), held_back = List<Finding>()
   for sign in [1, -1] {
-    empties = empty_weights(bin, miscounted_rows, leans, sign, limits)
+    empties = empty_weights(bin, miscounted_rows, aftermath.lean_rows, sign, limits)
     steady = without_blips(empties, limits.creep_grams / setbacks_in_limit)
     upsets = unsettled.map(load => upset_by(load, empties, steady))
     prove every i in 0..upsets.size {
@@ -52,7 +56,7 @@ pub fn find(bin: Bin, miscounted_rows: Set<Size>, limits: Limits) -> Verdicts {
       later_load_upsets_later(unsettled[j], unsettled[i], empties, steady)
     }
 
-    moved = moved_by_remains(steady, left, sign, limits)
+    moved = moved_by_remains(steady, aftermath.remains, sign, limits)
     for climb in climbs(steady, limits.creep_grams) {
       if not is_convincing(climb, [], limits.creep_grams) { continue }
       finding = Finding {
@@ -76,19 +80,20 @@ pub fn find(bin: Bin, miscounted_rows: Set<Size>, limits: Limits) -> Verdicts {
 
 // Returns the positions of the empty weights that a heavy deposit's remains may have moved: up in a
 // jump as they come, and down by any amount while they're there.
-fn moved_by_remains(steady: [Empty], left: [Int], sign: Int, limits: Limits) -> Set<Size> {
+fn moved_by_remains(steady: [Empty], remains: [Int], sign: Int, limits: Limits) -> Set<Size> {
   var moved = Set<Size>()
   for at in 1..steady.size {
     (from, to) = (steady[at - 1], steady[at])
-    have_come = left[from.load] == 0
-      and left[to.load] > 0
+    have_come = remains[from.load] == 0
+      and remains[to.load] > 0
       and to.weight - from.weight >= heavy.least_remains(limits)
-    if (sign > 0 and have_come) or (sign < 0 and left[from.load] > 0) { _ = moved.add(to.at) }
+    if (sign > 0 and have_come) or (sign < 0 and remains[from.load] > 0) { _ = moved.add(to.at) }
   }
 
   moved
 }
 
+// A load is read as if its `leans` hadn't been made, or their fall would hide two empty weights.
 fn empty_weights(
   bin: Bin,
   miscounted_rows: Set<Size>,

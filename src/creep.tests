@@ -7,11 +7,16 @@ type Jump = Int where -100_000 <= it <= 100_000
 
 const nothing = Verdicts { reported: [], held_back: [] }
 
+fn verdicts(steps: [Step], stuck_rows: [Size] = []) -> Verdicts {
+  bin = bin_of(steps)
+  find(bin, heavy.follow(bin, Limits {}), Set.of(stuck_rows), Limits {})
+}
+
 // Checks a bin with one deposit in each load, which starts from one of these empty weights.
 fn creeps(weights: [Int], stuck_rows: [Size] = []) -> List<Finding> {
   var steps = List<Step>()
   for weight in weights { steps += [:haul(none), :tap("a", weight, weight + 800)] }
-  find(bin_of(steps), Set.of(stuck_rows), Limits {}).reported
+  verdicts(steps, stuck_rows).reported
 }
 
 test "an empty weight that moves 500 g over three emptyings is creeping" {
@@ -48,7 +53,7 @@ test "a stuck reading and the first reading of the records aren't empty weights"
 
   var steps: List<Step> = [:tap("a", 30_000, 30_800)]
   for weight in [400, 200, 0] { steps += [:haul(none), :tap("a", weight, 900)] }
-  expect find(bin_of(steps), Set(), Limits {}) == nothing
+  expect verdicts(steps) == nothing
 }
 
 test "a bin that wasn't emptied when the log says gives no empty weight" {
@@ -56,7 +61,7 @@ test "a bin that wasn't emptied when the log says gives no empty weight" {
   never_emptied = [(0, 2000), (1950, 4100), (4100, 6000), (5900, 8000), (0, 2000)]
   steps = each(logged_early[..], never_emptied[..])
     .flat_map(((before, after)) => [Step.haul(none), :tap("a", before, after)])
-  expect find(bin_of(steps), Set(), Limits {}) == nothing
+  expect verdicts(steps) == nothing
 }
 
 test "one jump amid noise is never a creep, whether it stays or comes back" (
@@ -107,5 +112,5 @@ test "no log of emptyings, however wrong, makes a creep of a drift that's below 
     }
   }
 
-  expect find(bin_of(steps), Set(), Limits {}) == nothing
+  expect verdicts(steps) == nothing
 }

@@ -4,6 +4,7 @@
 import ./billing { Item }
 import ./bins { Bin, Load }
 import ./findings { Finding }
+import ./heavy { Aftermath }
 import ./limits { Limits }
 import ./records { Deposit, Reading }
 import ./weighings { Direction, Weighing, is_beyond_tolerance }
@@ -48,6 +49,22 @@ pub spec fn is_light_as_recorded(load: Load, limits: Limits) -> Bool {
 
 pub spec fn holds_heavy(load: Load, limits: Limits) -> Bool {
   any one in load.deposits { one.after - one.before >= limits.heavy_grams }
+}
+
+// The loads have just the leftovers that the readings allow, and no remains that the hauler's
+// weights or the next load's start rule out.
+pub spec fn is_true_aftermath(aftermath: Aftermath, bin: Bin, limits: Limits) -> Bool {
+  remains = aftermath.remains
+  aftermath.leftovers.size == remains.size == bin.loads.size
+    and (every at, has_leftover in aftermath.leftovers {
+      has_leftover == begins_with_leftover(bin, at, limits)
+    })
+    and (every at in 0..remains.size - 1 {
+      if remains[at] > remains[at + 1] { may_take_remains(bin, at, limits) }
+    })
+    and every at, grams in remains {
+      if grams > 0 { follows_unconfirmed_heavy(bin, at, limits) }
+    }
 }
 
 // Whether a load within three of `at` has a heavy deposit that may have left with it: the hauler

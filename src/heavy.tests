@@ -3,8 +3,6 @@ import ./audit
 import ./days { Day, Fate, Heavy, heavy_deposits, is_disguised, records_of, unruly_days }
 import ./findings { Reason }
 import ./history { History, Step, audit_of, history }
-import ./limits { Limits }
-import ./records
 import ./report
 
 // The reason for each fault that's reported.
@@ -313,7 +311,7 @@ fn creep_through(load: List<records.Reading>, next_start: records.Reading) -> Li
   reported_from_readings([[0, 3000], [600, 3600], load, [next_start, next_start + 3000]])
 }
 
-test "a heavy deposit has left with its load if the next begins less than 5 kg from it" {
+test "a heavy deposit has mostly left with its load if the next begins less than 5 kg from it" {
   expect creep_through([1200, 2200, 14_200], 6199) == [:creep]
   expect creep_through([1200, 2200, 14_200], 6200) == []
   expect creep_through([1200, 13_200, 14_200], 1800) == []

@@ -3,7 +3,7 @@
 import ./bins { Bin, Load }
 import ./evidence
 import ./findings { Finding }
-import ./heavy { max_stray_loads }
+import ./heavy { Aftermath }
 import ./limits { Limits }
 import ./records { Grams }
 
@@ -63,10 +63,12 @@ pub spec fn is_beyond_tolerance(gap: Int, hauled: Int, limits: Limits) -> Bool {
 // and stuck readings aren't reported a second time as a bias.
 pub fn weigh(
   bin: Bin,
+  aftermath: Aftermath,
   miscounted_rows: Set<Size>,
   stuck_rows: Set<Size>,
   limits: Limits,
 ) -> List<Weighing> {
+  proved require evidence.is_true_aftermath(aftermath, bin, limits)
   proved require every row in stuck_rows { miscounted_rows.has(row) }
 
   claim result.size == bin.loads.size
@@ -96,19 +98,17 @@ pub fn weigh(
 
   // A stray or leftover deposit adds to the hauler's weight, so it can only make a load read low.
   // The same goes for a deposit's remains.
-  leftovers = heavy.follow_leftovers(bin, limits, cleared: Set())
-  left = heavy.follow_remains(bin, limits)
+  was_hauled = alone.map(one => one is :compared(own) and own.disagreement(limits) != :high)
   List.filled_by(alone.size, at => {
     :compared(weights) = alone[at] else return alone[at]
     if weights.disagreement(limits) != :low { return alone[at] }
 
-    taken = max(left[at] - (left.get(at + 1) else 0), 0)
-    with_remains = Weights { ..weights, charged: weights.charged + taken }
+    with_remains = Weights { ..weights, charged: weights.charged + aftermath.remains_taken(at) }
     Weighing.compared(Weights {
       ..weights,
       has_heavy_deposit: weights.has_heavy_deposit
-        or leftovers[max(at - max_stray_loads, 0)..at + 1].has(true)
-        or heavy.may_hold_stray(bin, alone, at, limits),
+        or aftermath.may_hold_leftover(at)
+        or heavy.may_hold_stray(bin, was_hauled, at, limits),
       took_remains: with_remains.disagreement(limits) != :low,
     })
   })

@@ -1,13 +1,16 @@
 import ./history { Step, bin_of }
 
-// Weighs the load that these steps make, after an emptying that opens the records.
-fn weighing(steps: List<Step>, repeated: [Size] = [], stuck: [Size] = []) -> Weighing {
-  weigh(bin_of([Step.haul(none)] + steps), Set.of(repeated + stuck), Set.of(stuck), Limits {})[1]
+fn weighings_of(steps: [Step], repeated: [Size] = [], stuck: [Size] = []) -> List<Weighing> {
+  bin = bin_of(steps)
+  weigh(bin, heavy.follow(bin, Limits {}), Set.of(repeated + stuck), Set.of(stuck), Limits {})
 }
 
-fn first_load(hauled: Grams) -> Weighing {
-  weigh(bin_of([:tap("a", 0, 5000), :haul(hauled)]), Set(), Set(), Limits {})[0]
+// Weighs the load that these steps make, after an emptying that opens the records.
+fn weighing(steps: List<Step>, repeated: [Size] = [], stuck: [Size] = []) -> Weighing {
+  weighings_of([Step.haul(none)] + steps, repeated, stuck)[1]
 }
+
+fn first_load(hauled: Grams) -> Weighing { weighings_of([:tap("a", 0, 5000), :haul(hauled)])[0] }
 
 fn compared(charged: Int, hauled: Grams, has_heavy_deposit: Bool = false) -> Weighing {
   :compared(Weights { charged, hauled, has_heavy_deposit })
