@@ -136,7 +136,7 @@ fn biased_runs(weighings: [Weighing], limits: Limits) -> List<Run> {
     run.is_held_back
       != (has_row_without_remains(weighings, run.start, run.end, limits)
         and every at in run.start..run.end {
-          if is_heavy(weighings, at) {
+          if may_hold_heavy(weighings, at) {
             at - run.start >= limits.run_length or run.end - (at + 1) >= limits.run_length
           }
         })
@@ -211,7 +211,7 @@ fn end_of_run(weighings: [Weighing], start: Size, limits: Limits) -> Size {
 fn rests_on_heavy_deposit(weighings: [Weighing], start: Size, end: Size, limits: Limits) -> Bool {
   for at in start..end {
     longest_side = max(at - start, end - (at + 1))
-    if weighings[at].has_heavy_deposit() and longest_side < limits.run_length { return true }
+    if weighings[at].may_hold_heavy() and longest_side < limits.run_length { return true }
   }
 
   false
@@ -271,8 +271,8 @@ spec fn all_disagree(
     and every at in start..end { disagrees(weighings[at], direction, limits) }
 }
 
-spec fn is_heavy(weighings: [Weighing], at: Int) -> Bool {
-  0 <= at < weighings.size and weighings[at] is :compared(load) and load.has_heavy_deposit
+spec fn may_hold_heavy(weighings: [Weighing], at: Int) -> Bool {
+  0 <= at < weighings.size and weighings[at] is :compared(load) and load.may_hold_heavy
 }
 
 spec fn is_plain_bias(
@@ -284,14 +284,14 @@ spec fn is_plain_bias(
   end = first + limits.run_length
   all_disagree(weighings, first, end, direction, limits)
     and is_without_remains(weighings, first, end)
-    and every at in first..end { not is_heavy(weighings, at) }
+    and every at in first..end { not may_hold_heavy(weighings, at) }
 }
 
 spec fn is_sound(run: Run, weighings: [Weighing], limits: Limits) -> Bool {
   run.end - run.start >= limits.run_length
     and all_disagree(weighings, run.start, run.end, run.direction, limits)
     and every at in run.start..run.end {
-      if is_heavy(weighings, at) {
+      if may_hold_heavy(weighings, at) {
         at - run.start >= limits.run_length or run.end - (at + 1) >= limits.run_length
       }
     }

@@ -15,7 +15,7 @@ fn runs(
       else => 50_000
     }
 
-    :compared(Weights { charged, hauled: 50_000, has_heavy_deposit: letter is 'H' | 'L' })
+    :compared(Weights { charged, hauled: 50_000, may_hold_heavy: letter is 'H' | 'L' })
   })
 
   biased_runs(weighings, limits)

@@ -167,10 +167,10 @@ pub spec fn are_true_weighings(
         and weights.hauled == hauled(load)
         and weights.charged == charged(load, found)
         and (if is_off(load, :low, found, limits) { is_light_as_recorded(load, limits) })
-        and (if holds_heavy(load, limits) { weights.has_heavy_deposit })
+        and (if holds_heavy(load, limits) { weights.may_hold_heavy })
         and (if is_off(load, :low, found, limits)
             and (may_have_stray(bin, at, found, limits) or may_have_leftover(bin, at, limits)) {
-              weights.has_heavy_deposit
+              weights.may_hold_heavy
             })
     }
   }
@@ -286,9 +286,7 @@ pub spec fn compares_plain_loads(
   every at, weighing in weighings {
     every direction: Direction {
       if is_plainly_off(bin, at, direction, found, limits) {
-        weighing is :compared(weights)
-          and not weights.has_heavy_deposit
-          and not weights.took_remains
+        weighing is :compared(weights) and not weights.may_hold_heavy and not weights.took_remains
       }
     }
   }

@@ -18,14 +18,10 @@ pub table Gap | label: Str {
   incomplete  | "lighter than the hauler's, but some weights are stuck, repeated or before the records"
 }
 
-// `has_heavy_deposit` is also true of a light load that may have been hauled with another's.
-// `took_remains` is true of one that's only light by what went with it of an earlier heavy deposit.
-pub data Weights {
-  charged: Int,
-  hauled: Grams,
-  has_heavy_deposit: Bool,
-  took_remains: Bool = false,
-}
+// A load `may_hold_heavy` if it has a heavy deposit, or is light and may have been hauled with a
+// stray or a leftover. It `took_remains` if it's only light by what went with it of an earlier
+// heavy deposit.
+pub data Weights { charged: Int, hauled: Grams, may_hold_heavy: Bool, took_remains: Bool = false }
 
 pub type Weighing = compared(Weights) | skipped(Gap)
 
@@ -33,9 +29,7 @@ pub fn Weighing.weights(self) -> Weights? {
   if self is :compared(load) { load } else { none }
 }
 
-pub fn Weighing.has_heavy_deposit(self) -> Bool {
-  self is :compared(load) and load.has_heavy_deposit
-}
+pub fn Weighing.may_hold_heavy(self) -> Bool { self is :compared(load) and load.may_hold_heavy }
 
 pub fn Weighing.took_remains(self) -> Bool { self is :compared(load) and load.took_remains }
 
@@ -106,7 +100,7 @@ pub fn weigh(
     with_remains = Weights { ..weights, charged: weights.charged + aftermath.remains_taken(at) }
     Weighing.compared(Weights {
       ..weights,
-      has_heavy_deposit: weights.has_heavy_deposit
+      may_hold_heavy: weights.may_hold_heavy
         or aftermath.may_hold_leftover(at)
         or heavy.may_hold_stray(bin, was_hauled, at, limits),
       took_remains: with_remains.disagreement(limits) != :low,
@@ -123,7 +117,7 @@ fn weigh_load(
   claim if result is :compared(weights) {
     evidence.is_weighed(load)
       and weights.hauled == evidence.hauled(load)
-      and weights.has_heavy_deposit == evidence.holds_heavy(load, limits)
+      and weights.may_hold_heavy == evidence.holds_heavy(load, limits)
       and (if weights.disagreement(limits) == :low { evidence.is_light_as_recorded(load, limits) })
   }
 
@@ -155,7 +149,7 @@ fn weigh_load(
   weights = Weights {
     charged: counted.sum(deposit => deposit.grams()),
     hauled,
-    has_heavy_deposit: load.has_heavy_deposit(limits),
+    may_hold_heavy: load.has_heavy_deposit(limits),
   }
 
   // Missing weights would explain a total that's too low, but not one that's too high.

@@ -12,12 +12,12 @@ fn weighing(steps: List<Step>, repeated: [Size] = [], stuck: [Size] = []) -> Wei
 
 fn first_load(hauled: Grams) -> Weighing { weighings_of([:tap("a", 0, 5000), :haul(hauled)])[0] }
 
-fn compared(charged: Int, hauled: Grams, has_heavy_deposit: Bool = false) -> Weighing {
-  :compared(Weights { charged, hauled, has_heavy_deposit })
+fn compared(charged: Int, hauled: Grams, may_hold_heavy: Bool = false) -> Weighing {
+  :compared(Weights { charged, hauled, may_hold_heavy })
 }
 
 fn disagreement(charged: Int, hauled: Grams) -> Direction? {
-  Weights { charged, hauled, has_heavy_deposit: false }.disagreement(Limits {})
+  Weights { charged, hauled, may_hold_heavy: false }.disagreement(Limits {})
 }
 
 test "a load disagrees only beyond both 5% and 500 g" {
