@@ -32,3 +32,5 @@ pub fn is_same_reading(first: Reading, second: Reading) -> Bool {
 pub fn has_risen(deposit: Deposit) -> Bool { deposit.grams() >= min_movement_grams }
 
 pub fn has_fallen(deposit: Deposit) -> Bool { deposit.grams() <= -min_movement_grams }
+
+pub fn is_still(deposit: Deposit) -> Bool { not has_risen(deposit) and not has_fallen(deposit) }

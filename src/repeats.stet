@@ -1,8 +1,12 @@
-// Finds deposits that charge again for scraps that were already weighed.
+// Finds deposits that charge again for scraps that were already weighed. There are three ways:
+//
+// - An earlier record of the load is sent again.
+// - A deposit starts where the previous one did, and so is charged for both.
+// - One card is charged the same weight again within the repeat window.
 
 import ./bins { Bin }
 import ./findings { Finding }
-import ./limits { Limits, has_fallen, has_risen, is_same_reading }
+import ./limits { Limits, has_fallen, has_risen, is_same_reading, is_still }
 import ./records { Deposit, Reading }
 
 // Returns a finding for each load that has repeats. The first record of a visit isn't a repeat.
@@ -14,51 +18,18 @@ pub fn find(bin: Bin, stuck_rows: Set<Size>, limits: Limits) -> List<Finding> {
 
   var found = List<Finding>(), last_charged = Map<(Text, Int), Moment>()
   for number, load in bin.loads {
-    var repeats = List<Deposit>(), readings_seen = Set<(Reading, Reading)>()
-    var previous: Deposit? = none
-
-    // Whether `previous` is an old record that was sent again, and not just one that's doubled.
-    var is_resent = false
-
-    // Where the reading stands, leaving out heavy deposits and records that only copy another.
-    var level = load.deposits.first()?.before else continue
+    resent = resent_records(load.deposits, bin.loads.get(number + 1)?.deposits.first(), limits)
+    var repeats = List<Deposit>()
     for at, deposit in load.deposits {
       invariant every repeat in repeats { is_repeat_in(bin, repeat, limits) }
       invariant every key, _ in last_charged { was_charged(bin, number, at, key) }
-      invariant if previous is some(last) { load.deposits[..at].has(last) }
-      invariant every pair in readings_seen {
-        any seen in load.deposits[..at] { seen.before == pair.0 and seen.after == pair.1 }
-      }
 
-      is_copy = not readings_seen.add((deposit.before, deposit.after))
-      if not has_risen(deposit) and not has_fallen(deposit) { continue }
-
-      // A bin passes through the same readings again if a bag is taken back out, or an emptying
-      // isn't logged. The deposits around them show that, unless they're copies too.
-      next = deposit_after(bin, number, at)
-      is_next_a_copy = next is some(later) and readings_seen.has((later.before, later.after))
-      is_stale = is_copy
-        and not if has_fallen(deposit) {
-          fell_again(deposit, level, previous, is_resent)
-        } else {
-          fits_in(deposit, level, if is_next_a_copy { none } else { next }, limits)
-        }
-
-      if has_risen(deposit) {
-        has_same_start =
-          previous is some(last) and includes(deposit, last, load.deposits[at + 1..], limits)
-        has_same_weight = last_charged.get((deposit.card, deposit.grams())) is some(earlier)
-          and deposit.time - earlier <= limits.repeat_window
-        is_repeat = is_stale or has_same_start or has_same_weight
-        if is_repeat and not stuck_rows.has(deposit.row) { repeats.push(deposit) }
-        last_charged[(deposit.card, deposit.grams())] = deposit.time
-      }
-
-      is_doubled =
-        previous is some(last) and last.before == deposit.before and last.after == deposit.after
-      if not is_doubled { is_resent = is_stale }
-      if not is_stale and not limits.is_heavy(deposit) { level = deposit.after }
-      previous = deposit
+      if not has_risen(deposit) { continue }
+      is_repeat = resent[at]
+        or is_charged_for_previous(load.deposits, at, limits)
+        or is_charged_again(deposit, last_charged, limits)
+      if is_repeat and not stuck_rows.has(deposit.row) { repeats.push(deposit) }
+      last_charged[(deposit.card, deposit.grams())] = deposit.time
     }
 
     if repeats.size > 0 { found.push(Finding { fault: :repeated, deposits: repeats }) }
@@ -67,47 +38,102 @@ pub fn find(bin: Bin, stuck_rows: Set<Size>, limits: Limits) -> List<Finding> {
   found
 }
 
-// An emptying that's logged late puts the next deposit in the next load.
-fn deposit_after(bin: Bin, number: Size, at: Size) -> read Deposit? {
-  bin.loads[number].deposits.get(at + 1) else bin.loads.get(number + 1)?.deposits.first()
-}
+// A deposit's readings before and after.
+type Readings = (Reading, Reading)
 
-// Whether the readings run through an ordinary deposit, which then isn't a stale record. They do if
-// it starts from `level`, or if it moves the reading to where the `next` one starts.
-fn fits_in(deposit: Deposit, level: Reading, next: read Deposit?, limits: Limits) -> Bool {
-  if limits.is_heavy(deposit) or is_same_reading(level, deposit.after) { return false }
-  if is_same_reading(level, deposit.before) { return true }
-  later = next else return false
+fn readings_of(deposit: Deposit) -> Readings { (deposit.before, deposit.after) }
 
-  // A heavy deposit's reading may be false, so it only counts against this one if it's at `level`.
-  is_same_reading(later.before, deposit.after)
-    or (limits.is_heavy(later) and not is_same_reading(later.before, level))
+// A record in which the reading rose or fell.
+type Move { readings: Readings, is_resent: Bool }
+
+// Returns, for each of a load's deposits, whether it's an old record that was sent again. Having an
+// earlier one's readings isn't enough, since a bin passes through them again if a bag is taken back
+// out, or an emptying isn't logged. `following` opens the next load, and comes straight after this
+// one's last deposit if the emptying was logged late.
+fn resent_records(deposits: [Deposit], following: read Deposit?, limits: Limits) -> List<Bool> {
+  claim result.size == deposits.size
+  claim every at, is_resent in result {
+    if is_resent {
+      has_readings(deposits[..at], deposits[at].before, deposits[at].after)
+    }
+  }
+
+  var resent = List.filled(deposits.size, false), seen = Set<Readings>(), last_move: Move? = none
+
+  // Where the reading stands, leaving out heavy deposits and records that were sent again.
+  var level = deposits.first()?.before else return resent
+  for at, deposit in deposits {
+    invariant every pair in seen { has_readings(deposits[..at], pair.0, pair.1) }
+
+    readings = readings_of(deposit)
+    is_new = seen.add(readings)
+    if is_still(deposit) { continue }
+    if not is_new {
+      next: read Deposit? = deposits.get(at + 1) else following
+      resent[at] = not if has_fallen(deposit) {
+        fell_again(deposit, level, last_move)
+      } else {
+        rose_again(deposit, level, next, seen, limits)
+      }
+    }
+
+    // A move that's recorded twice in a row is as real as it was the first time.
+    if last_move?.readings != readings { last_move = Move { readings, is_resent: resent[at] } }
+    if not resent[at] and not limits.is_heavy(deposit) { level = deposit.after }
+  }
+
+  resent
 }
 
 // Whether a fall that has an earlier one's readings really happened. It did if it starts from
-// `level`, but one that carries on from the `previous` record is as real as that is.
-fn fell_again(fall: Deposit, level: Reading, previous: Deposit?, is_resent: Bool) -> Bool {
-  if previous is some(last) and is_same_reading(last.after, fall.before) { return not is_resent }
+// `level`, but one that carries on from the last move is as real as that is.
+fn fell_again(fall: Deposit, level: Reading, last_move: Move?) -> Bool {
+  if last_move is some(last) and is_same_reading(last.readings.1, fall.before) {
+    return not last.is_resent
+  }
+
   is_same_reading(level, fall.before)
 }
 
-// Whether a deposit started from the same reading as the one before, and so is charged for both.
-// It can't be if it's lighter, except where one visit is recorded again as the scale settles.
-// A heavy deposit doesn't count, since the reading also goes back when someone leans on the bin.
-// `later` has the rest of the load.
-fn includes(deposit: Deposit, previous: Deposit, later: [Deposit], limits: Limits) -> Bool {
-  deposit.before == previous.before
-    and has_risen(previous)
-    and (deposit.after > previous.after
-      or is_same_reading(deposit.after, previous.after)
-      or (limits.is_same_visit(previous, deposit)
-        and is_settling(previous, deposit, later, limits)))
-    and not limits.is_heavy(deposit)
-    and not limits.is_heavy(previous)
+// Whether a rise that has an earlier one's readings really happened. An ordinary one did if it
+// starts from `level`, or if the `next` deposit is new and starts where it ended.
+fn rose_again(
+  rise: Deposit,
+  level: Reading,
+  next: read Deposit?,
+  seen: Set<Readings>,
+  limits: Limits,
+) -> Bool {
+  if limits.is_heavy(rise) or is_same_reading(level, rise.after) { return false }
+  if is_same_reading(level, rise.before) { return true }
+  later = next else return false
+  if seen.has(readings_of(later)) { return false }
+
+  // A heavy deposit's reading may be false, so it only counts against this one if it's at `level`.
+  is_same_reading(later.before, rise.after)
+    or (limits.is_heavy(later) and not is_same_reading(later.before, level))
+}
+
+// Whether the deposit at `at` started from the same reading as the last one that weighed anything.
+// It can't be charged for both if it's lighter, except where one visit is recorded again as the
+// scale settles. A heavy deposit doesn't count, since the reading also goes back when someone leans
+// on the bin.
+fn is_charged_for_previous(deposits: [Deposit], at: Size, limits: Limits) -> Bool {
+  deposit = deposits[at]
+  previous = deposits[..at].last_where(one => not is_still(one)) else return false
+  if deposit.before != previous.before or not has_risen(previous) { return false }
+  if limits.is_heavy(deposit) or limits.is_heavy(previous) { return false }
+  if deposit.after > previous.after or is_same_reading(deposit.after, previous.after) {
+    return true
+  }
+
+  limits.is_same_visit(previous, deposit)
+    and is_settling(previous, deposit, deposits[at + 1..], limits)
 }
 
 // Whether a visit's lighter second record is the scale settling, and not a second try after a lean.
 // It is if it's only a little lighter, or if the first one's weight is still there afterward.
+// `later` has the rest of the load.
 fn is_settling(first: Deposit, second: Deposit, later: [Deposit], limits: Limits) -> Bool {
   if first.after - second.after <= limits.tolerance_grams { return true }
   next = later.first() else return false
@@ -117,6 +143,16 @@ fn is_settling(first: Deposit, second: Deposit, later: [Deposit], limits: Limits
   // A heavy deposit can't make a repeat by itself, so the one after it has to bear it out.
   following = later.get(1) else return false
   is_same_reading(following.before, next.after) or is_same_reading(following.before, first.after)
+}
+
+// `last_charged` says when each card was last charged each weight.
+fn is_charged_again(
+  deposit: Deposit,
+  last_charged: Map<(Text, Int), Moment>,
+  limits: Limits,
+) -> Bool {
+  last_charged.get((deposit.card, deposit.grams())) is some(earlier)
+    and deposit.time - earlier <= limits.repeat_window
 }
 
 pub spec fn holds_repeats(finding: Finding, bin: Bin, limits: Limits) -> Bool {
@@ -155,4 +191,8 @@ spec fn was_charged(bin: Bin, number: Int, at: Int, charge: (Text, Int)) -> Bool
         and one.after - one.before == charge.1
     }
   }
+}
+
+spec fn has_readings(deposits: [Deposit], before: Int, after: Int) -> Bool {
+  any one in deposits { one.before == before and one.after == after }
 }

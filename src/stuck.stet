@@ -2,7 +2,7 @@
 
 import ./bins { Bin }
 import ./findings { Finding }
-import ./limits { Limits, has_fallen, has_risen, is_same_reading }
+import ./limits { Limits, is_same_reading, is_still }
 import ./records { Deposit }
 
 // People do tap and walk away, so one or two visits that weigh nothing aren't a fault.
@@ -90,8 +90,6 @@ fn is_frozen(first: Deposit, second: Deposit, was_emptied: Bool) -> Bool {
   not was_emptied
     and (is_same_reading(first.before, second.before) or is_same_reading(first.after, second.after))
 }
-
-fn is_still(deposit: Deposit) -> Bool { not has_risen(deposit) and not has_fallen(deposit) }
 
 // Whether a frozen run has enough visits, without the help of one unusually heavy deposit.
 fn is_stuck(run: [Deposit], limits: Limits) -> Bool {
