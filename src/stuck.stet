@@ -17,52 +17,45 @@ pub fn find(bin: Bin, limits: Limits) -> List<Finding> {
       and is_stuck_period(finding.deposits, limits)
   }
 
-  var found = List<Finding>(), run = List<Deposit>(), opens_with_freed = false
-  spec all = bin.loads.flat_map(load => load.deposits)
-  spec var start = 0
-  for number, load in bin.loads {
-    invariant run == all[start..start + run.size]
-    invariant every finding in found { bin.holds_in_a_row(finding.deposits) }
-    invariant is_frozen_run(run)
-    invariant every finding in found {
-      finding.fault == :stuck and is_stuck_period(finding.deposits, limits)
+  // A run may carry on through an emptying, so the loads are read as one.
+  deposits = bin.loads.flat_map(load => load.deposits)
+  opens_load = bin.loads.flat_map(load => List.filled_by(load.deposits.size, at => at == 0))
+
+  // The last finding ends at `listed_end`, which is one past its run if the scale came free.
+  var found = List<Finding>(), start = 0, listed_end = 0
+  while start < deposits.size {
+    end = end_of_run(deposits, opens_load, start)
+    stuck = stuck_part(deposits[start..end], opens_with_freed: start < listed_end, limits)
+    if stuck.size > 0 {
+      listed_end = if comes_free_at(deposits, opens_load, end) { end + 1 } else { end }
+      found.push(Finding { fault: :stuck, deposits: copy deposits[end - stuck.size..listed_end] })
     }
 
-    spec earlier = bin.loads[..number].flat_map(one => one.deposits)
-    prove all == earlier + load.deposits + bin.loads[number + 1..].flat_map(one => one.deposits)
-    for at, deposit in load.deposits {
-      invariant 0 <= start and start + run.size == earlier.size + at
-
-      if run.last() is some(last) and not is_frozen(last, deposit, was_emptied: at == 0) {
-        frozen = stuck_part(run, opens_with_freed, limits)
-        opens_with_freed = frozen.size > 0 and at > 0 and comes_free(last, deposit)
-        if frozen.size > 0 {
-          deposits = if opens_with_freed { frozen + [deposit] } else { copy frozen }
-          spec first = earlier.size + at - frozen.size
-          prove frozen == all[first..first + frozen.size]
-
-          found.push(Finding { fault: :stuck, deposits })
-        }
-
-        spec start = earlier.size + at
-        run = []
-      }
-
-      run.push(deposit)
-    }
+    start = end
   }
 
-  frozen = stuck_part(run, opens_with_freed, limits)
-  spec first = start + run.size - frozen.size
-  prove frozen == all[first..first + frozen.size]
-  prove bin.holds_in_a_row(frozen)
-  if frozen.size > 0 { found.push(Finding { fault: :stuck, deposits: frozen }) }
   found
 }
 
-// Whether `next` starts from the frozen reading, and so is charged for all that the scale missed.
-fn comes_free(last: Deposit, next: Deposit) -> Bool {
-  is_still(last) and is_same_reading(last.after, next.before)
+// Returns where the frozen run that begins at `start` ends. Most have just one deposit.
+fn end_of_run(deposits: [Deposit], opens_load: [Bool], start: Size) -> Size {
+  require start < deposits.size
+  claim start < result <= deposits.size and is_frozen_run(deposits[start..result])
+
+  var end = start + 1
+  while end < deposits.size
+      and is_frozen(deposits[end - 1], deposits[end], was_emptied: opens_load[end]) {
+    end += 1
+  }
+
+  end
+}
+
+// Whether the deposit at `at` starts from the frozen reading of the run before it, and so is
+// charged for all that the scale missed.
+fn comes_free_at(deposits: [Deposit], opens_load: [Bool], at: Size) -> Bool {
+  [last, next, ..] = deposits[at - 1..] else return false
+  not opens_load[at] and is_still(last) and is_same_reading(last.after, next.before)
 }
 
 // Returns the deposits of a frozen run that are stuck, if any. A deposit at which the scale came
