@@ -41,24 +41,16 @@ pub fn run(deposits: [Deposit], emptyings: [Emptying], limits: Limits) -> Audit 
     }
   }
 
-  claim result.lists_every_fault(limits)
-
   // The loads hold each deposit just once, so that's how often it's billed.
   claim is_permutation(
     result.bins.flat_map(audit => audit.loads.flat_map(load => load.deposits)),
     deposits,
   )
 
-  // No deposit is listed twice.
-  claim result.charges.all_distinct(charge => charge.deposit.row)
+  // Every bin's findings reach the list, and no deposit is on it twice.
+  claim result.lists_every_fault(limits)
 
-  // Every bin's findings reach the list, and so does each deposit that's heavy or fell.
-  claim every audit in result.bins {
-    every finding in audit.findings {
-      every deposit in finding.deposits { review.lists(result.charges, deposit, finding.reason()) }
-    }
-  }
-
+  // Each deposit that's heavy or fell, or whose weight has gone, is on it too.
   claim every deposit in deposits {
     (if deposit.grams() >= limits.heavy_grams { review.lists(result.charges, deposit, :heavy) })
       and (if deposit.grams() <= -20 { review.lists(result.charges, deposit, :fell) })
@@ -68,7 +60,7 @@ pub fn run(deposits: [Deposit], emptyings: [Emptying], limits: Limits) -> Audit 
     every deposit in audit.gone { review.lists(result.charges, deposit, :gone) }
   }
 
-  // Nothing else does.
+  // Nothing else is.
   claim every charge in result.charges { deposits.has(charge.deposit) and charge.reasons.size > 0 }
 
   claim every charge in result.charges {

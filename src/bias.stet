@@ -9,20 +9,32 @@ import ./weighings { Direction, Weighing, is_beyond_tolerance }
 // The loads in start..end.
 data Run { start: Size, end: Size, direction: Direction, is_held_back: Bool }
 
-// `weighings` has an item for each of the bin's loads.
+// `weighings` has an item for each of the bin's loads. In the claims, `found` stands for the bin's
+// other findings, which say which deposits the weighings left out as miscounted.
 pub fn find(bin: Bin, weighings: [Weighing], limits: Limits) -> Verdicts {
   require weighings.size == bin.loads.size
 
+  // A reported finding is a bias, and holds only this bin's deposits.
   claim every finding in result.reported {
     finding.fault is :bias(_) and bin.holds_all(finding.deposits)
   }
 
+  // It has its loads' true figures, and stands without any one load that a heavy deposit may
+  // explain.
   claim every found: List<Finding> {
     if evidence.are_true_weighings(weighings, bin, found, limits) {
       every finding in result.reported { evidence.is_true_bias(finding, bin, found, limits) }
     }
   }
 
+  // A bias that's held back has its loads' true figures too.
+  claim every found: List<Finding> {
+    if evidence.are_true_weighings(weighings, bin, found, limits) {
+      every finding in result.held_back { evidence.has_true_figures(finding, bin, found, limits) }
+    }
+  }
+
+  // No bias is missed where nothing else would explain its loads.
   claim every found: List<Finding> {
     if evidence.are_true_weighings(weighings, bin, found, limits)
         and evidence.compares_plain_loads(weighings, bin, found, limits) {
@@ -30,12 +42,7 @@ pub fn find(bin: Bin, weighings: [Weighing], limits: Limits) -> Verdicts {
     }
   }
 
-  claim every found: List<Finding> {
-    if evidence.are_true_weighings(weighings, bin, found, limits) {
-      every finding in result.held_back { evidence.has_true_figures(finding, bin, found, limits) }
-    }
-  }
-
+  // None is held back in silence: enough loads in a row that are off are reported or held back.
   claim every found: List<Finding> {
     if evidence.are_true_weighings(weighings, bin, found, limits)
         and evidence.compares_off_loads(weighings, bin, found, limits) {

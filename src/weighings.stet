@@ -66,21 +66,14 @@ pub fn weigh(
   proved require every row in stuck_rows { miscounted_rows.has(row) }
 
   claim result.size == bin.loads.size
+
+  // Each load that's compared has its own figures, and none that's off is passed over without
+  // cause.
   claim every found: List<Finding> {
     if evidence.are_miscounted_rows(miscounted_rows, found) {
       evidence.are_true_weighings(result, bin, found, limits)
-    }
-  }
-
-  claim every found: List<Finding> {
-    if evidence.are_miscounted_rows(miscounted_rows, found) {
-      evidence.compares_plain_loads(result, bin, found, limits)
-    }
-  }
-
-  claim every found: List<Finding> {
-    if evidence.are_miscounted_rows(miscounted_rows, found) {
-      evidence.compares_off_loads(result, bin, found, limits)
+        and evidence.compares_plain_loads(result, bin, found, limits)
+        and evidence.compares_off_loads(result, bin, found, limits)
     }
   }
 

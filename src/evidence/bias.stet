@@ -23,13 +23,15 @@ pub spec fn are_true_weighings(
   }
 }
 
+// The finding is a bias that may be reported.
 pub spec fn is_true_bias(finding: Finding, bin: Bin, found: [Finding], limits: Limits) -> Bool {
   any start in 0..=bin.loads.size {
     any end in 0..=bin.loads.size { is_bias_over(finding, bin, start, end, found, limits) }
   }
 }
 
-// It also stands without any one load that a heavy deposit may explain.
+// The finding has true figures over start..end, and stands without any one load that a heavy
+// deposit may explain.
 pub spec fn is_bias_over(
   finding: Finding,
   bin: Bin,
@@ -59,6 +61,7 @@ pub spec fn may_owe_to_heavy(
         and (may_have_stray(bin, at, found, limits) or may_have_leftover(bin, at, limits))))
 }
 
+// The finding is a bias that may at least be shown as held back.
 pub spec fn has_true_figures(finding: Finding, bin: Bin, found: [Finding], limits: Limits) -> Bool {
   any start in 0..=bin.loads.size {
     any end in 0..=bin.loads.size {
@@ -105,7 +108,7 @@ pub spec fn is_comparably_off(
       or (at > 0 and every one in load.deposits { not is_miscounted(found, one.row) }))
 }
 
-// The load is off, and nothing else would explain it.
+// The load is off, and not even a heavy deposit would explain it.
 pub spec fn is_plainly_off(
   bin: Bin,
   at: Int,
@@ -114,20 +117,17 @@ pub spec fn is_plainly_off(
   limits: Limits,
 ) -> Bool {
   load = bin.loads.get(at) else return false
-  load.deposits.size > 0
-    and is_off(load, direction, found, limits)
+  is_comparably_off(bin, at, direction, found, limits)
     and not holds_heavy(load, limits)
-    and never_falls(load, limits)
     and (direction == :high
-      or (at > 0
-        and not may_have_leftover(bin, at, limits)
+      or (not may_have_leftover(bin, at, limits)
         and not may_take_remains(bin, at, limits)
-        and (every one in load.deposits { not is_miscounted(found, one.row) })
         and every near, other in bin.loads {
           if at - 3 <= near <= at + 3 { not holds_heavy(other, limits) }
         }))
 }
 
+// Each load that's comparably off was compared.
 pub spec fn compares_off_loads(
   weighings: [Weighing],
   bin: Bin,
@@ -141,6 +141,7 @@ pub spec fn compares_off_loads(
   }
 }
 
+// Each load that's plainly off was compared, and isn't put down to a heavy deposit.
 pub spec fn compares_plain_loads(
   weighings: [Weighing],
   bin: Bin,
@@ -189,14 +190,13 @@ pub spec fn misses_no_bias(
       if every at in first..first + limits.run_length {
         is_plainly_off(bin, at, direction, found, limits)
       } {
-        any finding in reported {
-          takes_in(finding, bin, first, first + limits.run_length, direction)
-        }
+        shows(reported, bin, first, first + limits.run_length, direction)
       }
     }
   }
 }
 
+// One of the findings is a bias that holds all of the deposits of the loads in start..end.
 pub spec fn shows(shown: [Finding], bin: Bin, start: Int, end: Int, direction: Direction) -> Bool {
   any finding in shown { takes_in(finding, bin, start, end, direction) }
 }
