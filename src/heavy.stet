@@ -46,11 +46,23 @@ pub fn follow(bin: Bin, limits: Limits) -> Aftermath {
 // Whether a leftover may have been hauled with the load at `at`. Like any heavy deposit, it may
 // stray from where the readings last show it.
 pub fn Aftermath.may_hold_leftover(self, at: Size) -> Bool {
+  claim every bin: Bin, limits: Limits {
+    if evidence.is_true_aftermath(self, bin, limits) {
+      result == evidence.may_have_leftover(bin, at, limits)
+    }
+  }
+
   @leftovers[max(at - max_stray_loads, 0)..at + 1].has(true)
 }
 
 // The grams of remains that may have been hauled with the load at `at`.
 pub fn Aftermath.remains_taken(self, at: Size) -> Int {
+  claim every bin: Bin, limits: Limits {
+    if evidence.is_true_aftermath(self, bin, limits) and result > 0 {
+      evidence.may_take_remains(bin, at, limits)
+    }
+  }
+
   max(@remains[at] - (@remains.get(at + 1) else 0), 0)
 }
 
