@@ -237,7 +237,7 @@ fn lowest_reading(bin: Bin, at: Int, limits: Limits) -> Reading? {
 fn unsettled_loads(bin: Bin, leans: Set<Size>, limits: Limits) -> List<Size> {
   claim result.is_sorted()
 
-  sources = may_leave_leftovers(bin, leans, limits)
+  sources = leftover_sources(bin, leans, limits)
   leftovers = leftovers_from(sources, bin, limits)
   var unsettled = List<Size>()
   for at, load in bin.loads {
@@ -255,7 +255,7 @@ fn unsettled_loads(bin: Bin, leans: Set<Size>, limits: Limits) -> List<Size> {
 // the bias check, it lets off those that have mostly left. But a load that carries on from the last
 // may begin as high as an emptied bin with a heavy deposit still in it, so its readings show
 // nothing.
-fn may_leave_leftovers(bin: Bin, leans: Set<Size>, limits: Limits) -> List<Bool> {
+fn leftover_sources(bin: Bin, leans: Set<Size>, limits: Limits) -> List<Bool> {
   var sources = List.filled(bin.loads.size, false), last_used: Size? = none
   for at, load in bin.loads {
     first = load.deposits.first() else continue
