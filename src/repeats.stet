@@ -18,6 +18,7 @@ pub fn find(bin: Bin, stuck_rows: Set<Size>, limits: Limits) -> List<Finding> {
 
   var found = List<Finding>(), last_charged = Map<(Text, Int), Moment>()
   for number, load in bin.loads {
+    if load.deposits.is_empty() { continue }
     resent = resent_records(load.deposits, bin.loads.get(number + 1)?.deposits.first(), limits)
     var repeats = List<Deposit>()
     for at, deposit in load.deposits {

@@ -1,6 +1,6 @@
 // Finds runs of deposits in which the reading didn't follow the scraps.
 
-import ./bins { Bin }
+import ./bins { Bin, Load }
 import ./findings { Finding }
 import ./limits { Limits, is_same_reading, is_still }
 import ./records { Deposit }
@@ -17,45 +17,59 @@ pub fn find(bin: Bin, limits: Limits) -> List<Finding> {
       and is_stuck_period(finding.deposits, limits)
   }
 
-  // A run may carry on through an emptying, so the loads are read as one.
-  deposits = bin.loads.flat_map(load => load.deposits)
-  opens_load = bin.loads.flat_map(load => List.filled_by(load.deposits.size, at => at == 0))
-
-  // The last finding ends at `listed_end`, which is one past its run if the scale came free.
-  var found = List<Finding>(), start = 0, listed_end = 0
-  while start < deposits.size {
-    end = end_of_run(deposits, opens_load, start)
-    stuck = stuck_part(deposits[start..end], opens_with_freed: start < listed_end, limits)
-    if stuck.size > 0 {
-      listed_end = if comes_free_at(deposits, opens_load, end) { end + 1 } else { end }
-      found.push(Finding { fault: :stuck, deposits: copy deposits[end - stuck.size..listed_end] })
+  var found = List<Finding>(), run = List<Deposit>()
+  spec all = bin.loads.flat_map(load => load.deposits)
+  spec var start = 0
+  for number, load in bin.loads {
+    invariant run == all[start..start + run.size]
+    invariant is_frozen_run(all[start..min(start + run.size + 1, all.size)])
+    invariant every finding in found { bin.holds_in_a_row(finding.deposits) }
+    invariant every finding in found {
+      finding.fault == :stuck and is_stuck_period(finding.deposits, limits)
     }
 
-    start = end
+    spec earlier = bin.loads[..number].flat_map(one => one.deposits)
+    prove all == earlier + load.deposits + bin.loads[number + 1..].flat_map(one => one.deposits)
+    for at, deposit in load.deposits {
+      invariant 0 <= start and start + run.size == earlier.size + at
+
+      run.push(deposit)
+      next_in_load = load.deposits.get(at + 1)
+      next: read Deposit? = next_in_load else first_deposit_in(bin.loads[number + 1..])
+      prove next == all.get(earlier.size + at + 1)
+      if next is some(later) and is_frozen(deposit, later, was_emptied: next_in_load is none) {
+        continue
+      }
+
+      // The run ends here. If the scale came free at its first deposit, the last finding has that.
+      opens_with_freed = found.last()?.deposits.last()?.row == run[0].row
+      stuck = stuck_part(run, opens_with_freed, limits)
+      if stuck.size > 0 {
+        var deposits = copy stuck
+        if next_in_load is some(freed) and comes_free(deposit, freed) { deposits.push(freed) }
+        spec first = earlier.size + at + 1 - stuck.size
+        prove deposits == all[first..first + deposits.size]
+
+        found.push(Finding { fault: :stuck, deposits })
+      }
+
+      spec start = earlier.size + at + 1
+      run.clear()
+    }
   }
 
   found
 }
 
-// Returns where the frozen run that begins at `start` ends. Most have just one deposit.
-fn end_of_run(deposits: [Deposit], opens_load: [Bool], start: Size) -> Size {
-  require start < deposits.size
-  claim start < result <= deposits.size and is_frozen_run(deposits[start..result])
+fn first_deposit_in(loads: [Load]) -> read Deposit? {
+  claim result == loads.flat_map(load => load.deposits).first()
 
-  var end = start + 1
-  while end < deposits.size
-      and is_frozen(deposits[end - 1], deposits[end], was_emptied: opens_load[end]) {
-    end += 1
-  }
-
-  end
+  loads.first_where(load => load.deposits.size > 0)?.deposits.first()
 }
 
-// Whether the deposit at `at` starts from the frozen reading of the run before it, and so is
-// charged for all that the scale missed.
-fn comes_free_at(deposits: [Deposit], opens_load: [Bool], at: Size) -> Bool {
-  [last, next, ..] = deposits[at - 1..] else return false
-  not opens_load[at] and is_still(last) and is_same_reading(last.after, next.before)
+// Whether `next` starts from the frozen reading, and so is charged for all that the scale missed.
+fn comes_free(last: Deposit, next: Deposit) -> Bool {
+  is_still(last) and is_same_reading(last.after, next.before)
 }
 
 // Returns the deposits of a frozen run that are stuck, if any. A deposit at which the scale came

@@ -26,6 +26,11 @@ test "a scale stays stuck through an emptying" {
   expect stuck([:tap("a", 70, 70), :haul(9), :tap("b", 70, 70), :tap("c", 70, 70)]) == [[1, 2, 3]]
 }
 
+test "a scale stays stuck through loads that have no deposits" {
+  idle: List<Step> = [:haul(9), :haul(none), :haul(9)]
+  expect stuck(taps([(70, 70), (70, 70)]) + idle + taps([(70, 70)]) + idle) == [[1, 2, 3]]
+}
+
 test "a quiet bin with one deposit in each load isn't stuck" {
   load: List<Step> = [:tap("a", 0, 500), :haul(500)]
   expect stuck(load + load + load + load) == []
