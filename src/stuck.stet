@@ -36,6 +36,8 @@ pub fn find(bin: Bin, limits: Limits) -> List<Finding> {
       run.push(deposit)
       next_in_load = load.deposits.get(at + 1)
       next: read Deposit? = next_in_load else first_deposit_in(bin.loads[number + 1..])
+
+      // So if the run goes on, the invariant knows that its next deposit is frozen too.
       prove next == all.get(earlier.size + at + 1)
       if next is some(later) and is_frozen(deposit, later, was_emptied: next_in_load is none) {
         continue
