@@ -77,9 +77,7 @@ the exit code.
 The report also says which loads couldn't be compared with the hauler, and why. Read both parts
 before billing, even if no bin is suspect. With `--csv`, they're printed to standard error.
 
-**The log of emptyings is trusted** where the readings fit both a fault and a wrong log. So if
-emptyings are missing from it, a day's only bag can be listed as "weight gone", that bag and a
-heavier one the next day can be a repeat, and three days' only bags can be stuck.
+**The log of emptyings is trusted** where the readings fit both a fault and a wrong log.
 
 ## Billing a month
 Export the month with some days on each side, since runs of loads cross the ends of months. Then
@@ -145,6 +143,51 @@ A bias at the end of a month can be reported from one export and not from anothe
 its loads. The two months' bills for a load only add up to the hauler's weight if both exports hold
 all of that load, both report the bias, and the same deposits of it are waived in both.
 
+## Known limits
+Some records can't be told from a fault, and some faults can't be told from ordinary use. A *lean*
+here is someone resting on the bin, so that a reading is too high for a moment.
+
+**These wrong charges aren't listed, so they're billed in full and can't be waived:**
+- A lean of under 10 kg is missed if it's the last deposit before an emptying, if it's recorded twice,
+  or if the next deposit starts 20 g or more below where it did.
+- A bag that's taken back out at a second tap is still charged for. Only the fall is listed.
+- A record that's sent again is missed if it comes just after the emptying, or if it ends its load
+  and a heavy deposit opens the next.
+- A small bag that's recorded twice is missed if the two records differ slightly in start and weight.
+- If the reading after each tap stays frozen through an emptying, one or two such visits on either
+  side of the emptying are missed.
+
+**These charges are listed, but are billed wrongly:**
+- A fall or an empty tap that's sent again can make the real deposit before it "weight gone", so that
+  its household pays too little.
+- Two taps with the same time can be read backwards after a lean or a fall, so that one household pays
+  for another's scraps. Export the times with seconds.
+- Where a scale reads high, the hauler's weight is trusted, even if it's a slip such as 480 for 4800.
+
+**A working scale can be blamed,** and a deposit that's wrongly called repeated or stuck is free:
+- If emptyings are missing from the log, a day's only bag can be "weight gone", a heavier bag the next
+  day can be a repeat, and three days' only bags can be stuck.
+- A second bag of the same weight from one card within a minute is a repeat. So can a real bag be, if
+  it has the same time as one that's taken back out.
+- Two residents whose empty taps alternate count as three visits, which is a stuck reading. So do
+  leans and bags that happen to end on one reading.
+- A lean in each of three loads can read high, and scraps that go in without a tap can read low.
+- Scraps that are left behind once can complete a creep, if residue had been building up and the bin
+  is washed next.
+- If the emptyings begin earlier than the deposits, a bin that was part full when the deposits begin
+  can complete a creep or read low. Start both files at the same time.
+- One heavy deposit can complete a fault where the files hide what became of it, as the end of this
+  page explains.
+
+**A real fault can be hidden,** and is then billed as recorded:
+- A heavy deposit can hold back a real bias or creep. The report does show that.
+- One lean can keep its load from being compared, and so break up a bias. One of under 10 kg can hide
+  a creep too. The report then only says that the load wasn't compared.
+- A reading that's frozen for two visits on each side of an emptying makes no suspect, unless those
+  visits weigh nothing.
+- Two stray `"` marks in a column that's ignored join the rows between them into one cell. Those
+  deposits are neither checked nor billed, so compare the report's count with your export's.
+
 ## How sure it is
 **Proved,** for any records and limits. The proofs start from the records as they were read, and end
 at the findings, the review list and the bills, before they're printed. They cover the runs that
@@ -152,7 +195,7 @@ finish.
 
 Finding repeats, stuck readings and creeps is mostly only tested, and the other proofs take those
 findings as given. So a bill follows the steps above, but it's wrong if such a fault was missed or
-was pinned on the wrong deposit. [REVIEWS.md](REVIEWS.md) has cases of that.
+was pinned on the wrong deposit. The known limits have cases of that.
 
 - **Loads.** Each deposit is in one load of its own bin, between the emptyings before and after it.
   A bin's deposits are in order of time.
