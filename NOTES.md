@@ -23,8 +23,8 @@
 These add to SPEC.md and README.md, and use README.md's terms.
 
 ### The files and the report
-- Times are Korean local time, with optional seconds. One with seconds and an offset, such as `Z`,
-  is converted.
+- A time's seconds are optional. One with seconds and an offset, such as `Z`, is converted to Korean
+  time. Deposits that share a time are put in order of their readings.
 - A deposit is known by its row, as a spreadsheet numbers it. The header is row 1.
 - Names of bins and cards match exactly, apart from the spaces around them, in `--card` too.
 - A deposits file with no deposits is refused. So are two emptyings of one bin at one time, a
@@ -75,8 +75,8 @@ These add to SPEC.md and README.md, and use README.md's terms.
 ### Creeps
 - A creep may go up or down, and is measured from its farthest weight. It survives setbacks of up to
   a fifth of its limit. Loads that are steady before and after it aren't in its period.
-- A lone odd reading is left out, even if it's the creep's first or last, unless the next reading is
-  set back from the one before it by more than that fifth.
+- A lone odd reading is left out, even if it's the creep's first or last, unless the readings on
+  each side of it show a setback of more than that fifth.
 
 ### What became of a heavy deposit
 - It's a *lean* if the load's next deposit starts within 500 g of where it did. The creep check reads

@@ -23,6 +23,9 @@ expect_exit 1 --csv > review.csv
 expect_exit 1 --bill 130 --month 2026-12 > bills.txt
 diff "$examples/bills.txt" bills.txt
 
+expect_exit 1 --bill 130 --month 2026-12 --card 102-203 > statement.txt
+grep -F "Total: 7,200 g billed of 8,280 g recorded, 930 won" statement.txt
+
 expect_exit 1 --bill 130 --month 2026-12 --waive 4 --card 101-705 > statement.txt
 grep -F "18,500 g     0 g  unusually heavy; waived" statement.txt
 
